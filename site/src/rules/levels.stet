@@ -12,3 +12,45 @@ pub fn signed_decibels(gain: Int) -> Text {
 }
 
 expect [48, 0, -5, -120].map(signed_decibels) == ["+4.8", "0.0", "−0.5", "−12.0"]
+
+// Sounds that play together add by their energies, and not by their levels.
+pub type Energy = Int where 0 <= it <= 1_000_000_000
+
+table energy_of_units(decibels: Int) -> Int {
+  0    => 10
+  1    => 13
+  2    => 16
+  3    => 20
+  4    => 25
+  5    => 32
+  6    => 40
+  7    => 50
+  8    => 63
+  else => 79
+}
+
+table energy_of_tens(tens: Int) -> Int {
+  0    => 1
+  1    => 10
+  2    => 100
+  3    => 1000
+  4    => 10_000
+  5    => 100_000
+  6    => 1_000_000
+  7    => 10_000_000
+  else => 100_000_000
+}
+
+// The energy of one tick of sound, at this level rounded down to a whole decibel.
+pub fn energy(level: Level) -> Energy {
+  claim result > 0
+
+  energy_of_units(level / decibel % 10) * energy_of_tens(level / decibel / 10)
+}
+
+test "energy is ten times as much for each 10 dB" {
+  for decibels in 0..=80 {
+    exact = 10.0 * F64(10.0).pow(F64(decibels) / 10.0)
+    expect F64(energy(decibels * decibel)).is_near(exact, exact * 0.035)
+  }
+}

@@ -1,0 +1,54 @@
+import ./desk { Fader }
+
+fn hall_with(delivery: Delivery, fader: Fader) -> Hall {
+  var hall = Hall {}
+  hall.voices[Int(Actor.queen)] = voice_through(Channel { fader }, delivery)
+  hall
+}
+
+fn faders_that_carry(delivery: Delivery) -> (Int?, Int?) {
+  var found = List<Int>()
+  for fader in -18..=12 {
+    if hall_with(delivery, fader).reception_of(:queen).is_heard() { found.push(fader) }
+  }
+
+  (found.first(), found.last())
+}
+
+test "a whisper needs the fader up, and a shout needs it down" {
+  expect faders_that_carry(:whisper) == (5, 12)
+  expect faders_that_carry(:speech) == (-6, 12)
+  expect faders_that_carry(:shout) == (-17, -3)
+}
+
+test "a word needs four times the energy of all the other sounds together" {
+  others = Reception { noise: 10, chatter: 20, howl: 30, distortion: 40 }
+  expect Reception { ..others, voice: 400 }.is_heard()
+  expect not Reception { ..others, voice: 399 }.is_heard()
+  expect not Reception {}.is_heard()
+}
+
+test "a word is judged over its whole length" {
+  clear = Reception { voice: 100, noise: 5 }
+  covered = Reception { voice: 100, noise: 5, howl: 50 }
+  expect not clear.plus(covered).is_heard()
+  expect clear.plus(clear).plus(covered).is_heard()
+}
+
+test "each kind of sound can cover a word, and gets the blame" {
+  expect hall_with(:speech, 0).reception_of(:queen).is_heard()
+
+  var noisy = hall_with(:speech, 0)
+  var gossipy = hall_with(:speech, 0)
+  var howling = hall_with(:speech, 0)
+  noisy.noise = 440
+  gossipy.voices[Int(Actor.tree)] = Voice { level: 430 }
+  howling.rings[Int(Actor.tree)] = 430
+  receptions = [noisy, gossipy, howling, hall_with(:shout, 0)].map(it => it.reception_of(:queen))
+  expect receptions.all(it => not it.is_heard())
+  expect receptions.map(it => it.cause()) == [:too_quiet, :chatter, :howl, :distortion]
+}
+
+test "the meter's figure is the voice's level above the rest" {
+  expect hall_with(:speech, 0).reception_of(:queen).lead().is_near(13.0, 0.1)
+}
