@@ -1,0 +1,106 @@
+// A performance in progress. It moves on a tick at a time, under whatever the desk is set to.
+import ../play/cast { Actor, cast_size }
+import ../play/lines { Line, Word }
+import ../play/script { Script }
+import ./desk { Desk }
+import ./feedback { Ring, resting_ring }
+import ./hearing { Hall, Reception, Voice, quiet_hall }
+import ./notes
+
+// A ring counts as a howl once it's louder than a quiet hall.
+pub fn is_howl(ring: Ring) -> Bool { ring > quiet_hall }
+
+// Other files can't write these fields, so only `advance` moves a ring or adds to a word's
+// reception.
+pub type Show {
+  pub readonly script: Script,
+  pub readonly tick: Int = 0,
+  pub readonly rings: [Ring; cast_size] = [resting_ring; cast_size],
+  pub readonly howl_ticks: Int = 0,
+}
+
+pub fn Show.new(take script: Script) -> Show { Show { script } }
+
+pub fn Show.is_over(self) -> Bool { @tick >= @script.length }
+
+pub fn Show.ring_of(self, actor: Actor) -> Ring { @rings[Int(actor)] }
+
+pub fn Show.loop_length(self, actor: Actor) -> Int { @script.spot_of(actor, @tick).loop_length() }
+
+pub fn Show.note_of(self, actor: Actor) -> notes.Note { notes.ringing_at(@loop_length(actor)) }
+
+pub fn Show.loop_gain(self, desk: Desk, actor: Actor) -> Int? {
+  feedback.loop_gain(desk, actor, @loop_length(actor))
+}
+
+fn Show.voice_of(self, desk: Desk, actor: Actor) -> Voice? {
+  line = try @script.line_of(actor, @tick)
+  _ = try line.word_at(@tick)
+  hearing.voice_through(desk.channel(actor), line.delivery)
+}
+
+// Everything that's sounding now. The audience's ears and the page's own sound both start here.
+pub fn Show.hall(self, desk: Desk) -> Hall {
+  var now = Hall { noise: @script.noise_level_at(@tick) }
+  for actor in Actor.all {
+    now.voices[Int(actor)] = @voice_of(desk, actor)
+    now.rings[Int(actor)] = @ring_of(actor)
+  }
+
+  now
+}
+
+pub fn Show.advance(edit self, desk: Desk) {
+  // Feedback grows only when the gain around its loop exceeds one.
+  claim every actor: Actor {
+    if @ring_of(actor) > old @ring_of(actor) { (old @loop_gain(desk, actor) else 0) > 0 }
+  }
+
+  // Closing a microphone always quiets its howl, whatever else is going on.
+  claim every actor: Actor {
+    if not desk.channel(actor).is_open() and is_howl(old @ring_of(actor)) {
+      @ring_of(actor) < old @ring_of(actor)
+    }
+  }
+
+  // Each word that's being spoken gains this tick's sounds, and no other word changes.
+  claim @script.lines.size == old @script.lines.size
+  claim every i, line in old @script.lines {
+    has_listened(line, @script.lines[i], old @hall(desk), old @tick)
+  }
+
+  var rings = @rings
+  for actor in Actor.all {
+    rings[Int(actor)] = feedback.next_ring(@ring_of(actor), @loop_gain(desk, actor))
+  }
+
+  now = @hall(desk)
+  tick = @tick
+  for edit line in @script.lines { listen(edit line, now, tick) }
+  @rings = rings
+  if rings.any(is_howl) { @howl_ticks += 1 }
+  @tick += 1
+}
+
+spec fn has_listened(before: Line, after: Line, now: Hall, tick: Int) -> Bool {
+  after.words.size == before.words.size and every i, word in before.words {
+    after.words[i].text == word.text
+      and after.words[i].reception
+        == if word.start <= tick < word.end {
+          word.reception.plus(now.reception_of(before.actor))
+        } else {
+          word.reception
+        }
+  }
+}
+
+fn listen(edit line: Line, now: Hall, tick: Int) {
+  claim has_listened(old line, line, now, tick)
+
+  actor = line.actor
+  for edit word in line.words {
+    if word.is_sounding(tick) {
+      word.reception = word.reception.plus(now.reception_of(actor))
+    }
+  }
+}
