@@ -22,12 +22,21 @@ table onset_of(letter: u8) -> Onset {
   else                                   => :open
 }
 
+// The final "e" is silent in "cave" and "stole", but "rustle" ends in a syllable of its own.
+fn has_silent_e(letters: [u8]) -> Bool {
+  if letters.size >= 3 and letters.ends_with("le") {
+    return vowel_of(letters[letters.size - 3]) is not none
+  }
+
+  letters.ends_with("e")
+}
+
 // Each run of vowels makes a syllable, apart from a silent final "e". There's always at least one.
 pub fn syllables_of(word: Str) -> List<Syllable> {
   letters = word.lower_ascii().bytes.filter(letter => letter is 'a'..='z')
   var found = List<Syllable>(), before: u8 = ' '
   for i, letter in letters {
-    is_silent = letter == 'e' and i == letters.size - 1 and not found.is_empty() and before != 'l'
+    is_silent = i == letters.size - 1 and not found.is_empty() and has_silent_e(letters)
     if vowel_of(letter) is some(vowel) and vowel_of(before) is none and not is_silent {
       found.push(Syllable { onset: onset_of(before), vowel })
     }
@@ -39,8 +48,8 @@ pub fn syllables_of(word: Str) -> List<Syllable> {
   found
 }
 
-expect ["Abracadabra!", "cave,", "Rustle", "the", "Mr."].map(it => syllables_of(it).size)
-  == [5, 1, 2, 1, 1]
+expect ["Abracadabra!", "cave,", "Rustle", "stole", "the", "Mr."].map(it => syllables_of(it).size)
+  == [5, 1, 2, 1, 1, 1]
 
 expect syllables_of("Sonic")
   == [Syllable { onset: :hiss, vowel: :oh }, Syllable { onset: :hum, vowel: :ee }]
