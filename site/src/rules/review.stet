@@ -1,0 +1,126 @@
+// The review of a finished show, which prints the script as the audience heard it.
+import ../play/cast { Actor }
+import ../play/lines { Line, Word, ticks_per_second }
+import ../play/script { Night }
+import ../play/story { Setting }
+import ./hearing { Cause, Delivery }
+import ./show { Show }
+
+// A blank keeps only the length of its word, so no view can give the word away.
+pub type Printed = word(Text) | blank(letters: Int, cause: Cause)
+
+pub data PrintedLine {
+  actor: Actor,
+  delivery: Delivery,
+  setting: Setting,
+  is_gossip: Bool,
+  words: List<Printed>,
+}
+
+pub data Review { title: Text, night: Night, lines: List<PrintedLine>, howl_ticks: Int }
+
+// This many overheard words of gossip are a scandal, which costs a star.
+pub const scandal_words = 6
+
+fn print_word(word: Word) -> Printed {
+  if word.reception.is_heard() { return :word(word.text) }
+  :blank(word.text.char_count(), word.reception.cause())
+}
+
+fn print_line(line: Line, setting: Setting) -> PrintedLine {
+  claim is_faithful(line, result)
+
+  words = line.words.map(print_word)
+  PrintedLine {
+    actor: line.actor,
+    delivery: line.delivery,
+    setting,
+    is_gossip: line.is_gossip,
+    words,
+  }
+}
+
+// Each word is in its place if it stood 6 dB above the other sounds, and is a blank if it didn't.
+spec fn is_faithful(line: Line, printed: PrintedLine) -> Bool {
+  printed.actor == line.actor
+    and printed.is_gossip == line.is_gossip
+    and printed.words.size == line.words.size
+    and every i, word in line.words {
+      sounds = word.reception
+      rest = sounds.noise + sounds.chatter + sounds.howl + sounds.distortion
+      if sounds.voice > 0 and sounds.voice >= 4 * rest {
+        printed.words[i] == :word(word.text)
+      } else {
+        printed.words[i] is :blank(_, _)
+      }
+    }
+}
+
+pub fn Review.new(show: Show) -> Review {
+  claim result.lines.size == show.script.lines.size
+  claim every i, line in show.script.lines { is_faithful(line, result.lines[i]) }
+
+  play = show.script
+  printed = play.lines.map(line => print_line(line, play.setting_at(line.start)))
+  Review { title: play.title, night: play.night, lines: printed, howl_ticks: show.howl_ticks }
+}
+
+pub fn PrintedLine.heard_count(self) -> Size { @words.count(word => word is :word(_)) }
+
+// What's printed under a scene's heading. Gossip isn't in the script, so it only appears if some of
+// it was overheard.
+pub fn Review.scene(self, setting: Setting) -> List<PrintedLine> {
+  claim every line in @lines {
+    if line.setting == setting and not line.is_gossip { result.has(line) }
+  }
+
+  @lines.filter(line => line.setting == setting and (not line.is_gossip or line.heard_count() > 0))
+}
+
+pub data Count { heard: Int, total: Int }
+
+// This rounds down, so that 100% means every word.
+pub fn Count.percent(self) -> Int {
+  if @total == 0 { 0 } else { @heard * 100 / @total }
+}
+
+fn count_of(printed: [PrintedLine]) -> Count {
+  Count {
+    heard: printed.sum(line => Int(line.heard_count())),
+    total: printed.sum(line => Int(line.words.size)),
+  }
+}
+
+pub fn Review.dialogue(self) -> Count { count_of(@lines.filter(line => not line.is_gossip)) }
+
+pub fn Review.part(self, actor: Actor) -> Count {
+  count_of(@lines.filter(line => not line.is_gossip and line.actor == actor))
+}
+
+pub fn Review.overheard(self) -> Int { count_of(@lines.filter(line => line.is_gossip)).heard }
+
+pub fn Review.lost_to(self, cause: Cause) -> Int {
+  @lines
+    .filter(line => not line.is_gossip)
+    .sum(line => Int(line.words.count(word => word is :blank(_, why) and why == cause)))
+}
+
+pub fn Review.howl_seconds(self) -> F64 { F64(@howl_ticks) / F64(ticks_per_second) }
+
+pub type Stars = Int where 0 <= it <= 5
+
+table stars_for(percent: Int) -> Stars {
+  95..=100 => 5
+  85..=94  => 4
+  70..=84  => 3
+  50..=69  => 2
+  1..=49   => 1
+  else     => 0
+}
+
+pub fn Review.is_scandal(self) -> Bool { @overheard() >= scandal_words }
+
+pub fn Review.stars(self) -> Stars {
+  earned = stars_for(@dialogue().percent())
+  if @is_scandal() { max(earned - 1, 0) } else { earned }
+}

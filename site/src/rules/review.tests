@@ -1,0 +1,72 @@
+import ../play/blocking { Track, mark_of }
+import ../play/script { Scene, Script }
+import ./desk { Channel, Desk }
+import ./operators { played }
+
+// Each word takes 11 ticks, and they start 14 apart.
+fn short_play() -> Show {
+  dialogue = [
+    Line(:queen, :speech, "Who stole my hat", 0),
+    Line { ..Line(:tree, :speech, "I did it", 72), is_gossip: true },
+    Line(:knight, :speech, "Not me", 100),
+    Line(:knight, :shout, "Roar", 200),
+  ]
+
+  scenes = [Scene { setting: :palace, start: 0 }, Scene { setting: :cave, start: 150 }]
+  tracks = [Track(mark_of(:queen)); 6]
+  Show(Script { title: "Hat", night: :opening, scenes, lines: dialogue, tracks, length: 250 })
+}
+
+// The Queen is muted for her second word, and everything else is left open.
+fn careless_desk(now: Show) -> Desk {
+  var board = Desk {}
+  board.channels[Int(Actor.queen)].is_muted = 14 <= now.tick < 28
+  board
+}
+
+test "the lost words are blanked, each with its cause" {
+  written = Review(played(short_play(), careless_desk))
+  expect written.lines.map(line => line.words) == [
+    [:word("Who"), :blank(5, :too_quiet), :word("my"), :word("hat")],
+    [:word("I"), :word("did"), :blank(2, :chatter)],
+    [:blank(3, :chatter), :word("me")],
+    [:blank(4, :distortion)],
+  ]
+
+  expect Setting.all.map(setting => written.scene(setting).size) == [3, 0, 1, 0]
+}
+
+test "the figures count the script's words, and gossip separately" {
+  written = Review(played(short_play(), careless_desk))
+  expect written.dialogue() == Count { heard: 4, total: 7 } and written.dialogue().percent() == 57
+  expect written.part(:knight) == Count { heard: 1, total: 3 }
+  expect written.part(:tree).percent() == 0
+  expect written.overheard() == 2 and written.stars() == 2
+  expect Cause.all.map(cause => written.lost_to(cause)) == [1, 1, 0, 1]
+}
+
+test "gossip that nobody heard isn't printed, but a line that nobody heard is" {
+  silence = Desk { channels: [Channel { is_muted: true }; 6] }
+  written = Review(played(short_play(), _ => silence))
+  expect written.scene(:palace).map(line => line.actor) == [:queen, :knight]
+  expect written.stars() == 0
+}
+
+fn stars_with(heard: Size, overheard: Size) -> Stars {
+  words =
+    List.filled(heard, Printed.word("yes")) + List.filled(100 - heard, Printed.blank(2, :howl))
+  line = PrintedLine { actor: :tree, delivery: :speech, setting: :cave, is_gossip: false, words }
+  aside = PrintedLine {
+    ..line,
+    is_gossip: true,
+    words: List.filled(overheard, Printed.word("psst")),
+  }
+
+  Review { title: "", night: :opening, lines: [line, aside], howl_ticks: 0 }.stars()
+}
+
+test "the stars follow the share of words heard, less one for a scandal" {
+  shares: List<Size> = [100, 95, 94, 85, 84, 70, 69, 50, 49, 1, 0]
+  expect shares.map(heard => stars_with(heard, 5)) == [5, 5, 4, 4, 3, 3, 2, 2, 1, 1, 0]
+  expect shares.map(heard => stars_with(heard, 6)) == [4, 4, 3, 3, 2, 2, 1, 1, 0, 0, 0]
+}
