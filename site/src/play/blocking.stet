@@ -49,12 +49,12 @@ pub table mark_of(actor: Actor) -> Spot {
 }
 
 pub table wing_of(actor: Actor) -> Spot {
-  :narrator => Spot { x: -135, y: 20 }
-  :queen    => Spot { x: -70, y: 130 }
-  :wizard   => Spot { x: -135, y: 270 }
-  :knight   => Spot { x: 1135, y: 20 }
-  :dragon   => Spot { x: 1075, y: 130 }
-  :tree     => Spot { x: 1135, y: 270 }
+  :narrator => Spot { x: -140, y: 0 }
+  :queen    => Spot { x: -55, y: 110 }
+  :wizard   => Spot { x: -130, y: 300 }
+  :knight   => Spot { x: 1140, y: 0 }
+  :dragon   => Spot { x: 1050, y: 100 }
+  :tree     => Spot { x: 1130, y: 300 }
 }
 
 // A place on the stage that's much too close to one of the loudspeakers.

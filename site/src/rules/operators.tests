@@ -1,5 +1,4 @@
 // Ways of working the desk, for tests that play a whole show.
-import ../play/cast { Actor }
 import ./desk { Channel, Desk, Fader, Filter }
 import ./hearing { Delivery }
 import ./show { Show }

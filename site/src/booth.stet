@@ -1,0 +1,53 @@
+// The page's state: which show is on, how far it has got, and how the desk is set.
+import router
+import ./play/lines { ticks_per_second }
+import ./play/playwright
+import ./play/script { Night }
+import ./rules/desk { Desk }
+import ./rules/show { Show }
+
+const tick_ms = 1000.0 / F64(ticks_per_second)
+
+// After a stall the show carries on from where it was, and doesn't skip what nobody could mix.
+const longest_frame_ms = 250.0
+
+const last_play_number = 99_999
+
+pub type Phase = lobby | playing | paused | over
+
+pub var phase = Phase.lobby
+pub var play_number = requested_play() else random_play()
+pub var night = Night.rehearsal
+pub var board = Desk {}
+pub var performance = Show(playwright.write(@play_number, @night))
+
+pub live hall = @performance.hall(@board)
+
+// An address such as "?play=12" asks for a particular script.
+fn requested_play() -> Int? {
+  number = try router.query("play")?.to_int()
+  if 1 <= number <= last_play_number { number } else { none }
+}
+
+fn random_play() -> Int { 1 + Random.below(last_play_number) }
+
+pub fn raise_curtain() {
+  if @phase == :lobby { @phase = :playing }
+}
+
+task perform {
+  run while @phase == :playing
+
+  var last_frame = await Window.next_frame(), owed_ms = 0.0
+  while not @performance.is_over() {
+    now = await Window.next_frame()
+    owed_ms += min(now - last_frame, longest_frame_ms)
+    last_frame = now
+    while owed_ms >= tick_ms and not @performance.is_over() {
+      @performance.advance(@board)
+      owed_ms -= tick_ms
+    }
+  }
+
+  @phase = :over
+}
