@@ -1,6 +1,7 @@
 import site
 import ./booth
 import ./stage/stage
+import ./views/channels
 
 const config = site.Config { base: "./" }
 
@@ -10,6 +11,7 @@ view Page() {
       <h1>"Sound for the School Play"</h1>
       <button on.click={booth.raise_curtain()}>"Raise the curtain"</button>
     </header>
-    <stage.Stage/>
+    <div class="house"><stage.Stage/></div>
+    <div class="desk"><channels.Channels/></div>
   </main>
 }

@@ -1,9 +1,10 @@
 // The page's state: which show is on, how far it has got, and how the desk is set.
 import router
+import ./play/cast { Actor }
 import ./play/lines { ticks_per_second }
 import ./play/playwright
 import ./play/script { Night }
-import ./rules/desk { Desk }
+import ./rules/desk { Desk, fader_bottom, fader_top }
 import ./rules/show { Show }
 
 const tick_ms = 1000.0 / F64(ticks_per_second)
@@ -50,4 +51,12 @@ task perform {
   }
 
   @phase = :over
+}
+
+pub fn set_fader(actor: Actor, gain: Int) {
+  @board.channels[Int(actor)].fader = gain.clamp(fader_bottom, fader_top)
+}
+
+pub fn toggle_mute(actor: Actor) {
+  @board.channels[Int(actor)].is_muted = not @board.channel(actor).is_muted
 }

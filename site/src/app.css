@@ -1,0 +1,13 @@
+main { display: flex; flex-direction: column; gap: 10px; max-width: 1500px; min-height: 100dvh; margin: auto; padding: 8px 14px 14px }
+.top { display: flex; align-items: center; gap: 8px }
+h1 { margin-inline-end: auto; color: var(--gold); font-size: 1.35rem }
+
+/* The stage's width follows the window's height, so that the desk is always in reach. */
+.house { display: grid; grid-template-columns: minmax(0, min(72%, 116dvh)) minmax(0, 1fr); gap: 10px }
+.desk { display: grid; grid-template-columns: minmax(0, 1.05fr) minmax(0, 1fr); gap: 10px; flex: 1; max-height: 460px }
+
+@media (max-width: 860px) {
+  main { gap: 6px; padding: 6px }
+  h1 { font-size: 1rem }
+  .house, .desk { grid-template-columns: minmax(0, 1fr); gap: 6px; max-height: none }
+}

@@ -1,0 +1,41 @@
+import test_tabs { css, open_tab, wait }
+
+with test_tabs
+
+// The Queen's mark is 3.49 m from a loudspeaker, where the note is G4 and the air takes 10.9 dB.
+test "each microphone that's closed gives the others more margin" {
+  tab = open_tab("/?play=7")
+  expect tab.texts(css(".crowding")) == ["6 open, which costs 7.8 dB of margin"]
+  expect tab.texts(css(".actor-queen .margin")) == ["G4 −3.1"]
+
+  for role in ["Wizard", "Dragon", "Tree"] { tab.click("{role}’s microphone") }
+  tab.type("Knight’s fader", "-18")
+  expect tab.texts(css(".crowding")) == ["2 open, which costs 3.0 dB of margin"]
+  expect tab.texts(css(".margin"))[1..] == ["G4 −7.9", "closed", "closed", "closed", "closed"]
+  expect tab.texts(css(".cap")) == ["0", "0", "off", "0", "0", "0"]
+
+  tab.click("Narrator’s microphone")
+  expect tab.texts(css(".crowding")) == ["1 open"]
+  tab.click("Narrator’s microphone")
+  expect tab.texts(css(".actor-queen .margin")) == ["G4 −7.9"]
+}
+
+test "a fader rings once it's pushed into its red zone" {
+  tab = open_tab("/?play=7")
+
+  // It's safe up to +3, and from +3.5 to +12 is 28% of its 30 dB of travel.
+  expect tab.attribute(css(".actor-queen .red-zone"), "style")?.contains("height: 28%") == true
+  tab.type("Queen’s fader", "3")
+  expect tab.texts(css(".actor-queen .margin")) == ["G4 −0.1"]
+  tab.type("Queen’s fader", "4")
+  expect tab.texts(css(".actor-queen .margin")) == ["G4 rings"]
+}
+
+test "the strips say who's speaking, who's next and who's offstage" {
+  tab = open_tab("/?play=7")
+  expect tab.texts(css(".duty"))
+    == ["Next", "On stage", "On stage", "Offstage", "Offstage", "Offstage"]
+  tab.click("Raise the curtain")
+  wait(5s)
+  expect tab.texts(css(".duty"))[..3] == ["Speaking", "Next", "On stage"]
+}
