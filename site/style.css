@@ -17,6 +17,7 @@
 }
 
 body { background: var(--night) }
+:where(p, h1, h2, h3, ol, ul, dl, dd) { margin: 0 }
 
 /* Each actor keeps one color, on the stage, in the script and on the desk. */
 .actor-narrator { --actor: #f5c842 }

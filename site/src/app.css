@@ -1,4 +1,4 @@
-main { display: flex; flex-direction: column; gap: 10px; max-width: 1500px; min-height: 100dvh; margin: auto; padding: 8px 14px 14px }
+main { display: flex; flex-direction: column; gap: 10px; max-width: 1500px; min-height: 100dvh; margin: auto; padding: 8px 14px 14px; background: none }
 .top { display: flex; align-items: center; gap: 8px }
 h1 { margin-inline-end: auto; color: var(--gold); font-size: 1.35rem }
 

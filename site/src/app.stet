@@ -2,6 +2,7 @@ import site
 import ./booth
 import ./stage/stage
 import ./views/channels
+import ./views/filters
 
 const config = site.Config { base: "./" }
 
@@ -12,6 +13,6 @@ view Page() {
       <button on.click={booth.raise_curtain()}>"Raise the curtain"</button>
     </header>
     <div class="house"><stage.Stage/></div>
-    <div class="desk"><channels.Channels/></div>
+    <div class="desk"><channels.Channels/><filters.Filters/></div>
   </main>
 }

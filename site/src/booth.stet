@@ -4,7 +4,8 @@ import ./play/cast { Actor }
 import ./play/lines { ticks_per_second }
 import ./play/playwright
 import ./play/script { Night }
-import ./rules/desk { Desk, fader_bottom, fader_top }
+import ./rules/desk { Desk, Filter, FilterId, fader_bottom, fader_top }
+import ./rules/notes { highest_note }
 import ./rules/show { Show }
 
 const tick_ms = 1000.0 / F64(ticks_per_second)
@@ -60,3 +61,10 @@ pub fn set_fader(actor: Actor, gain: Int) {
 pub fn toggle_mute(actor: Actor) {
   @board.channels[Int(actor)].is_muted = not @board.channel(actor).is_muted
 }
+
+// Moving a filter switches it on, since that's what anyone who reaches for it wants.
+pub fn tune_filter(id: FilterId, note: Int) {
+  @board.filters[Int(id)] = Filter { note: note.clamp(0, highest_note), is_on: true }
+}
+
+pub fn toggle_filter(id: FilterId) { @board.filters[Int(id)].is_on = not @board.filter(id).is_on }

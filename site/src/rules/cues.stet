@@ -1,9 +1,10 @@
 // What the desk tells its operator: who's on, and how near each microphone is to ringing.
 import ../play/cast { Actor }
 import ../play/lines { Line }
-import ./desk { Channel, Desk, Fader, fader_bottom }
+import ./desk { Channel, Desk, Fader, FilterId, fader_bottom }
 import ./feedback
 import ./levels { decibel }
+import ./notes { Note }
 import ./show { Show }
 
 // The scripted lines that haven't finished yet, starting with the one that's being said.
@@ -62,3 +63,21 @@ pub fn risk_of(gain: Int?) -> Risk {
 
 expect [none, some(-30), some(-29), some(0), some(1)].map(risk_of)
   == [:closed, :safe, :close, :close, :ringing]
+
+// Which filter to move when someone points at a note. It's one that's already there or beside it,
+// or else one that's off, or else the one whose microphones are furthest from ringing without it.
+pub fn filter_for(now: Show, board: Desk, note: Note) -> FilterId {
+  FilterId.all.min_by(id => {
+    filter = board.filter(id)
+    offset = if filter.is_on { min((filter.note - note).abs(), 2) } else { 2 }
+    (offset, filter.is_on, worst_gain_without(now, board, id) else Int.min_value())
+  }) else panic("there are filters")
+}
+
+// The highest loop gain there would be among the microphones that a filter covers, if it were off.
+fn worst_gain_without(now: Show, board: Desk, id: FilterId) -> Int? {
+  var without = board
+  without.filters[Int(id)].is_on = false
+  covered = Actor.all.filter(actor => board.filter(id).cut_at(now.note_of(actor)) > 0)
+  covered.filter_map(actor => now.loop_gain(without, actor)).max()
+}

@@ -5,10 +5,17 @@ import ./notes { Note }
 
 pub const fader_bottom = -18
 pub const fader_top = 12
-pub const filter_count = 3
+const filter_count = 3
 
 // A fader's gain in whole decibels. At the very bottom its microphone is closed.
 pub type Fader = Int where fader_bottom <= it <= fader_top
+
+// Each filter is named after its key.
+pub table FilterId | letter: Str {
+  z                | "Z"
+  x                | "X"
+  c                | "C"
+}
 
 pub data Channel { fader: Fader = 0, is_muted: Bool = false }
 pub data Filter { note: Note, is_on: Bool = false }
@@ -21,6 +28,8 @@ pub data Desk {
 pub fn Channel.is_open(self) -> Bool { not @is_muted and @fader > fader_bottom }
 
 pub fn Desk.channel(self, actor: Actor) -> Channel { @channels[Int(actor)] }
+
+pub fn Desk.filter(self, id: FilterId) -> Filter { @filters[Int(id)] }
 
 pub fn Desk.open_count(self) -> Size { @channels.count(channel => channel.is_open()) }
 

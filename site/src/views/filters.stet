@@ -1,0 +1,140 @@
+// The filters, under a chart of every open microphone's note and loop gain.
+import ../booth
+import ../play/cast { Actor }
+import ../rules/cues
+import ../rules/desk { FilterId }
+import ../rules/levels { decibel }
+import ../rules/notes { Note, highest_note }
+
+const note_count = highest_note + 1
+
+// The gains at the top and the bottom of the chart.
+const top_gain = 10 * decibel
+const bottom_gain = -20 * decibel
+
+fn percent_across(note: Note) -> F64 { ((F64(note) + 0.5) * 100.0 / F64(note_count)).round_to(1) }
+
+fn percent_up(gain: Int) -> F64 {
+  share = F64(gain - bottom_gain) / F64(top_gain - bottom_gain)
+  (share * 100.0).clamp(4.0, 94.0).round_to(1)
+}
+
+fn note_under(event: PointerEvent) -> Note {
+  (event.x / event.width * F64(note_count)).floor().to_int_clamped(0, highest_note)
+}
+
+pub view Filters() {
+  <section class="panel" aria-label="Filters">
+    <header>
+      <h2>"Filters"</h2>
+      <p>"Press on a pin to cut its note"</p>
+    </header>
+    <div class="rack">
+      <div class="axis" aria-hidden="true">
+        <span class="over">"Rings"</span>
+        <span style.bottom="{percent_up(0)}%">"0 dB"</span>
+        <span style.bottom="{percent_up(-10 * decibel)}%">"−10"</span>
+        <span class="under">"Loop gain"</span>
+      </div>
+      <Chart/>
+      for id in FilterId.all { <FilterRow id={id}/> }
+    </div>
+  </section>
+}
+
+view Chart() {
+  // The filter that each pointer is dragging.
+  var held = Map<Int, FilterId>()
+
+  fn grab(event: PointerEvent) {
+    if event.button != 0 { return }
+    id = cues.filter_for(booth.performance, booth.board, note_under(event))
+    @held[event.id] = id
+    booth.tune_filter(id, note_under(event))
+  }
+
+  <div
+    class="chart"
+    role="img"
+    aria-label="The note and loop gain of each open microphone"
+    on.pointerdown={grab(event)}
+    on.pointermove={if @held.get(event.id) is some(id) { booth.tune_filter(id, note_under(event)) }}
+    on.pointerup={_ = @held.swap_remove(event.id)}
+    on.pointercancel={_ = @held.swap_remove(event.id)}
+  >
+    <div class="plot">
+      <div class="danger-zone" style.bottom="{percent_up(0)}%"></div>
+      <svg viewBox="0 0 {note_count} 30" preserveAspectRatio="none">
+        <polygon class="cut" points={cut_outline()}/>
+      </svg>
+      for actor in Actor.all { <Pin actor={actor}/> }
+    </div>
+    <div class="keys">
+      for note in 0..=highest_note {
+        <span class.sharp={notes.is_sharp(note)}>
+          if note % 12 == 0 { "C" }
+        </span>
+      }
+    </div>
+  </div>
+}
+
+// The filters' cut hangs from the top of the chart, on the same scale of decibels as the pins.
+fn cut_outline() -> Text {
+  var points = "0,-1"
+  for note in 0..=highest_note {
+    cut = booth.board.cut_at(note)
+    points.add(" {F64(note) + 0.5},{if cut == 0 { -1 } else { cut / decibel }}")
+  }
+
+  "{points} {note_count},-1"
+}
+
+view Pin(actor: Actor) {
+  live note = booth.performance.note_of(actor)
+  live gain = booth.performance.loop_gain(booth.board, actor)
+
+  // Pins on the same note step aside, so that none is hidden.
+  live rank = Actor.all[..Int(actor)].count(
+    other => booth.board.channel(other).is_open() and booth.performance.note_of(other) == @note
+  )
+
+  if @gain is some(tenths) {
+    <div
+      class="pin actor-{actor.name} risk-{cues.risk_of(tenths).name}"
+      style.left="{percent_across(@note)}%"
+      style.height="{percent_up(tenths)}%"
+    >
+      <b style.margin-top="{@rank * 17}px">"{Int(actor) + 1}"</b>
+    </div>
+  }
+}
+
+view FilterRow(id: FilterId) {
+  live filter = booth.board.filter(id)
+
+  <button
+    class="plain switch"
+    aria-label="Filter {id.letter}"
+    aria-pressed={@filter.is_on}
+    on.click={booth.toggle_filter(id)}
+  >
+    <b>{id.letter}</b>
+    if @filter.is_on { " On" } else { " Off" }
+  </button>
+  <div class="tuner" class.on={@filter.is_on}>
+    <span class="knob" aria-hidden="true" style.left="{percent_across(@filter.note)}%">
+      {notes.name(@filter.note)}
+    </span>
+    <input
+      type="range"
+      id="filter-{id.name}"
+      aria-label="Filter {id.letter}’s note"
+      aria-valuetext={notes.name(@filter.note)}
+      min="0"
+      max={highest_note}
+      value={Int(@filter.note)}
+      on.input={booth.tune_filter(id, value)}
+    />
+  </div>
+}

@@ -1,0 +1,81 @@
+import test_tabs { BrowserTab, css, open_tab }
+
+with test_tabs
+
+fn filter_states(tab: BrowserTab) -> List<Text> {
+  notes_shown = FilterId.all.map(id => tab.attribute("Filter {id.letter}’s note", "aria-valuetext"))
+  FilterId.all.map(id => if tab.attribute("Filter {id.letter}", "aria-pressed") == "true" {
+    notes_shown[Int(id)] else "?"
+  } else {
+    "off"
+  })
+}
+
+fn point_at_note(tab: BrowserTab, note: Int) {
+  width = tab.bounding_box(css(".chart")).width
+  tab.point_at(css(".chart"), width * (F64(note) + 0.5) / 37.0, 20.0)
+}
+
+fn press_note(tab: BrowserTab, note: Int) {
+  point_at_note(tab, note)
+  tab.pointer_down()
+  tab.pointer_up()
+}
+
+test "a filter on a microphone's note takes 12 dB off its loop, until it's switched off" {
+  tab = open_tab("/?play=7")
+  tab.type("Filter X’s note", "7")
+  expect filter_states(tab) == ["off", "G4", "off"]
+  expect tab.texts(css(".actor-queen .margin")) == ["G4 −15.1"]
+  outline = tab.attribute(css(".cut"), "points") else ""
+  expect outline.contains(" 4.5,-1 5.5,4 6.5,9 7.5,12 8.5,9 9.5,4 10.5,-1 ")
+
+  tab.click("Filter X")
+  expect tab.texts(css(".actor-queen .margin")) == ["G4 −3.1"]
+}
+
+test "a pin stands at its microphone's note, as high as its loop gain" {
+  tab = open_tab("/?play=7")
+
+  // G4 is the eighth of 37 notes, and −3.1 dB is 56.3% of the way from −20 to +10.
+  style = tab.attribute(css(".pin.actor-queen"), "style") else ""
+  expect style.contains("left: 20.3%") and style.contains("height: 56.3%")
+  expect tab.count(css(".pin")) == 6
+  tab.click("Queen’s microphone")
+  expect tab.count(css(".pin")) == 5 and tab.count(css(".pin.actor-queen")) == 0
+}
+
+test "pressing the chart takes a spare filter, and leaves one that's at work" {
+  tab = open_tab("/?play=7")
+  for note in [7, 21, 33] { press_note(tab, note) }
+  expect filter_states(tab) == ["G4", "A5", "A6"]
+
+  press_note(tab, 32)
+  expect filter_states(tab) == ["G4", "A5", "G♯6"]
+
+  // Only Z covers anyone, so it's X that moves.
+  press_note(tab, 26)
+  expect filter_states(tab) == ["G4", "D6", "G♯6"]
+}
+
+test "a filter follows a drag to the end of the chart, and stays once it's let go" {
+  tab = open_tab("/?play=7")
+  point_at_note(tab, 20)
+  tab.pointer_down()
+  point_at_note(tab, -4)
+  expect filter_states(tab) == ["C4", "off", "off"]
+  tab.pointer_up()
+  point_at_note(tab, 12)
+  expect filter_states(tab) == ["C4", "off", "off"]
+}
+
+test "two fingers move two filters, and an interrupted touch lets go of both" {
+  tab = open_tab("/?play=7")
+  key_width = tab.bounding_box(css(".chart")).width / 37.0
+  tab.finger_down(css(".chart"), key_width * 12.5, 20.0, finger: 1)
+  tab.finger_down(css(".chart"), key_width * 24.5, 20.0, finger: 2)
+  tab.finger_move(css(".chart"), key_width * 14.5, 20.0, finger: 1)
+  tab.cancel_touch()
+  point_at_note(tab, 3)
+  expect filter_states(tab) == ["D5", "C6", "off"]
+}
