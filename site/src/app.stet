@@ -1,4 +1,6 @@
+import icons { Icon }
 import site
+import ./audio/output
 import ./booth
 import ./stage/stage
 import ./views/channels
@@ -10,9 +12,37 @@ view Page() {
   <main class="dark">
     <header class="top">
       <h1>"Sound for the School Play"</h1>
-      <button on.click={booth.raise_curtain()}>"Raise the curtain"</button>
+      <Volume/>
+      <button
+        on.click={
+          output.wake()
+          booth.raise_curtain()
+        }
+      >
+        "Raise the curtain"
+      </button>
     </header>
     <div class="house"><stage.Stage/></div>
     <div class="desk"><channels.Channels/><filters.Filters/></div>
   </main>
+}
+
+view Volume() {
+  if output.is_unavailable {
+    <p class="no-sound" role="status">
+      "This browser won’t play the sound, but you can mix by sight."
+    </p>
+  } else {
+    <div class="volume">
+      <Icon name={if output.volume_percent == 0 { icons.volume_x } else { icons.volume_2 }}/>
+      <input
+        type="range"
+        aria-label="Your volume"
+        min="0"
+        max="100"
+        value={output.volume_percent}
+        on.input={output.set_volume(value)}
+      />
+    </div>
+  }
 }

@@ -1,0 +1,123 @@
+#!/usr/bin/env node
+// Plays the built page in Chromium, and listens to what really reaches its speakers. A page test
+// can't hear the audio thread, so this is a script.
+import assert from "node:assert/strict"
+import { spawn } from "node:child_process"
+import { once } from "node:events"
+import { mkdtempSync, readFileSync, rmSync } from "node:fs"
+import { createServer } from "node:http"
+import { tmpdir } from "node:os"
+import { join } from "node:path"
+
+// This runs in the page before its own script, and taps whatever is connected to the speakers.
+function tapSpeakers() {
+  const connect = AudioNode.prototype.connect
+  window.taps = []
+  AudioNode.prototype.connect = function (target, ...rest) {
+    if (target instanceof AudioDestinationNode) {
+      const analyser = new AnalyserNode(this.context, { fftSize: 16384, smoothingTimeConstant: 0 })
+      taps.push(connect.call(this, analyser))
+    }
+    return connect.call(this, target, ...rest)
+  }
+  window.listen = () => {
+    const [tap] = taps
+    if (!tap) return { peak: 0, hertz: 0 }
+    const samples = new Float32Array(tap.fftSize)
+    const spectrum = new Float32Array(tap.frequencyBinCount)
+    tap.getFloatTimeDomainData(samples)
+    tap.getFloatFrequencyData(spectrum)
+    const hertz = (spectrum.indexOf(Math.max(...spectrum)) * tap.context.sampleRate) / tap.fftSize
+    return { peak: Math.max(...samples.map(Math.abs)), hertz }
+  }
+  window.slide = (label, value) => {
+    const slider = document.querySelector(`input[aria-label="${label}"]`)
+    slider.value = value
+    slider.dispatchEvent(new Event("input", { bubbles: true }))
+  }
+  window.button = text => [...document.querySelectorAll("button")].find(it => it.textContent.trim() === text)
+}
+
+const server = createServer((request, response) => {
+  const { pathname } = new URL(request.url, "http://127.0.0.1")
+  try {
+    const body = readFileSync(join(process.env.SITE, pathname === "/" ? "index.html" : pathname))
+    response.writeHead(200, { "content-type": pathname.endsWith(".js") ? "text/javascript" : "text/html" }).end(body)
+  } catch {
+    response.writeHead(404).end()
+  }
+}).listen(0, "127.0.0.1")
+await once(server, "listening")
+
+const profile = mkdtempSync(join(tmpdir(), "school-play-"))
+const chromium = spawn(
+  process.env.CHROME_PATH ?? "chromium",
+  ["--headless", "--no-sandbox", "--mute-audio", "--remote-debugging-pipe", `--user-data-dir=${profile}`],
+  { stdio: ["ignore", "ignore", "ignore", "pipe", "pipe"] },
+)
+
+// The DevTools protocol is JSON messages, each of which ends in a zero byte.
+const waiting = new Map()
+let unread = ""
+chromium.stdio[4].on("data", chunk => {
+  const messages = (unread + chunk).split("\0")
+  unread = messages.pop()
+  for (const message of messages.map(it => JSON.parse(it))) waiting.get(message.id)?.(message)
+})
+
+async function send(method, params, sessionId) {
+  const id = waiting.size + 1
+  const reply = new Promise(resolve => waiting.set(id, resolve))
+  chromium.stdio[3].write(JSON.stringify({ id, method, params, sessionId }) + "\0")
+  const { result, error } = await reply
+  assert.ifError(error ?? result.exceptionDetails?.exception)
+  return result
+}
+
+async function until(what, condition) {
+  const deadline = Date.now() + 30_000
+  while (!(await condition())) {
+    assert(Date.now() < deadline, `gave up waiting for ${what}`)
+    await new Promise(resolve => setTimeout(resolve, 100))
+  }
+}
+
+try {
+  const { targetId } = await send("Target.createTarget", { url: "about:blank" })
+  const { sessionId } = await send("Target.attachToTarget", { targetId, flatten: true })
+  const run = async expression =>
+    (await send("Runtime.evaluate", { expression, returnByValue: true, userGesture: true }, sessionId)).result.value
+  const listen = async () => {
+    const heard = await run("listen()")
+    assert(heard.peak < 0.5, `a sample of ${heard.peak} reached the speakers`)
+    return heard
+  }
+
+  await send("Page.enable", {}, sessionId)
+  await send("Page.addScriptToEvaluateOnNewDocument", { source: `(${tapSpeakers})()` }, sessionId)
+  await send("Page.navigate", { url: `http://127.0.0.1:${server.address().port}/?play=7` }, sessionId)
+  await until("the page", () => run(`Boolean(window.button?.("Raise the curtain"))`))
+  await run(`button("Raise the curtain").click(); slide("Your volume", 100)`)
+
+  // The Dragon spends the first scene 4.15 m from a loudspeaker, where four waves are an E4.
+  await run(`slide("Dragon’s fader", 12)`)
+  await until("a howl at E4", async () => {
+    const { peak, hertz } = await listen()
+    return peak > 0.15 && Math.abs(hertz - 329.6) < 4
+  })
+
+  for (const role of ["Narrator", "Queen", "Knight", "Wizard", "Tree"]) await run(`slide("${role}’s fader", 12)`)
+  let loudMoments = 0
+  await until("six howls to press on the cap", async () => (await listen()).peak > 0.45 && ++loudMoments > 15)
+
+  await run(`slide("Your volume", 0)`)
+  await until("silence", async () => (await listen()).peak < 1e-4)
+  await run(`slide("Your volume", 100)`)
+  await until("the sound to come back", async () => (await listen()).peak > 0.1)
+  assert.equal(await run("taps.length"), 1, "only the synthesizer is connected to the speakers")
+} finally {
+  chromium.kill()
+  await once(chromium, "exit")
+  server.close()
+  rmSync(profile, { recursive: true, force: true, maxRetries: 10 })
+}
