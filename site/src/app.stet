@@ -5,6 +5,7 @@ import ./booth
 import ./stage/stage
 import ./views/channels
 import ./views/filters
+import ./views/prompt
 
 const config = site.Config { base: "./" }
 
@@ -22,7 +23,7 @@ view Page() {
         "Raise the curtain"
       </button>
     </header>
-    <div class="house"><stage.Stage/></div>
+    <div class="house"><stage.Stage/><prompt.PromptBook/></div>
     <div class="desk"><channels.Channels/><filters.Filters/></div>
   </main>
 }

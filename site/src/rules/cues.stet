@@ -1,15 +1,22 @@
 // What the desk tells its operator: who's on, and how near each microphone is to ringing.
 import ../play/cast { Actor }
-import ../play/lines { Line }
+import ../play/lines { Line, Word }
 import ./desk { Channel, Desk, Fader, FilterId, fader_bottom }
 import ./feedback
+import ./hearing { Reception }
 import ./levels { decibel }
 import ./notes { Note }
+import ./review { Count }
 import ./show { Show }
 
-// The scripted lines that haven't finished yet, starting with the one that's being said.
-pub fn lines_to_come(now: Show) -> List<Line> {
-  now.script.lines.filter(line => not line.is_gossip and line.end > now.tick)
+// The next few scripted lines that haven't finished, starting with any that's being said.
+pub fn lines_to_come(now: Show, most: Size) -> List<Line> {
+  var found = List<Line>()
+  for line in now.script.lines {
+    if found.size < most and not line.is_gossip and line.end > now.tick { found.push(line) }
+  }
+
+  found
 }
 
 pub table Duty | label: Str {
@@ -80,4 +87,31 @@ fn worst_gain_without(now: Show, board: Desk, id: FilterId) -> Int? {
   without.filters[Int(id)].is_on = false
   covered = Actor.all.filter(actor => board.filter(id).cut_at(now.note_of(actor)) > 0)
   covered.filter_map(actor => now.loop_gain(without, actor)).max()
+}
+
+pub type Fate = unsaid | sounding | heard | lost
+
+pub fn fate_of(word: Word, tick: Int) -> Fate {
+  if tick < word.start { return :unsaid }
+  if tick < word.end { return :sounding }
+  if word.reception.is_heard() { :heard } else { :lost }
+}
+
+// How the scripted words that are finished have fared.
+pub fn count_so_far(now: Show) -> Count {
+  var count = Count { heard: 0, total: 0 }
+  for line in now.script.lines {
+    if line.is_gossip { continue }
+    count.heard += line.words.count(word => fate_of(word, now.tick) == :heard)
+    count.total += line.words.count(word => word.end <= now.tick)
+  }
+
+  count
+}
+
+// How the latest word of the line that's being said is coming across.
+pub fn latest_reception(now: Show) -> Reception? {
+  line = try now.script.lines.first_where(it => not it.is_gossip and it.is_under_way(now.tick))
+  word = try line.words.last_where(it => it.start < now.tick)
+  word.reception
 }

@@ -17,10 +17,10 @@ pub const overload_level = 62 * decibel
 const unaided_loss = 28 * decibel
 
 // The levels are those with the fader at 0 dB.
-pub table Delivery | level: Level {
-  whisper          | 380
-  speech           | 490
-  shout            | 670
+pub table Delivery | level: Level | manner: Str {
+  whisper          | 380          | "whispering"
+  speech           | 490          | ""
+  shout            | 670          | "shouting"
 }
 
 // One voice as it reaches the audience, with any distortion that it causes.

@@ -1,0 +1,78 @@
+// The prompt book, which follows the script and shows how it's coming across.
+import ../booth
+import ../play/lines { Line }
+import ../play/story { Setting }
+import ../rules/cues
+
+const lines_shown = 4
+
+pub view PromptBook() {
+  live setting = booth.performance.script.setting_at(booth.performance.tick)
+  live coming = cues.lines_to_come(booth.performance, lines_shown)
+  live count = cues.count_so_far(booth.performance)
+  live percent_done = booth.performance.tick * 100 / booth.performance.script.length
+
+  <section class="panel prompt" aria-label="Prompt book">
+    <header>
+      <h2>"{Int(@setting) + 1}/{Setting.all.size} {@setting.title}"</h2>
+      <p class="count">"{@count.heard} of {@count.total} heard"</p>
+    </header>
+    <div class="progress"><div style.width="{@percent_done}%"></div></div>
+    <ol>
+      for line in @coming key line.start { <Cue line={line}/> }
+    </ol>
+    <Clarity/>
+  </section>
+}
+
+view Cue(line: Line) {
+  live has_begun = line.start <= booth.performance.tick
+
+  <li class="cue actor-{line.actor.name}" class.begun={@has_begun}>
+    <p class="who">
+      <b>"{Int(line.actor) + 1} {line.actor.role}"</b>
+      if @has_begun and line.delivery != line.direction {
+        <em class="surprise">
+          if line.delivery == :speech {
+            "just talking instead!"
+          } else {
+            "{line.delivery.manner} instead!"
+          }
+        </em>
+      } else if line.direction != :speech {
+        <em class="direction-{line.direction.name}">{line.direction.manner}</em>
+      }
+    </p>
+    <p class="words">
+      for word in line.words key word.start {
+        <span class={cues.fate_of(word, booth.performance.tick).name}>{word.text}</span>
+        " "
+      }
+    </p>
+  </li>
+}
+
+// The meter runs from 6 dB below the other sounds to 24 dB above them, so 6 dB above is at 40%.
+view Clarity() {
+  live reception = cues.latest_reception(booth.performance)
+  live lead = @reception?.lead() else -6.0
+  live is_heard = @reception?.is_heard() else false
+
+  <div class="clarity" class.clear={@is_heard}>
+    <p class="verdict">
+      if @reception is some(it) {
+        <b>
+          if @is_heard { "Heard" } else { "Lost: {it.cause().label}" }
+        </b>
+        <span>
+          " {@lead.abs().to_fixed(0)} dB {if @lead < 0.0 { "below" } else { "above" }} the rest"
+        </span>
+      } else {
+        <span>"Words need 6 dB over the other sounds"</span>
+      }
+    </p>
+    <div class="gauge">
+      <div style.width="{((@lead + 6.0) / 0.3).clamp(0.0, 100.0).round()}%"></div>
+    </div>
+  </div>
+}

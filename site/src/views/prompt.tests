@@ -1,0 +1,39 @@
+import test_tabs { BrowserTab, becomes_true, css, open_tab, wait }
+
+with test_tabs
+
+// In play 7 the Narrator speaks from 4.2 to 7.4 seconds, and the Queen from 9.3 to 12.6.
+fn started() -> BrowserTab {
+  tab = open_tab("/?play=7")
+  tab.set_frame_rate(10)
+  tab.click("Raise the curtain")
+  tab
+}
+
+test "the prompt book lists the coming lines with their directions, and leaves out the gossip" {
+  tab = started()
+  expect tab.texts(css(".cue .who b")) == ["1 Narrator", "2 Queen", "3 Knight", "2 Queen"]
+  expect tab.texts(css(".cue:last-child em")) == ["whispering"] and tab.count(css(".cue em")) == 1
+  wait(8s)
+  expect tab.texts(css(".cue .words"))[0] == "I do not wish to fuss, but where is my teapot?"
+}
+
+test "the meter gives the voice's level above the rest, and the count follows the words" {
+  tab = started()
+  expect tab.texts(css(".count")) == ["0 of 0 heard"]
+  wait(5s)
+
+  // Speech is 49 dB with the fader at 0, and the hall is 36 dB.
+  expect tab.texts(css(".verdict b")) == ["Heard"]
+  expect tab.texts(css(".verdict span")) == ["13 dB above the rest"]
+
+  wait(3s)
+  tab.type("Queen’s fader", "-9")
+  wait(2s)
+  expect tab.texts(css(".verdict b")) == ["Lost: too quiet"]
+  expect tab.texts(css(".verdict span")) == ["4 dB above the rest"]
+  expect tab.texts(css(".cue .lost"))[..2] == ["I", "do"] and tab.count(css(".cue .heard")) == 0
+
+  wait(3s)
+  expect tab.texts(css(".count")) == ["8 of 19 heard"]
+}
