@@ -13,3 +13,9 @@ text { text-anchor: middle; font-weight: 700 }
 .channel-number text { fill: var(--actor); font-size: 20px }
 .channel-number.open circle { fill: var(--actor) }
 .channel-number.open text { fill: #15121f }
+
+.waves circle { fill: #ff616122; stroke: var(--bad); stroke-width: 4; opacity: 0.75 }
+.loop path { stroke: #ffe08a; stroke-width: 3; stroke-dasharray: 2 10; stroke-linecap: round }
+.loop.risk-ringing path { stroke: #ff3b3b; stroke-width: 6 }
+.loop rect { fill: var(--bad) }
+.loop text { fill: var(--night); font-size: 20px }

@@ -4,10 +4,14 @@ import ../booth
 import ../play/blocking { mark_of }
 import ../play/cast { Actor }
 import ../play/lines { syllable_ticks }
+import ../rules/cues
+import ../rules/feedback { resting_ring }
 import ../rules/floor { Spot, loudspeakers, stage_width, wing_width }
 import ../rules/hearing { Delivery }
+import ../rules/notes
 import ../rules/show { is_howl }
 import ./costumes
+import ./overlays
 import ./scenery
 
 const picture_width = stage_width + 2 * wing_width
@@ -48,8 +52,18 @@ pub view Stage() {
       for actor in @back_to_front { <Player actor={actor}/> }
       <Loudspeaker spot={loudspeakers[0]}/>
       <Loudspeaker spot={loudspeakers[2]}/>
+      for actor in Actor.all { <Loop actor={actor}/> }
       <scenery.Audience is_wincing={booth.performance.rings.any(is_howl)}/>
     </svg>
+    for actor in Actor.all {
+      spot = spot_of(actor)
+      <overlays.Bubble
+        actor={actor}
+        across={F64(spot.x + wing_width) * 100.0 / F64(picture_width)}
+        down={(picture_y(spot) - 178.0) * 100.0 / F64(picture_height)}
+      />
+    }
+    <overlays.Captions/>
   </div>
 }
 
@@ -60,6 +74,37 @@ view Loudspeaker(spot: Spot) {
     <circle cy="-71" r="16"/>
     <circle cy="-103" r="7"/>
   </g>
+}
+
+// The path from a loudspeaker back to a microphone, which shows while it's in danger of ringing.
+// Waves spread from the loudspeaker as the ring builds.
+view Loop(actor: Actor) {
+  live spot = spot_of(actor)
+  live speaker = @spot.nearest_loudspeaker()
+  live risk = cues.risk_of(booth.performance.loop_gain(booth.board, actor))
+  live swell = F64(booth.performance.ring_of(actor) - resting_ring) * 0.3
+  live meters = F64(booth.performance.loop_length(actor)) / 100.0
+
+  (cone_y, mic_y) = (picture_y(@speaker) - 71.0, picture_y(@spot) - 84.0)
+
+  if @swell > 0.0 {
+    <g class="waves" transform="translate({@speaker.x} {cone_y})">
+      for i, share in [0.4, 0.7, 1.0] key i { <circle r={20.0 + @swell * share}/> }
+    </g>
+  }
+  if @risk is :close | :ringing {
+    <g class="loop risk-{@risk.name}" data-actor={actor.name}>
+      <path d="M{@speaker.x} {cone_y}L{@spot.x + 16} {mic_y}"/>
+      if @risk == :ringing {
+        <g transform="translate({(@speaker.x + @spot.x) / 2} {(cone_y + mic_y) / 2.0 + 52.0})">
+          <rect x="-68" y="-17" width="136" height="32" rx="16"/>
+          <text y="6">
+            "{@meters.to_fixed(1)} m · {notes.name(booth.performance.note_of(actor))}"
+          </text>
+        </g>
+      }
+    </g>
+  }
 }
 
 table widest_mouth(delivery: Delivery) -> F64 {

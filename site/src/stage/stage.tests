@@ -15,3 +15,34 @@ test "the cast change places when the scene changes" {
   expect tab.count(css(".offstage.actor-tree")) == 0
     and tab.count(css(".offstage.actor-queen")) == 1
 }
+
+test "a ringing loop is drawn with its length and note, and its waves die away once it's cut" {
+  tab = open_tab("/?play=7")
+  tab.set_frame_rate(4)
+  tab.click("Raise the curtain")
+  wait(22s)
+  expect tab.count(css(".loop text")) == 0 and tab.count(css(".waves")) == 0
+
+  // The Narrator has wandered to 99 cm from a loudspeaker, where four waves make 1386 Hz.
+  wait(5s)
+  expect tab.texts(css(".loop text")) == ["1.0 m · F6"]
+  expect tab.count(css(".waves")) == 1 and tab.count(css(".wincing")) == 1
+  expect tab.has_text(css(".advice"), "The Narrator is ringing at F6! Press pin 1")
+
+  tab.type("Filter Z’s note", "29")
+  wait(1s)
+  expect tab.count(css(".loop text")) == 0 and tab.count(css(".wincing")) == 0
+}
+
+test "gossip shows in a bubble, which goes gray when its microphone is muted" {
+  tab = open_tab("/?play=7")
+  tab.set_frame_rate(4)
+  tab.click("Raise the curtain")
+  wait(1s)
+  expect tab.texts(css(".caption")) == ["[Miss Pym plays the scene change]"]
+  wait(12.5s)
+  expect tab.texts(css(".bubble.gossip:not(.private)")) == ["That’s not apple juice in his flask."]
+  expect tab.has_text(css(".advice"), "We can all hear the Dragon gossiping. Mute 5!")
+  tab.click("Dragon’s microphone")
+  expect tab.count(css(".bubble.gossip.private")) == 1
+}

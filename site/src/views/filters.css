@@ -11,7 +11,7 @@
 .danger-zone { position: absolute; inset: 0; border-bottom: 1px solid var(--bad); border-radius: 7px 7px 0 0; background: #ff61611f }
 .cut { fill: #4fe0d640; stroke: var(--filter); stroke-width: 1.5; vector-effect: non-scaling-stroke }
 
-.pin { position: absolute; bottom: 0; width: 3px; translate: -50%; background: var(--actor); transition: left 0.1s, height 0.1s }
+.pin { position: absolute; bottom: 0; width: 3px; margin-left: -1.5px; background: var(--actor); transition: left 0.1s, height 0.1s }
 .pin b { position: absolute; top: 0; left: 50%; z-index: 1; width: 19px; translate: -50% -50%; border-radius: 50%; background: var(--actor); box-shadow: 0 0 0 1.5px var(--well); color: var(--night); font-size: 0.76rem; line-height: 19px; text-align: center }
 .pin.risk-ringing b { box-shadow: 0 0 0 3px var(--bad), 0 0 16px 6px var(--bad) }
 

@@ -105,7 +105,7 @@ view Pin(actor: Actor) {
       style.left="{percent_across(@note)}%"
       style.height="{percent_up(tenths)}%"
     >
-      <b style.margin-top="{@rank * 17}px">"{Int(actor) + 1}"</b>
+      <b style.margin-left="{@rank * -15}px">"{Int(actor) + 1}"</b>
     </div>
   }
 }

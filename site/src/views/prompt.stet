@@ -4,7 +4,7 @@ import ../play/lines { Line }
 import ../play/story { Setting }
 import ../rules/cues
 
-const lines_shown = 4
+const lines_shown = 6
 
 pub view PromptBook() {
   live setting = booth.performance.script.setting_at(booth.performance.tick)

@@ -12,8 +12,9 @@ fn started() -> BrowserTab {
 
 test "the prompt book lists the coming lines with their directions, and leaves out the gossip" {
   tab = started()
-  expect tab.texts(css(".cue .who b")) == ["1 Narrator", "2 Queen", "3 Knight", "2 Queen"]
-  expect tab.texts(css(".cue:last-child em")) == ["whispering"] and tab.count(css(".cue em")) == 1
+  expect tab.texts(css(".cue .who b"))
+    == ["1 Narrator", "2 Queen", "3 Knight", "2 Queen", "3 Knight", "1 Narrator"]
+  expect tab.texts(css(".cue:nth-child(4) em")) == ["whispering"] and tab.count(css(".cue em")) == 1
   wait(8s)
   expect tab.texts(css(".cue .words"))[0] == "I do not wish to fuss, but where is my teapot?"
 }

@@ -1,0 +1,55 @@
+// What the stage manager says during the dress rehearsal, which is the most pressing thing to do.
+import ../play/cast { Actor }
+import ../play/lines { Line }
+import ./cues
+import ./desk { Desk }
+import ./feedback
+import ./hearing { Hall }
+import ./notes { Note }
+import ./show { Show }
+
+pub type Advice =
+  | stop_ring(actor: Actor, note: Note)
+  | mute_gossip(Actor)
+  | unmute(Actor)
+  | push_up(Actor)
+  | pull_down(Actor)
+  | mute_idler(Actor)
+
+pub fn most_pressing(now: Show, board: Desk) -> Advice? {
+  line = try cues.lines_to_come(now, 1).first()
+  open = Actor.all.filter(actor => board.channel(actor).is_open())
+  if open.first_where(actor => feedback.exceeds_one(now.loop_gain(board, actor))) is some(actor) {
+    return :stop_ring(actor, now.note_of(actor))
+  }
+
+  if open.first_where(actor => cues.duty_of(now, actor) == :gossiping) is some(actor) {
+    return :mute_gossip(actor)
+  }
+
+  if for_line(board, line) is some(advice) { return advice }
+  :mute_idler(try open.first_where(actor => cues.duty_of(now, actor) == :offstage))
+}
+
+// What stops a line from getting across even in a quiet hall.
+fn for_line(board: Desk, line: Line) -> Advice? {
+  channel = board.channel(line.actor)
+  if channel.is_muted { return :unmute(line.actor) }
+  var alone = Hall {}
+  alone.voices[Int(line.actor)] = hearing.voice_through(channel, line.direction)
+  reception = alone.reception_of(line.actor)
+  if reception.is_heard() { return none }
+  if reception.cause() == :distortion { :pull_down(line.actor) } else { :push_up(line.actor) }
+}
+
+pub fn Advice.sentence(self) -> Text {
+  match self {
+    :stop_ring(actor, note) => "The {actor.role} is ringing at {notes.name(note)}! Press pin {Int(actor) + 1} on the filter chart, or ease that fader down."
+    :mute_gossip(actor) => "We can all hear the {actor.role} gossiping. Mute {Int(actor) + 1}!"
+    :unmute(actor) => "This line is the {actor.role}’s, and that microphone is muted."
+    :push_up(actor) => "They won’t hear the {actor.role}. Push the fader up. A whisper needs +5."
+    :pull_down(actor) => "The {actor.role}’s shout will distort. Pull the fader down to −3."
+    :mute_idler(actor) =>
+      "The {actor.role} is offstage. Mute {Int(actor) + 1} to give everyone more margin."
+  }
+}
