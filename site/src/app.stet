@@ -5,6 +5,7 @@ import ./booth
 import ./stage/stage
 import ./views/channels
 import ./views/filters
+import ./views/paper
 import ./views/prompt
 
 const config = site.Config { base: "./" }
@@ -23,8 +24,14 @@ view Page() {
         "Raise the curtain"
       </button>
     </header>
-    <div class="house"><stage.Stage/><prompt.PromptBook/></div>
-    <div class="desk"><channels.Channels/><filters.Filters/></div>
+    if booth.phase is :reviewed(written) {
+      <paper.Paper written={written}>
+        <button on.click={booth.set_up(booth.play_number, booth.night)}>"Try it again"</button>
+      </paper.Paper>
+    } else {
+      <div class="house"><stage.Stage/><prompt.PromptBook/></div>
+      <div class="desk"><channels.Channels/><filters.Filters/></div>
+    }
   </main>
 }
 

@@ -6,6 +6,7 @@ import ./play/playwright
 import ./play/script { Night }
 import ./rules/desk { Desk, Filter, FilterId, fader_bottom, fader_top }
 import ./rules/notes { highest_note }
+import ./rules/review { Review }
 import ./rules/show { Show }
 
 const tick_ms = 1000.0 / F64(ticks_per_second)
@@ -15,7 +16,7 @@ const longest_frame_ms = 250.0
 
 const last_play_number = 99_999
 
-pub type Phase = lobby | playing | paused | over
+pub type Phase = lobby | playing | paused | reviewed(Review)
 
 pub var phase = Phase.lobby
 pub var play_number = requested_play() else random_play()
@@ -37,6 +38,15 @@ pub fn raise_curtain() {
   if @phase == :lobby { @phase = :playing }
 }
 
+// Goes back to before the curtain, with the desk as the last person left it: everything on.
+pub fn set_up(number: Int, chosen: Night) {
+  @phase = :lobby
+  @play_number = number
+  @night = chosen
+  @board = Desk {}
+  @performance = Show(playwright.write(number, chosen))
+}
+
 task perform {
   run while @phase == :playing
 
@@ -51,7 +61,7 @@ task perform {
     }
   }
 
-  @phase = :over
+  @phase = :reviewed(Review(@performance))
 }
 
 pub fn set_fader(actor: Actor, gain: Int) {

@@ -11,6 +11,7 @@ pub var volume_percent = 70
 pub var is_unavailable = false
 
 var context: AudioContext? = none
+var clapping = 0.0
 
 // A browser allows sound only after a click or a key press, so call this from one.
 pub fn wake() {
@@ -31,8 +32,24 @@ pub fn set_volume(percent: Int) { @volume_percent = percent.clamp(0, 100) }
 fn current_mix() -> Mix {
   // Squaring makes the slider feel even to the ear.
   volume = (F64(@volume_percent) / 100.0).powi(2)
-  if booth.phase != :playing { return Mix {} }
-  mix.of_show(booth.performance, booth.board, volume)
+  match booth.phase {
+    :playing => mix.of_show(booth.performance, booth.board, volume)
+    :reviewed(written) if @clapping > 0.0 => Mix {
+      applause: F64(written.stars() + 1) / 6.0,
+      volume: volume * min(@clapping, 1.0),
+    }
+    else => Mix {}
+  }
+}
+
+// The audience claps for four seconds, and fades over the last two.
+task applaud {
+  run while booth.phase is :reviewed(_)
+
+  for step in reverse 0..=40 {
+    @clapping = F64(step) / 20.0
+    await sleep(100ms)
+  }
 }
 
 task feed {

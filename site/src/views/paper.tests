@@ -1,0 +1,71 @@
+import test_tabs { BrowserTab, becomes_true, css, open_tab, role, wait }
+import ../play/playwright
+import ../rules/desk { Desk }
+import ../rules/show { Show }
+
+with test_tabs
+
+fn started() -> BrowserTab {
+  tab = open_tab("/?play=7")
+  tab.set_frame_rate(4)
+  tab.click("Raise the curtain")
+  tab
+}
+
+fn finish(tab: BrowserTab) {
+  wait(2m)
+  expect becomes_true(20s, () => tab.is_visible("The School Bugle"))
+}
+
+test "the paper blanks just the lines that were lost" {
+  set_time_limit(120s)
+  tab = started()
+
+  // Only the Queen is on, at a level that carries speech but neither a whisper nor any feedback.
+  for other in ["Narrator", "Knight", "Wizard", "Dragon", "Tree"] {
+    tab.click("{other}’s microphone")
+  }
+
+  tab.type("Queen’s fader", "-4")
+  finish(tab)
+
+  var expected = List<Text>(), heard = 0, queens = 0
+  for line in playwright.write(7, :rehearsal).lines {
+    if line.is_gossip { continue }
+    is_heard = line.actor == :queen and line.delivery != :whisper
+    if line.actor == :queen { queens += line.words.size }
+    if is_heard { heard += line.words.size }
+    for word in line.words {
+      expected.push(if is_heard { word.text } else { "" })
+    }
+  }
+
+  expect tab.texts(css(".line:not(.gossip) .word")) == expected
+  expect tab.count(css(".line:not(.gossip) .blank")) == expected.size - heard
+  expect tab.texts(css(".figures dt"))[0] == "{heard} of {expected.size} words heard"
+  expect tab.texts(css(".figures dd"))[0] == "{heard * 100 / expected.size}%"
+  expect tab.texts(css(".parts .actor-queen")) == ["Queen {heard} of {queens}"]
+  expect tab.texts(css(".legend li"))
+    == ["{expected.size - heard} too quiet", "0 under gossip", "0 under feedback", "0 distorted"]
+  expect not tab.has_text(css(".script"), "thief")
+  expect tab.is_visible("The Enormous Teapot of Snoring")
+    and tab.is_visible(role(:img, "1 of 5 stars"))
+}
+
+test "a desk that nobody touches howls, and broadcasts the gossip" {
+  set_time_limit(120s)
+  tab = started()
+  finish(tab)
+
+  var untouched = Show(playwright.write(7, :rehearsal))
+  while not untouched.is_over() { untouched.advance(Desk {}) }
+  overheard = tab.count(css(".gossip .word:not(.blank)"))
+  expect overheard >= 6 and untouched.howl_ticks > 500
+  expect tab.texts(css(".figures dd"))[1..]
+    == ["{(F64(untouched.howl_ticks) / 50.0).to_fixed(1)} s", "{overheard}"]
+  expect tab.texts(css(".gossip .said"))[0] == "(overheard) That’s not apple juice in"
+  expect tab.has_text(css(".remarks"), "A scandal costs a star.")
+
+  tab.click("Try it again")
+  expect tab.is_visible("Raise the curtain") and not tab.is_visible("The School Bugle")
+}
