@@ -1,5 +1,5 @@
 main { display: flex; flex-direction: column; gap: 10px; max-width: 1500px; min-height: 100dvh; margin: auto; padding: 8px 14px 14px; background: none }
-.top { display: flex; align-items: center; gap: 8px }
+.top { min-height: 34px; display: flex; align-items: center; gap: 8px }
 h1 { margin-inline-end: auto; color: var(--gold); font-size: 1.35rem }
 .volume { display: flex; align-items: center; gap: 6px; margin-inline-end: 8px; color: var(--dim) }
 .volume input { width: clamp(56px, 10vw, 110px) }

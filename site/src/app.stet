@@ -5,6 +5,7 @@ import ./booth
 import ./stage/stage
 import ./views/channels
 import ./views/filters
+import ./views/front_of_house
 import ./views/paper
 import ./views/prompt
 
@@ -15,21 +16,17 @@ view Page() {
     <header class="top">
       <h1>"Sound for the School Play"</h1>
       <Volume/>
-      <button
-        on.click={
-          output.wake()
-          booth.raise_curtain()
-        }
-      >
-        "Raise the curtain"
-      </button>
+      if booth.phase == :playing {
+        <button on.click={booth.pause()}><Icon name={icons.pause}/>"Pause"</button>
+      }
     </header>
     if booth.phase is :reviewed(written) {
-      <paper.Paper written={written}>
-        <button on.click={booth.set_up(booth.play_number, booth.night)}>"Try it again"</button>
-      </paper.Paper>
+      <paper.Paper written={written}><front_of_house.Encore/></paper.Paper>
     } else {
-      <div class="house"><stage.Stage/><prompt.PromptBook/></div>
+      <div class="house">
+        <stage.Stage><front_of_house.Notice/></stage.Stage>
+        if booth.phase == :lobby { <front_of_house.Playbill/> } else { <prompt.PromptBook/> }
+      </div>
       <div class="desk"><channels.Channels/><filters.Filters/></div>
     }
   </main>

@@ -4,6 +4,7 @@ import ./play/cast { Actor }
 import ./play/lines { ticks_per_second }
 import ./play/playwright
 import ./play/script { Night }
+import ./records
 import ./rules/desk { Desk, Filter, FilterId, fader_bottom, fader_top }
 import ./rules/notes { highest_note }
 import ./rules/review { Review }
@@ -34,17 +35,38 @@ fn requested_play() -> Int? {
 
 fn random_play() -> Int { 1 + Random.below(last_play_number) }
 
-pub fn raise_curtain() {
-  if @phase == :lobby { @phase = :playing }
+pub fn another_play() -> Int {
+  (@play_number + Random.below(last_play_number - 1)) % last_play_number + 1
+}
+
+// Raises the curtain, or ends a pause.
+pub fn carry_on() {
+  if @phase is :lobby | :paused { @phase = :playing }
+}
+
+pub fn pause() {
+  if @phase == :playing { @phase = :paused }
+}
+
+// Nobody can mix a show that they can't see.
+task pause_when_hidden {
+  loop {
+    await Window.wait_for(["visibilitychange"])
+    if not Window.is_visible() { pause() }
+  }
 }
 
 // Goes back to before the curtain, with the desk as the last person left it: everything on.
 pub fn set_up(number: Int, chosen: Night) {
   @phase = :lobby
   @play_number = number
-  @night = chosen
   @board = Desk {}
-  @performance = Show(playwright.write(number, chosen))
+  choose_night(chosen)
+}
+
+pub fn choose_night(chosen: Night) {
+  @night = chosen
+  @performance = Show(playwright.write(@play_number, chosen))
 }
 
 task perform {
@@ -61,7 +83,13 @@ task perform {
     }
   }
 
-  @phase = :reviewed(Review(@performance))
+  written = Review(@performance)
+  records.enter(@night, records.Best {
+    stars: written.stars(),
+    percent: written.dialogue().percent(),
+  })
+
+  @phase = :reviewed(written)
 }
 
 pub fn set_fader(actor: Actor, gain: Int) {

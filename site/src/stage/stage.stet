@@ -28,7 +28,8 @@ fn spot_of(actor: Actor) -> Spot {
   booth.performance.script.spot_of(actor, booth.performance.tick)
 }
 
-pub view Stage() {
+// `children` are laid over the picture.
+pub view Stage(children: view()) {
   live setting = booth.performance.script.setting_at(booth.performance.tick)
   live back_to_front = Actor.all.sorted_by(actor => spot_of(actor).y)
 
@@ -64,6 +65,7 @@ pub view Stage() {
       />
     }
     <overlays.Captions/>
+    children()
   </div>
 }
 

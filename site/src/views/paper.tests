@@ -50,9 +50,12 @@ test "the paper blanks just the lines that were lost" {
   expect not tab.has_text(css(".script"), "thief")
   expect tab.is_visible("The Enormous Teapot of Snoring")
     and tab.is_visible(role(:img, "1 of 5 stars"))
+
+  tab.click("Try it again")
+  expect tab.is_checked("Dress rehearsal") and tab.value("Queen’s fader") == "0"
 }
 
-test "a desk that nobody touches howls, and broadcasts the gossip" {
+test "a desk that nobody touches howls, broadcasts the gossip, and goes on the record" {
   set_time_limit(120s)
   tab = started()
   finish(tab)
@@ -66,6 +69,10 @@ test "a desk that nobody touches howls, and broadcasts the gossip" {
   expect tab.texts(css(".gossip .said"))[0] == "(overheard) That’s not apple juice in"
   expect tab.has_text(css(".remarks"), "A scandal costs a star.")
 
-  tab.click("Try it again")
-  expect tab.is_visible("Raise the curtain") and not tab.is_visible("The School Bugle")
+  percent = tab.texts(css(".figures dd"))[0]
+  expect tab.attribute(css(".permalink"), "href") == "?play=7"
+  tab.click("On to opening night")
+  expect tab.is_checked("Opening night") and tab.is_visible("The Enormous Teapot of Snoring")
+  tab.reload()
+  expect tab.texts(css(".best small")) == ["Best {percent}"]
 }

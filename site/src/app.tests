@@ -1,0 +1,68 @@
+import test_tabs { BrowserTab, css, open_blank_tab, open_tab, wait }
+
+with test_tabs
+
+fn started() -> BrowserTab {
+  tab = open_tab("/?play=7")
+  tab.set_frame_rate(4)
+  tab.click("Raise the curtain")
+  tab
+}
+
+test "a pause holds the show while the desk still works" {
+  tab = started()
+  wait(8s)
+  tab.click("Pause")
+  wait(20s)
+  tab.click("Queen’s microphone")
+  expect tab.texts(css(".count")) == ["8 of 8 heard"]
+  tab.click("Carry on")
+  wait(5s)
+  expect tab.texts(css(".count")) == ["8 of 19 heard"]
+}
+
+test "hiding the tab pauses the show" {
+  tab = started()
+  wait(8s)
+  tab.hide()
+  wait(1m)
+  tab.show()
+  wait(5s)
+  expect tab.is_visible("Carry on") and tab.texts(css(".count")) == ["8 of 8 heard"]
+}
+
+test "an abandoned show starts again from the top, and isn't recorded" {
+  tab = started()
+  tab.type("Filter Z’s note", "12")
+  wait(8s)
+  tab.click("Pause")
+  tab.click("Abandon this show")
+  expect tab.count(css(".best")) == 0 and tab.attribute("Filter Z", "aria-pressed") == "false"
+  tab.click("Raise the curtain")
+  expect tab.texts(css(".count")) == ["0 of 0 heard"]
+}
+
+test "a later night keeps the script and the desk, and the stage manager stays quiet" {
+  tab = open_tab("/?play=7")
+  tab.type("Tree’s fader", "12")
+  tab.click("Closing night")
+  expect tab.is_visible("The Enormous Teapot of Snoring") and tab.value("Tree’s fader") == "12"
+  tab.click("Raise the curtain")
+  wait(1s)
+  expect tab.texts(css(".actor-tree .margin")) == ["B4 rings"]
+    and tab.count(css(".advice span")) == 0
+}
+
+test "New script changes the play, and an address that makes no sense still gets one" {
+  tab = open_tab(each("/?play=7", "/?play=-3", "/?play=soup", "/?play=99999999999999999999"))
+  before = tab.texts(css(".title"))
+  tab.click("New script")
+  expect tab.texts(css(".title")) != before and before.size == 1
+}
+
+test "records that can't be read are ignored" {
+  tab = open_blank_tab()
+  tab.store(:local, "records", `{"best":{"opening":{"stars":9,"percent":1}}}`)
+  tab.visit("/")
+  expect tab.count(css(".best")) == 0 and tab.is_visible("Raise the curtain")
+}

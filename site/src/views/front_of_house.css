@@ -1,0 +1,19 @@
+.playbill { justify-content: space-between; gap: 5px }
+.playbill > header { align-items: center }
+.title { color: var(--gold); font: italic 700 1.45rem/1.1 var(--font-heading); text-align: center; text-wrap: balance }
+fieldset { display: grid; gap: 4px; margin: 0; padding: 0; border: 0 }
+label { display: flex; align-items: center; gap: 9px; margin: 0; padding: 5px 10px; border: 1px solid transparent; border-radius: 8px; background: var(--well); cursor: pointer }
+label:has(:checked) { border-color: var(--gold) }
+.night, .best { display: grid; line-height: 1.25 }
+.best { margin-inline-start: auto; text-align: end; white-space: nowrap }
+small, .fine-print { color: var(--dim); font-size: 0.76rem; font-weight: 400 }
+.start { min-height: 42px; font-size: 1.05rem; font-weight: 700 }
+.fine-print { text-align: center }
+
+.notice { position: absolute; inset: 11% 0 auto; z-index: 3; width: fit-content; max-width: 90%; margin: auto; padding: 0.6em 1.2em; border: 1px solid var(--gold); border-radius: 10px; background: #0e0c15ec; color: #fff; font-size: max(1.8cqw, 11px); line-height: 1.3; text-align: center }
+.notice b { color: var(--gold) }
+.premise b { display: block; font: 700 1.5em var(--font-heading) }
+.paused { display: grid; justify-items: center; gap: 8px }
+.permalink { flex-basis: 100%; color: #6b4a0d; font-size: 0.84rem; text-decoration: underline }
+
+@media (max-width: 860px) { .premise { top: 2%; max-width: 96%; padding: 0.2em 0.6em } .premise b { font-size: 1.15em } }

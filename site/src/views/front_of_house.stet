@@ -1,0 +1,85 @@
+// The controls for starting, pausing and repeating a show.
+import icons { Icon }
+import ../audio/output
+import ../booth
+import ../play/script { Night }
+import ../records
+import ./paper { StarRow }
+
+table blurb_of(night: Night) -> Str {
+  :rehearsal => "The stage manager talks you through it."
+  :opening   => "Nerves, a noisy hall, and no help."
+  :closing   => "They’ve all had far too much cake."
+}
+
+pub fn begin() {
+  output.wake()
+  booth.carry_on()
+}
+
+pub view Playbill() {
+  <section class="panel playbill" aria-label="Playbill">
+    <header>
+      <h2>"Class 4 presents"</h2>
+      <button class="ghost small" on.click={booth.set_up(booth.another_play(), booth.night)}>
+        <Icon name={icons.shuffle}/>
+        "New script"
+      </button>
+    </header>
+    <p class="title">{booth.performance.script.title}</p>
+    <fieldset aria-label="Night">
+      for night in Night.all {
+        <label>
+          <input
+            type="radio"
+            name="night"
+            aria-label={night.title}
+            checked={night == booth.night}
+            on.change={booth.choose_night(night)}
+          />
+          <span class="night"><b>{night.title}</b><small>{blurb_of(night)}</small></span>
+          if records.best_of(night) is some(best) {
+            <span class="best">
+              <StarRow stars={best.stars}/><small>"Best {best.percent}%"</small>
+            </span>
+          }
+        </label>
+      }
+    </fieldset>
+    <button class="primary start" autofocus on.click={begin()}>"Raise the curtain"</button>
+    <p class="fine-print">
+      "It lasts two minutes, and it will squeal. Start with your volume low."
+    </p>
+  </section>
+}
+
+// This lies over the stage while nothing is happening on it.
+pub view Notice() {
+  match booth.phase {
+    :lobby => <p class="notice premise">
+      <b>"You’re on sound tonight."</b>
+      " Lift the whispers, tame the shouts, mute the gossip in the wings, and don’t let it howl."
+    </p>
+    :paused => <div class="notice paused">
+      <p><b>"Paused."</b>" The desk still works, so take your time."</p>
+      <div class="row">
+        <button class="primary" autofocus on.click={begin()}>"Carry on"</button>
+        <button on.click={booth.set_up(booth.play_number, booth.night)}>"Abandon this show"</button>
+      </div>
+    </div>
+    else => {}
+  }
+}
+
+pub view Encore() {
+  if Night.all.get(Int(booth.night) + 1) is some(next) {
+    <button class="primary" on.click={booth.set_up(booth.play_number, next)}>
+      "On to {next.title.lower_ascii()}"
+    </button>
+  }
+  <button on.click={booth.set_up(booth.play_number, booth.night)}>"Try it again"</button>
+  <button on.click={booth.set_up(booth.another_play(), booth.night)}>"New script"</button>
+  <a class="permalink" href="?play={booth.play_number}" target="_blank">
+    "A link to this script, for a friend"
+  </a>
+}
