@@ -2,22 +2,38 @@ import icons { Icon }
 import site
 import ./audio/output
 import ./booth
+import ./keys
 import ./stage/stage
 import ./views/channels
 import ./views/filters
 import ./views/front_of_house
+import ./views/help
 import ./views/paper
 import ./views/prompt
 
 const config = site.Config { base: "./" }
 
 view Page() {
-  <main class="dark">
+  var shows_help = false
+
+  fn open_help() {
+    booth.pause()
+    @shows_help = true
+  }
+
+  <main class="dark" on.keydown={keys.press(event)}>
     <header class="top">
       <h1>"Sound for the School Play"</h1>
       <Volume/>
+      <button class="ghost" aria-label="How to play" on.click={open_help()}>
+        <Icon name={icons.circle_help}/>
+        <span class="wide-only">"How to play"</span>
+      </button>
       if booth.phase == :playing {
-        <button on.click={booth.pause()}><Icon name={icons.pause}/>"Pause"</button>
+        <button aria-label="Pause" on.click={booth.pause()}>
+          <Icon name={icons.pause}/>
+          <span class="wide-only">"Pause"</span>
+        </button>
       }
     </header>
     if booth.phase is :reviewed(written) {
@@ -29,6 +45,7 @@ view Page() {
       </div>
       <div class="desk"><channels.Channels/><filters.Filters/></div>
     }
+    if @shows_help { <help.Help on.close={@shows_help = false}/> }
   </main>
 }
 
