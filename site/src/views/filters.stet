@@ -42,32 +42,43 @@ pub view Filters() {
   </section>
 }
 
-view Chart() {
-  // The filter that each pointer is dragging.
-  var held = Map<Int, FilterId>()
+// A filter that a pointer is dragging, with its note and the pointer's place when it was picked up.
+data Grip { id: FilterId, note: Note, x: F64 }
 
-  fn grab(event: PointerEvent) {
-    if event.button != 0 { return }
-    id = cues.filter_for(booth.performance, booth.board, note_under(event))
-    @held[event.id] = id
-    booth.tune_filter(id, note_under(event))
+view Chart() {
+  var grips = Map<Int, Grip>()
+
+  // A pin hears a press before the chart does, and takes it for its own note.
+  fn grab(event: PointerEvent, note: Note) {
+    if event.button != 0 or @grips.has(event.id) { return }
+    id = cues.filter_for(booth.performance, booth.board, note)
+    @grips[event.id] = Grip { id, note, x: event.client_x }
+    booth.tune_filter(id, note)
+  }
+
+  fn drag(event: PointerEvent) {
+    grip = @grips.get(event.id) else return
+    semitones = ((event.client_x - grip.x) / event.width * F64(note_count)).round()
+    booth.tune_filter(grip.id, grip.note + semitones.to_int_clamped(-note_count, note_count))
   }
 
   <div
     class="chart"
     role="img"
     aria-label="The note and loop gain of each open microphone"
-    on.pointerdown={grab(event)}
-    on.pointermove={if @held.get(event.id) is some(id) { booth.tune_filter(id, note_under(event)) }}
-    on.pointerup={_ = @held.swap_remove(event.id)}
-    on.pointercancel={_ = @held.swap_remove(event.id)}
+    on.pointerdown={grab(event, note_under(event))}
+    on.pointermove={drag(event)}
+    on.pointerup={_ = @grips.swap_remove(event.id)}
+    on.pointercancel={_ = @grips.swap_remove(event.id)}
   >
     <div class="plot">
       <div class="danger-zone" style.bottom="{percent_up(0)}%"></div>
       <svg viewBox="0 0 {note_count} 30" preserveAspectRatio="none">
         <polygon class="cut" points={cut_outline()}/>
       </svg>
-      for actor in Actor.all { <Pin actor={actor}/> }
+      for actor in Actor.all {
+        <Pin actor={actor} on.pointerdown={grab(event, booth.performance.note_of(actor))}/>
+      }
     </div>
     <div class="keys">
       for note in 0..=highest_note {
@@ -90,7 +101,7 @@ fn cut_outline() -> Text {
   "{points} {note_count},-1"
 }
 
-view Pin(actor: Actor) {
+view Pin(actor: Actor, ...b) {
   live note = booth.performance.note_of(actor)
   live gain = booth.performance.loop_gain(booth.board, actor)
 
@@ -105,7 +116,7 @@ view Pin(actor: Actor) {
       style.left="{percent_across(@note)}%"
       style.height="{percent_up(tenths)}%"
     >
-      <b style.margin-left="{@rank * -15}px">"{Int(actor) + 1}"</b>
+      <b style.margin-left="{@rank * -15}px" ...>"{Int(actor) + 1}"</b>
     </div>
   }
 }

@@ -79,3 +79,13 @@ test "two fingers move two filters, and an interrupted touch lets go of both" {
   point_at_note(tab, 3)
   expect filter_states(tab) == ["D5", "C6", "off"]
 }
+
+test "pressing a pin cuts its own note, even if it has stepped aside and the hand shakes" {
+  tab = open_tab("/?play=7")
+  tab.resize(390, 900)
+  tab.point_at(css(".pin.actor-tree b"), 9.0, 9.0)
+  tab.pointer_down()
+  tab.point_at(css(".pin.actor-tree b"), 7.0, 10.0)
+  tab.pointer_up()
+  expect filter_states(tab) == ["B4", "off", "off"]
+}
