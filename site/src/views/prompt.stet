@@ -65,7 +65,7 @@ view Clarity() {
           if @is_heard { "Heard" } else { "Lost: {it.cause().label}" }
         </b>
         <span>
-          " {@lead.abs().to_fixed(0)} dB {if @lead < 0.0 { "below" } else { "above" }} the rest"
+          " {@lead.abs().to_fixed(1)} dB {if @lead < 0.0 { "below" } else { "above" }} the rest"
         </span>
       } else {
         <span>"Words need 6 dB over the other sounds"</span>

@@ -24,15 +24,15 @@ test "the meter gives the voice's level above the rest, and the count follows th
   expect tab.texts(css(".count")) == ["0 of 0 heard"]
   wait(5s)
 
-  // Speech is 49 dB with the fader at 0, and the hall is 36 dB.
+  // Speech is 49 dB with the fader at 0. The hall is 36 dB, and six resting rings add 0.2 dB to it.
   expect tab.texts(css(".verdict b")) == ["Heard"]
-  expect tab.texts(css(".verdict span")) == ["13 dB above the rest"]
+  expect tab.texts(css(".verdict span")) == ["12.8 dB above the rest"]
 
   wait(3s)
   tab.type("Queen’s fader", "-9")
   wait(2s)
   expect tab.texts(css(".verdict b")) == ["Lost: too quiet"]
-  expect tab.texts(css(".verdict span")) == ["4 dB above the rest"]
+  expect tab.texts(css(".verdict span")) == ["3.8 dB above the rest"]
   expect tab.texts(css(".cue .lost"))[..2] == ["I", "do"] and tab.count(css(".cue .heard")) == 0
 
   wait(3s)
