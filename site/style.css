@@ -30,3 +30,5 @@ body { background: var(--night) }
 .panel { display: flex; flex-direction: column; gap: 6px; padding: 8px 10px 10px; border: 1px solid var(--edge); border-radius: 12px; background: var(--panel) }
 .panel > header { display: flex; align-items: baseline; justify-content: space-between; gap: 12px; color: var(--dim); font-size: 0.82rem }
 .panel h2 { color: #e9e4f5; font: 700 0.74rem var(--font-sans); letter-spacing: 0.09em; text-transform: uppercase }
+
+@media (max-width: 860px) { .panel { gap: 3px; padding: 5px 6px 6px } }

@@ -6,7 +6,7 @@ h1 { margin-inline-end: auto; color: var(--gold); font-size: 1.35rem }
 .no-sound { color: var(--close); font-size: 0.8rem }
 
 /* The stage's width follows the window's height, so that the desk is always in reach. */
-.house { display: grid; grid-template-columns: minmax(0, min(72%, 116dvh)) minmax(0, 1fr); gap: 10px }
+.house { display: grid; grid-template-columns: minmax(0, min(100% - 335px, 72%, 116dvh)) minmax(0, 1fr); gap: 10px }
 .desk { display: grid; grid-template-columns: minmax(0, 1.05fr) minmax(0, 1fr); gap: 10px; flex: 1; max-height: 460px }
 
 @media (max-width: 860px) {

@@ -66,3 +66,20 @@ test "records that can't be read are ignored" {
   tab.visit("/")
   expect tab.count(css(".best")) == 0 and tab.is_visible("Raise the curtain")
 }
+
+test "the page fits a phone, with the faders and the chart in reach during a show" {
+  tab = open_tab("/?play=7")
+  tab.resize(390, 780)
+  expect not tab.overflows_horizontally(css("html"))
+  tab.click("Raise the curtain")
+  expect not tab.overflows_horizontally(css("html"))
+  chart = tab.bounding_box(css(".chart"))
+  expect chart.y + chart.height <= 780.0
+}
+
+test "nothing that someone does at random breaks the page" {
+  set_time_limit(120s)
+  tab = open_tab("/?play=7")
+  tab.set_frame_rate(4)
+  tab.run_random_steps(60)
+}

@@ -32,10 +32,13 @@
 .switch { display: grid; justify-items: center; gap: 0; padding: 5px 0; border: 2px solid var(--actor); border-radius: 7px; color: var(--actor); line-height: 1.2; cursor: pointer; touch-action: manipulation }
 .switch[aria-pressed="true"] { background: var(--actor); color: var(--night) }
 .switch[aria-pressed="false"] { border-color: var(--edge); background: none }
+.switch b { white-space: nowrap }
 .switch small { color: inherit; font-size: 0.72rem }
 
+@media (max-width: 1180px) { .duty, .margin, .switch b { font-size: 0.72rem } }
 @media (max-width: 640px) {
   .strips { gap: 3px }
-  .strip { padding: 3px 2px }
+  .strip { gap: 2px; padding: 3px 2px }
+  .switch { padding: 2px 0 }
   .duty, .margin, .switch b { font-size: 0.66rem }
 }

@@ -58,6 +58,7 @@ view Strip(actor: Actor) {
     >
       <b><span class="wide-only">"{Int(actor) + 1} "</span>{actor.role}</b>
       <small>
+        <span class="narrow-only">"{Int(actor) + 1} "</span>
         if @channel.is_muted { "Muted" } else { "On" }
       </small>
     </button>

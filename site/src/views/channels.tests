@@ -39,3 +39,17 @@ test "the strips say who's speaking, who's next and who's offstage" {
   wait(5s)
   expect tab.texts(css(".duty"))[..3] == ["Speaking", "Next", "On stage"]
 }
+
+test "a fader's cap stays under the pointer as it's dragged" {
+  tab = open_tab("/?play=7")
+  track = tab.bounding_box("Wizard’s fader")
+  cap = tab.bounding_box(css(".actor-wizard .cap"))
+  tab.point_at("Wizard’s fader", track.width / 2.0, cap.y + cap.height / 2.0 - track.y)
+  tab.pointer_down()
+  expect tab.value("Wizard’s fader") == "0"
+  tab.point_at("Wizard’s fader", track.width / 2.0, 13.0 + (track.height - 26.0) * 0.2)
+  expect tab.texts(css(".actor-wizard .cap")) == ["+6"]
+  tab.point_at("Wizard’s fader", track.width * 2.0, track.height + 30.0)
+  tab.pointer_up()
+  expect tab.texts(css(".cap")) == ["0", "0", "0", "off", "0", "0"]
+}

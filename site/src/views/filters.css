@@ -30,3 +30,6 @@
 .knob { position: absolute; top: 2px; width: 36px; translate: -50%; border-radius: 11px; background: #4a445c; color: #e4dff0; font-size: 0.76rem; font-weight: 700; line-height: 22px; text-align: center }
 .on .knob { background: var(--filter); color: var(--night) }
 .tuner:has(:focus-visible) .knob { outline: 2px solid #fff; outline-offset: 1px }
+
+/* On a phone the chart has to be in reach without scrolling, so the heading gives up its room. */
+@media (max-width: 640px) { .panel > header { display: none } }

@@ -105,7 +105,7 @@ view Pin(actor: Actor, ...b) {
   live note = booth.performance.note_of(actor)
   live gain = booth.performance.loop_gain(booth.board, actor)
 
-  // Pins on the same note step aside, so that none is hidden.
+  // A pin steps aside if an earlier one is on the same note.
   live rank = Actor.all[..Int(actor)].count(
     other => booth.board.channel(other).is_open() and booth.performance.note_of(other) == @note
   )

@@ -12,8 +12,6 @@ small, .fine-print { color: var(--dim); font-size: 0.76rem; font-weight: 400 }
 
 .notice { position: absolute; inset: 11% 0 auto; z-index: 3; width: fit-content; max-width: 90%; margin: auto; padding: 0.6em 1.2em; border: 1px solid var(--gold); border-radius: 10px; background: #0e0c15ec; color: #fff; font-size: max(1.8cqw, 11px); line-height: 1.3; text-align: center }
 .notice b { color: var(--gold) }
-.premise b { display: block; font: 700 1.5em var(--font-heading) }
+.premise { inset: auto 0 1.5%; max-width: 98%; padding: 0.3em 0.9em; font-size: max(1.7cqw, 10px) }
 .paused { display: grid; justify-items: center; gap: 8px }
 .permalink { flex-basis: 100%; color: #6b4a0d; font-size: 0.84rem; text-decoration: underline }
-
-@media (max-width: 860px) { .premise { top: 2%; max-width: 96%; padding: 0.2em 0.6em } .premise b { font-size: 1.15em } }

@@ -47,9 +47,7 @@ pub view Playbill() {
       }
     </fieldset>
     <button class="primary start" autofocus on.click={begin()}>"Raise the curtain"</button>
-    <p class="fine-print">
-      "It lasts two minutes, and it will squeal. Start with your volume low."
-    </p>
+    <p class="fine-print">"It will squeal, so start with your volume low."</p>
   </section>
 }
 

@@ -30,7 +30,8 @@ ol { flex: 1 1 0; min-height: 0; padding: 0; overflow: hidden; list-style: none;
 .gauge::after { content: ""; position: absolute; inset: -3px auto -3px 40%; border-left: 2px solid #fff }
 
 @media (max-width: 860px) {
-  ol { flex-basis: 92px }
-  .cue { margin-bottom: 3px; padding-block: 1px 2px }
+  ol { flex-basis: 88px; mask-image: none }
+  .gauge { height: 5px; margin-top: 1px }
+  .cue { min-height: 42px; margin-bottom: 3px; padding-block: 1px 2px }
   .words, .cue:first-child .words { font-size: 0.92rem }
 }
