@@ -5,7 +5,7 @@ import ../booth
 import ./mix { Mix }
 import ./synth { Synth }
 
-pub var volume_percent = 70
+pub var volume_percent = 85
 
 // This is true if the browser couldn't start the sound. The show can be played by sight.
 pub var is_unavailable = false

@@ -84,3 +84,12 @@ test "with every fader at the top, the sound presses against the cap and stays u
   peak = samples.map(sample => sample.abs()).max() else 0.0
   expect 0.45 < peak < 0.5
 }
+
+test "a full house claps louder than a cold one, but never as loud as a howl" {
+  [cold, full] = [0.17, 1.0].map(applause => decibels_of(heard_for(100, Mix {
+    applause,
+    volume: 1.0,
+  }))) else panic("there are two")
+
+  expect modeled(quiet_hall) < cold and cold + 3.0 < full and full < modeled(550)
+}

@@ -1,4 +1,5 @@
 import test_tabs { BrowserTab, becomes_true, css, open_tab, wait }
+import ../play/playwright
 
 with test_tabs
 
@@ -37,4 +38,20 @@ test "the meter gives the voice's level above the rest, and the count follows th
 
   wait(3s)
   expect tab.texts(css(".count")) == ["8 of 19 heard"]
+}
+
+test "an actor who ignores their direction is flagged only once they've begun" {
+  set_time_limit(120s)
+  line = playwright.write(7, :closing).lines.first_where(it => it.delivery != it.direction)
+    else panic("closing night has surprises")
+  tab = open_tab("/?play=7")
+  tab.set_frame_rate(5)
+  tab.click("Closing night")
+  tab.click("Raise the curtain")
+  wait(20ms * (line.start - 20))
+  expect tab.count(css(".cue:first-child.actor-{line.actor.name}")) == 1
+  expect tab.count(css(".surprise")) == 0
+  wait(1s)
+  expect tab.count(css(".surprise")) == 1
+  expect tab.count(css(".bubble.{line.delivery.name}:not(.gossip)")) == 1
 }

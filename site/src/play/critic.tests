@@ -1,0 +1,27 @@
+import ../rules/review { Printed, PrintedLine }
+
+fn review_with(trees_words: List<Printed>) -> Review {
+  var printed = List<PrintedLine>()
+  for actor in Actor.all {
+    words: List<Printed> = if actor == :tree { trees_words } else { [:word("Hello")] }
+    printed.push(PrintedLine { actor, delivery: :speech, setting: :cave, is_gossip: false, words })
+  }
+
+  Review { title: "Test", night: :opening, lines: printed, howl_ticks: 0 }
+}
+
+test "a flawless show gets only praise" {
+  written = review_with([:word("Rustle")])
+  expect headline(written) == "A Triumph, and We Heard It"
+  expect remarks(written).size == 1 and remarks(written)[0].starts_with("Every word reached")
+}
+
+test "the critic blames the commonest cause, and names the child who suffered most" {
+  written =
+    review_with([:word("I"), :blank(2, :howl), :blank(1, :distortion), :blank(4, :distortion)])
+  expect headline(written) == "Plot Remains a Mystery"
+  expect remarks(written) == [
+    "The shouting arrived as a sort of gravel.",
+    "Colin, as the Tree, learned 4 words, of which we heard 1.",
+  ]
+}
