@@ -1,6 +1,6 @@
 import ../play/blocking { Track, mark_of }
 import ../play/playwright
-import ../play/script { Night }
+import ../play/script { Disturbance, Night }
 import ./desk { Channel, Filter }
 import ./floor { Spot }
 import ./operators { attentive_desk, played }
@@ -38,6 +38,15 @@ test "a filter on its note stops the howl, and so does muting it" {
   board = each(filtered, muted)
   after = played(tree_by_a_loudspeaker(), _ => board)
   expect after.howl_ticks == 0 and verdicts(after).all(is_heard => is_heard)
+}
+
+test "a crying baby covers the words that it's under, unless the fader is pushed up" {
+  (fader, is_heard) = each((0, false), (2, true))
+  crying = Disturbance { noise: :baby, start: 14, end: 40 }
+  noisy = Show(Script { ..tree_by_a_loudspeaker().script, disturbances: [crying] })
+  var board = Desk { channels: [Channel { is_muted: true }; 6] }
+  board.channels[Int(Actor.queen)] = Channel { fader }
+  expect verdicts(played(noisy, _ => board))[..4] == [true, is_heard, is_heard, true]
 }
 
 test "every word of a play can be got across, without a howl" {

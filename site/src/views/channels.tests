@@ -1,4 +1,4 @@
-import test_tabs { css, open_tab, wait }
+import test_tabs { becomes_true, css, open_tab, wait }
 
 with test_tabs
 
@@ -27,6 +27,7 @@ test "a fader rings once it's pushed into its red zone" {
   expect tab.attribute(css(".actor-queen .red-zone"), "style")?.contains("height: 28%") == true
   tab.type("Queen’s fader", "3")
   expect tab.texts(css(".actor-queen .margin")) == ["G4 −0.1"]
+  expect tab.attribute(css(".actor-queen .cap"), "style")?.contains("bottom: 70%") == true
   tab.type("Queen’s fader", "4")
   expect tab.texts(css(".actor-queen .margin")) == ["G4 rings"]
 }
@@ -52,4 +53,16 @@ test "a fader's cap stays under the pointer as it's dragged" {
   tab.point_at("Wizard’s fader", track.width * 2.0, track.height + 30.0)
   tab.pointer_up()
   expect tab.texts(css(".cap")) == ["0", "0", "0", "off", "0", "0"]
+}
+
+test "only the meter of whoever is speaking moves, and it follows their fader" {
+  tab = open_tab("/?play=7")
+  tab.set_frame_rate(10)
+  tab.click("Raise the curtain")
+  wait(9s)
+  tab.type("Queen’s fader", "6")
+
+  // Her 55 dB is 81% of the way from 25 dB to the 62 dB at which the desk overloads.
+  expect becomes_true(2s, () => tab.count(css(".actor-queen .meter [style*='height: 81%']")) == 1)
+  expect tab.count(css(".meter [style*='height: 0%']")) == 5
 }

@@ -27,6 +27,7 @@ test "a filter on a microphone's note takes 12 dB off its loop, until it's switc
   tab.type("Filter X’s note", "7")
   expect filter_states(tab) == ["off", "G4", "off"]
   expect tab.texts(css(".actor-queen .margin")) == ["G4 −15.1"]
+  expect tab.attribute(css(".on .knob"), "style")?.contains("left: 20.3%") == true
   outline = tab.attribute(css(".cut"), "points") else ""
   expect outline.contains(" 4.5,-1 5.5,4 6.5,9 7.5,12 8.5,9 9.5,4 10.5,-1 ")
 

@@ -45,6 +45,8 @@ test "the paper blanks just the lines that were lost" {
   expect tab.texts(css(".figures dt"))[0] == "{heard} of {expected.size} words heard"
   expect tab.texts(css(".figures dd"))[0] == "{heard * 100 / expected.size}%"
   expect tab.texts(css(".parts .actor-queen")) == ["Queen {heard} of {queens}"]
+  bar = tab.attribute(css(".parts .actor-queen .bar span"), "style") else ""
+  expect bar.contains("width: {heard * 100 / queens}%")
   expect tab.texts(css(".legend li"))
     == ["{expected.size - heard} too quiet", "0 under gossip", "0 under feedback", "0 distorted"]
   expect not tab.has_text(css(".script"), "thief")

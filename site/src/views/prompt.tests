@@ -28,6 +28,7 @@ test "the meter gives the voice's level above the rest, and the count follows th
   // Speech is 49 dB with the fader at 0. The hall is 36 dB, and six resting rings add 0.2 dB to it.
   expect tab.texts(css(".verdict b")) == ["Heard"]
   expect tab.texts(css(".verdict span")) == ["12.8 dB above the rest"]
+  expect tab.attribute(css(".gauge div"), "style")?.contains("width: 63%") == true
 
   wait(3s)
   tab.type("Queen’s fader", "-9")
