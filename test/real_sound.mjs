@@ -53,8 +53,13 @@ const profile = mkdtempSync(join(tmpdir(), "school-play-"))
 const chromium = spawn(
   process.env.CHROME_PATH ?? "chromium",
   ["--headless", "--no-sandbox", "--mute-audio", "--remote-debugging-pipe", `--user-data-dir=${profile}`],
-  { stdio: ["ignore", "ignore", "ignore", "pipe", "pipe"] },
+  { stdio: ["ignore", "ignore", "pipe", "pipe", "pipe"] },
 )
+
+// Chromium's helpers share its standard error, so that closes only once they've all ended, and
+// have stopped writing to the profile.
+chromium.stderr.resume()
+const allEnded = once(chromium, "close")
 
 // The DevTools protocol is JSON messages, each of which ends in a zero byte.
 const waiting = new Map()
@@ -114,10 +119,14 @@ try {
   await until("silence", async () => (await listen()).peak < 1e-4)
   await run(`slide("Your volume", 100)`)
   await until("the sound to come back", async () => (await listen()).peak > 0.1)
+  await run(`button("Pause").click()`)
+  await until("a pause to be silent", async () => (await listen()).peak < 1e-4)
+  await run(`button("Carry on").click()`)
+  await until("the show to carry on", async () => (await listen()).peak > 0.1)
   assert.equal(await run("taps.length"), 1, "only the synthesizer is connected to the speakers")
 } finally {
   chromium.kill()
-  await once(chromium, "exit")
+  await allEnded
   server.close()
-  rmSync(profile, { recursive: true, force: true, maxRetries: 10 })
+  rmSync(profile, { recursive: true })
 }
