@@ -8,6 +8,7 @@ import ./noises
 import ./safety
 import ./signal { Biquad, Hiss, amplitude, eased }
 import ./throat { Throat }
+import ../rules/desk { filter_count }
 import ../rules/feedback
 
 // If the page stops sending mixes, the sound fades after this long, so that no howl is left on.
@@ -23,7 +24,7 @@ pub type Synth {
   throats: [Throat; cast_size],
   current: Mix = Mix {},
   whistles: [Whistle; cast_size] = [Whistle {}; cast_size],
-  cuts: [Biquad; 3] = [Biquad(); 3],
+  cuts: [Biquad; filter_count] = [Biquad(); filter_count],
   hiss: Hiss = Hiss(),
   bright: Biquad = Biquad(),
   dull: Biquad = Biquad(),

@@ -57,17 +57,16 @@ pub table wing_of(actor: Actor) -> Spot {
   :tree     => Spot { x: 1130, y: 300 }
 }
 
+// The directions from a loudspeaker in which there's stage to stand on. 90 is toward the audience.
+fn stageward_degrees(speaker: Spot) -> (Int, Int) {
+  if speaker.y == 0 { return (20, 160) }
+  if speaker.x < floor.stage_width / 2 { (-80, -10) } else { (-170, -100) }
+}
+
 // A place on the stage that's much too close to one of the loudspeakers.
 pub fn stray_spot(edit rng: Rng) -> Spot {
   speaker = loudspeakers[rng.below(loudspeakers.size)]
-  (least, most) = if speaker.y == 0 {
-    (20, 160)
-  } else if speaker.x < 500 {
-    (-80, -10)
-  } else {
-    (-170, -100)
-  }
-
+  (least, most) = stageward_degrees(speaker)
   angle = F64(rng.between(least, most)).to_radians()
   distance = F64(rng.between(70, 150))
   Spot {

@@ -3,11 +3,11 @@
 import random { Rng }
 import ../rules/hearing { Delivery }
 import ./blocking { Track, longest_walk, mark_of, stray_spot, wing_of }
-import ./cast { Actor }
+import ./cast { Actor, cast_size }
 import ./lines { Line }
 import ./script { Disturbance, Night, Noise, Scene, Script }
 import ./story { Setting }
-import ../rules/floor
+import ../rules/floor { Spot }
 
 const scene_change_ticks = longest_walk + 60
 
@@ -40,7 +40,7 @@ pub fn write(seed: Int, night: Night) -> Script {
     snack: pick(edit muse, story.snacks),
   }
 
-  var tracks = [Track(wing_of(:narrator)); 6]
+  var tracks = [Track(wing_of(:narrator)); cast_size]
   for actor in Actor.all { tracks[Int(actor)] = Track(place_in(:palace, actor)) }
   unsaid_gossip = luck.sample(story.gossip, story.gossip.size)
   draft = Script { title: plot.title(), night, tracks }
@@ -50,7 +50,7 @@ pub fn write(seed: Int, night: Night) -> Script {
   playwright.script
 }
 
-fn place_in(setting: Setting, actor: Actor) -> floor.Spot {
+fn place_in(setting: Setting, actor: Actor) -> Spot {
   if setting.cast.has(actor) { mark_of(actor) } else { wing_of(actor) }
 }
 

@@ -5,7 +5,7 @@ import ./notes { Note }
 
 pub const fader_bottom = -18
 pub const fader_top = 12
-const filter_count = 3
+pub const filter_count = 3
 
 // A fader's gain in whole decibels. At the very bottom its microphone is closed.
 pub type Fader = Int where fader_bottom <= it <= fader_top

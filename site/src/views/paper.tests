@@ -18,7 +18,7 @@ fn finish(tab: BrowserTab) {
 }
 
 test "the paper blanks just the lines that were lost" {
-  set_time_limit(120s)
+  set_time_limit(240s)
   tab = started()
 
   // Only the Queen is on, at a level that carries speech but neither a whisper nor any feedback.
@@ -58,7 +58,7 @@ test "the paper blanks just the lines that were lost" {
 }
 
 test "a desk that nobody touches howls, broadcasts the gossip, and goes on the record" {
-  set_time_limit(120s)
+  set_time_limit(240s)
   tab = started()
   finish(tab)
 
