@@ -70,13 +70,29 @@ pub view Notice() {
 }
 
 pub view Encore() {
+  // These buttons appear where the faders were, so a late grab at one mustn't dismiss the review.
+  var is_settling = true
+
+  task settle {
+    await sleep(1s)
+    @is_settling = false
+  }
+
   if Night.all.get(Int(booth.night) + 1) is some(next) {
-    <button class="primary" on.click={booth.set_up(booth.play_number, next)}>
+    <button
+      class="primary"
+      disabled={@is_settling}
+      on.click={booth.set_up(booth.play_number, next)}
+    >
       "On to {next.title.lower_ascii()}"
     </button>
   }
-  <button on.click={booth.set_up(booth.play_number, booth.night)}>"Try it again"</button>
-  <button on.click={booth.set_up(booth.another_play(), booth.night)}>"New script"</button>
+  <button disabled={@is_settling} on.click={booth.set_up(booth.play_number, booth.night)}>
+    "Try it again"
+  </button>
+  <button disabled={@is_settling} on.click={booth.set_up(booth.another_play(), booth.night)}>
+    "New script"
+  </button>
   <a class="permalink" href="?play={booth.play_number}" target="_blank">
     "A link to this script, for a friend"
   </a>

@@ -13,8 +13,10 @@ fn started() -> BrowserTab {
 }
 
 fn finish(tab: BrowserTab) {
-  wait(2m)
+  wait(115s)
   expect becomes_true(20s, () => tab.is_visible("The School Bugle"))
+  expect tab.is_disabled("Try it again")
+  wait(1s)
 }
 
 test "the paper blanks just the lines that were lost" {
