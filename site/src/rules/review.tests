@@ -1,4 +1,5 @@
 import ../play/blocking { Track, mark_of }
+import ../play/playwright
 import ../play/script { Scene, Script }
 import ./desk { Channel, Desk }
 import ./operators { played }
@@ -69,4 +70,20 @@ test "the stars follow the share of words heard, less one for a scandal" {
   shares: List<Size> = [100, 95, 94, 85, 84, 70, 69, 50, 49, 1, 0]
   expect shares.map(heard => stars_with(heard, 5)) == [5, 5, 4, 4, 3, 3, 2, 2, 1, 1, 0]
   expect shares.map(heard => stars_with(heard, 6)) == [4, 4, 3, 3, 2, 2, 1, 1, 0, 0, 0]
+}
+
+// How many words of play 116's rehearsal are lost to each cause, if the desk never moves.
+fn losses_with(board: Desk) -> List<Int> {
+  written = Review(played(Show(playwright.write(116, :rehearsal)), _ => board))
+  Cause.all.map(cause => written.lost_to(cause))
+}
+
+test "a Narrator who is one decibel short is too quiet, and isn't under feedback" {
+  var board = Desk { channels: [Channel { is_muted: true }; 6] }
+  board.channels[Int(Actor.narrator)] = Channel { fader: -7 }
+  expect losses_with(board) == [166, 0, 0, 0]
+}
+
+test "a desk that nobody touches loses words to every cause" {
+  expect losses_with(Desk {}) == [34, 2, 53, 17]
 }

@@ -80,3 +80,21 @@ test "a desk that nobody touches howls, broadcasts the gossip, and goes on the r
   tab.reload()
   expect tab.texts(css(".best small")) == ["Best {percent}"]
 }
+
+test "a show that's too quiet and never rings isn't blamed on the loudspeakers" {
+  set_time_limit(240s)
+  tab = open_tab("/?play=116")
+  tab.set_frame_rate(4)
+  for actor in Actor.all { tab.type("{actor.role}’s fader", "-7") }
+  tab.type("Filter Z’s note", "34")
+  tab.type("Filter X’s note", "28")
+  tab.click("Raise the curtain")
+  finish(tab)
+
+  expect tab.texts(css(".figures dt"))[0] == "30 of 166 words heard"
+  expect tab.texts(css(".legend li"))
+    == ["136 too quiet", "0 under gossip", "0 under feedback", "0 distorted"]
+  expect tab.count(css(".line:not(.gossip) .blank.lost-too_quiet")) == 136
+  expect tab.has_text(css(".remarks"), "Much of what we missed was simply too quiet")
+  expect not tab.has_text(css(".remarks"), "singing part")
+}

@@ -1,4 +1,5 @@
 import test_tabs { BrowserTab, becomes_true, css, open_tab, wait }
+import ../play/cast { Actor }
 import ../play/playwright
 
 with test_tabs
@@ -55,4 +56,35 @@ test "an actor who ignores their direction is flagged only once they've begun" {
   wait(1s)
   expect tab.count(css(".surprise")) == 1
   expect tab.count(css(".bubble.{line.delivery.name}:not(.gossip)")) == 1
+}
+
+// Raises the curtain with just one microphone on.
+fn started_alone(play: Int, night: Str, actor: Actor, fader: Int) -> BrowserTab {
+  tab = open_tab("/?play={play}")
+  tab.set_frame_rate(4)
+  tab.click(night)
+  for other in Actor.all {
+    if other != actor { tab.click("{other.role}’s microphone") }
+  }
+
+  tab.type("{actor.role}’s fader", "{fader}")
+  tab.click("Raise the curtain")
+  tab
+}
+
+test "speech that's one decibel short in a quiet hall is too quiet" {
+  set_time_limit(120s)
+  (fader, verdict) = each((-7, "Lost: too quiet"), (-6, "Heard"))
+  tab = started_alone(116, "Dress rehearsal", :narrator, fader)
+  wait(6s)
+  expect tab.texts(css(".verdict b")) == [verdict]
+}
+
+test "speech that's one decibel short under the baby is too quiet" {
+  set_time_limit(120s)
+  (fader, verdict) = each((1, "Lost: too quiet"), (2, "Heard"))
+  tab = started_alone(4, "Opening night", :knight, fader)
+  wait(21s)
+  expect tab.texts(css(".caption")) == ["[A baby is crying in row two]"]
+  expect tab.texts(css(".verdict b")) == [verdict]
 }
