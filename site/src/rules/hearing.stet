@@ -2,6 +2,7 @@
 // above all the other sounds together.
 import ../play/cast { Actor, cast_size }
 import ./desk { Channel }
+import ./feedback { resting_ring }
 import ./levels { Energy, Level, decibel, energy }
 
 // Four times the energy is 6 dB.
@@ -120,4 +121,39 @@ pub proof fn closed_is_unheard(hall: Hall, actor: Actor, channel: Channel, deliv
   require not channel.is_open(), hall.voices[Int(actor)] == voice_through(channel, delivery)
 
   claim not hall.reception_of(actor).is_heard()
+}
+
+// How a word comes across, given the hall in each of its ticks.
+spec fn over_word(halls: [Hall], actor: Actor) -> Reception {
+  last = halls.last() else return Reception {}
+  over_word(halls[..halls.size - 1], actor).plus(last.reception_of(actor))
+}
+
+// No word is blamed on feedback if nothing rang while it was said.
+pub proof fn no_ring_no_blame(halls: [Hall], actor: Actor) {
+  require every hall in halls {
+    every ring in hall.rings { ring <= resting_ring }
+  }
+
+  claim over_word(halls, actor).cause() != :howl
+}
+
+// The same voice in the same hall, with nobody else talking, no distortion and nothing ringing.
+spec fn undisturbed(hall: Hall, actor: Actor) -> Hall {
+  var alone = Hall { noise: hall.noise, rings: [resting_ring; cast_size] }
+  if hall.voices[Int(actor)] is some(voice) {
+    alone.voices[Int(actor)] = Voice { level: voice.level }
+  }
+
+  alone
+}
+
+// A word is too quiet exactly if it would have been lost even undisturbed.
+pub proof fn too_quiet_if_lost_anyway(halls: [Hall], actor: Actor) {
+  require every hall in halls {
+    every ring in hall.rings { ring >= resting_ring }
+  }
+
+  claim (over_word(halls, actor).cause() == :too_quiet)
+    == not over_word(halls.map(hall => undisturbed(hall, actor)), actor).is_heard()
 }
