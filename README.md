@@ -40,6 +40,11 @@ slowly than one, so that you can react.
 the other sounds together: the hall, other voices, rings and distortion. Filters change how the
 voices sound, but don't count against them.
 
+**Why a word was lost.** It's "too quiet" if that voice, at that level, would have been lost in the
+same hall with nobody else talking, no distortion and nothing ringing. Otherwise the loudest of
+gossip, feedback and distortion gets the blame. But it's never "under feedback" unless some ring was
+above its faint resting level during the word.
+
 **The review.** It prints every line of the script, and any gossip that was overheard. 95% of the
 script's words earns five stars, 85% four, 70% three, 50% two and 1% one. Six overheard words of
 gossip cost a star.
@@ -60,7 +65,9 @@ gossip cost a star.
 - Each tick adds the hall's sounds to just the words that are being spoken. At no moment do two
   voices both stand clear of the rest, and nor does a voice whose microphone is closed.
 - The review has every line, with each word in its place if it had four times the energy of the
-  other sounds, and a blank if it didn't.
+  other sounds, and a blank with that word's reason if it didn't.
+- Given the hall's sounds in each tick of a word, it isn't blamed on feedback if no ring was above
+  its resting level, and it's "too quiet" exactly if it would have been lost undisturbed.
 
 ## What's only tested
 
@@ -74,7 +81,8 @@ gossip cost a star.
   page and listens for a howl's pitch, the cap, and silence during a pause.
 - That the scripts are fair. In those that are tried, a perfect operator gets every word across
   with no howl, and leaving all the faders at one setting doesn't come close.
-- The stars, the counts, the reason given for each blank, and what the page draws.
+- The stars, the counts, the choice among gossip, feedback and distortion as a blank's reason, and
+  what the page draws.
 
 Nobody has judged the sound by ear. It has only been measured.
 

@@ -49,6 +49,10 @@ pub data Reception {
   chatter: Int = 0,
   howl: Int = 0,
   distortion: Int = 0,
+  // The part of `howl` that's there even when nothing rings.
+  resting_howl: Int = 0,
+  // Whether any ring was above its resting level.
+  has_rung: Bool = false,
 }
 
 fn voice_energy(voice: Voice?) -> Energy {
@@ -68,6 +72,8 @@ pub fn Hall.reception_of(self, actor: Actor) -> Reception {
     chatter: @voices.sum(other => Int(voice_energy(other))) - voice,
     howl: @rings.sum(ring => Int(energy(ring))),
     distortion: @voices.sum(other => Int(distortion_energy(other))),
+    resting_howl: @rings.sum(ring => Int(energy(min(ring, resting_ring)))),
+    has_rung: @rings.any(ring => ring > resting_ring),
   }
 }
 
@@ -78,6 +84,8 @@ pub fn Reception.plus(self, more: Reception) -> Reception {
     chatter: @chatter + more.chatter,
     howl: @howl + more.howl,
     distortion: @distortion + more.distortion,
+    resting_howl: @resting_howl + more.resting_howl,
+    has_rung: @has_rung or more.has_rung,
   }
 }
 
@@ -101,11 +109,12 @@ pub table Cause | label: Str {
   distortion    | "distorted"
 }
 
-// What to blame for a lost word. If the hall alone would have covered it, it was too quiet.
-// Otherwise it's the loudest of the other sounds.
+// What to blame for a lost word. If the hall and the resting rings would have covered it, it was
+// too quiet. Otherwise it's the loudest of the other sounds, but never feedback unless something
+// rang.
 pub fn Reception.cause(self) -> Cause {
-  if @voice < clear_ratio * @noise or @voice == 0 { return :too_quiet }
-  if @howl >= max(@chatter, @distortion) { return :howl }
+  if @voice < clear_ratio * (@noise + @resting_howl) or @voice == 0 { return :too_quiet }
+  if @has_rung and @howl >= max(@chatter, @distortion) { return :howl }
   if @chatter >= @distortion { :chatter } else { :distortion }
 }
 
@@ -123,37 +132,68 @@ pub proof fn closed_is_unheard(hall: Hall, actor: Actor, channel: Channel, deliv
   claim not hall.reception_of(actor).is_heard()
 }
 
-// How a word comes across, given the hall in each of its ticks.
-spec fn over_word(halls: [Hall], actor: Actor) -> Reception {
-  last = halls.last() else return Reception {}
-  over_word(halls[..halls.size - 1], actor).plus(last.reception_of(actor))
+// `halls` has the hall in each tick of a word, and `so_far[n]` is the word after n of them.
+spec fn builds_up(so_far: [Reception], halls: [Hall], actor: Actor) -> Bool {
+  so_far.size == halls.size + 1 and so_far[0] == Reception {} and every i, hall in halls {
+    so_far[i].plus(hall.reception_of(actor)) returns _
+      and so_far[i + 1] == so_far[i].plus(hall.reception_of(actor))
+  }
 }
 
 // No word is blamed on feedback if nothing rang while it was said.
-pub proof fn no_ring_no_blame(halls: [Hall], actor: Actor) {
+pub proof fn no_ring_no_blame(so_far: [Reception], halls: [Hall], actor: Actor) {
+  require builds_up(so_far, halls, actor)
   require every hall in halls {
     every ring in hall.rings { ring <= resting_ring }
   }
 
-  claim over_word(halls, actor).cause() != :howl
+  spec word = so_far[halls.size]
+  claim word.cause() != :howl and not word.has_rung
+
+  if halls.size > 0 {
+    no_ring_no_blame(so_far[..halls.size], halls[..halls.size - 1], actor)
+  }
 }
 
-// The same voice in the same hall, with nobody else talking, no distortion and nothing ringing.
-spec fn undisturbed(hall: Hall, actor: Actor) -> Hall {
+// How the same voice would come across in the same hall, with nobody else talking, no distortion
+// and nothing ringing.
+spec fn undisturbed(hall: Hall, actor: Actor) -> Reception {
   var alone = Hall { noise: hall.noise, rings: [resting_ring; cast_size] }
   if hall.voices[Int(actor)] is some(voice) {
     alone.voices[Int(actor)] = Voice { level: voice.level }
   }
 
-  alone
+  alone.reception_of(actor)
 }
 
 // A word is too quiet exactly if it would have been lost even undisturbed.
-pub proof fn too_quiet_if_lost_anyway(halls: [Hall], actor: Actor) {
+pub proof fn too_quiet_if_lost_anyway(so_far: [Reception], halls: [Hall], actor: Actor) {
+  require builds_up(so_far, halls, actor)
   require every hall in halls {
     every ring in hall.rings { ring >= resting_ring }
   }
 
-  claim (over_word(halls, actor).cause() == :too_quiet)
-    == not over_word(halls.map(hall => undisturbed(hall, actor)), actor).is_heard()
+  spec word = so_far[halls.size]
+  spec voice = halls.sum(hall => undisturbed(hall, actor).voice)
+  spec rest = halls.sum(hall => undisturbed(hall, actor).others())
+  claim word.voice == voice and word.noise + word.resting_howl == rest
+  claim (word.cause() == :too_quiet) == (voice == 0 or voice < 4 * rest)
+
+  last = halls.last() else return
+  earlier = halls[..halls.size - 1]
+  too_quiet_if_lost_anyway(so_far[..halls.size], earlier, actor)
+  tick_undisturbed(last, actor)
+  prove halls == earlier + [last]
+  prove voice
+    == earlier.sum(hall => undisturbed(hall, actor).voice) + undisturbed(last, actor).voice
+  prove rest
+    == earlier.sum(hall => undisturbed(hall, actor).others()) + undisturbed(last, actor).others()
+}
+
+proof fn tick_undisturbed(hall: Hall, actor: Actor) {
+  require every ring in hall.rings { ring >= resting_ring }
+
+  spec tick = hall.reception_of(actor)
+  spec alone = undisturbed(hall, actor)
+  claim alone.voice == tick.voice and alone.others() == tick.noise + tick.resting_howl
 }

@@ -49,6 +49,23 @@ test "each kind of sound can cover a word, and gets the blame" {
   expect receptions.map(it => it.cause()) == [:too_quiet, :chatter, :howl, :distortion]
 }
 
+// Six resting rings have more energy than this gossip, which comes through a closed microphone.
+test "faint gossip that tips a word gets the blame, unless something rang during the word" {
+  var hall = Hall { ..hall_with(:speech, -6), rings: [resting_ring; cast_size] }
+  hall.voices[Int(Actor.tree)] = voice_through(Channel { is_muted: true }, :speech)
+  var fainter = copy hall
+  fainter.voices[Int(Actor.queen)] = voice_through(Channel { fader: -7 }, :speech)
+  var stirring = copy fainter
+  stirring.rings[Int(Actor.tree)] += 1
+
+  faint = fainter.reception_of(:queen)
+  start = hall.reception_of(:queen).plus(faint)
+  quiet = start.plus(faint).plus(faint)
+  rung = start.plus(stirring.reception_of(:queen)).plus(faint)
+  expect not quiet.is_heard() and quiet.cause() == :chatter
+  expect not rung.is_heard() and rung.cause() == :howl
+}
+
 test "the meter's figure is the voice's level above the rest" {
   expect hall_with(:speech, 0).reception_of(:queen).lead().is_near(13.0, 0.1)
 }

@@ -40,7 +40,8 @@ fn print_line(line: Line, setting: Setting) -> PrintedLine {
   }
 }
 
-// Each word is in its place if it stood 6 dB above the other sounds, and is a blank if it didn't.
+// Each word is in its place if it stood 6 dB above the other sounds. If it didn't, it's a blank
+// that gives its own cause.
 spec fn is_faithful(line: Line, printed: PrintedLine) -> Bool {
   printed.actor == line.actor
     and printed.is_gossip == line.is_gossip
@@ -51,7 +52,7 @@ spec fn is_faithful(line: Line, printed: PrintedLine) -> Bool {
       if sounds.voice > 0 and sounds.voice >= 4 * rest {
         printed.words[i] == :word(word.text)
       } else {
-        printed.words[i] is :blank(_, _)
+        printed.words[i] is :blank(_, why) and why == sounds.cause()
       }
     }
 }
