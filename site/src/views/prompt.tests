@@ -80,11 +80,12 @@ test "speech that's one decibel short in a quiet hall is too quiet" {
   expect tab.texts(css(".verdict b")) == [verdict]
 }
 
-test "speech that's one decibel short under the baby is too quiet" {
+test "speech that's one decibel short under the baby is too quiet, and reads under 6 dB" {
   set_time_limit(120s)
-  (fader, verdict) = each((1, "Lost: too quiet"), (2, "Heard"))
+  (fader, verdict, lead) = each((1, "Lost: too quiet", "5.9"), (2, "Heard", "7.1"))
   tab = started_alone(4, "Opening night", :knight, fader)
   wait(21s)
   expect tab.texts(css(".caption")) == ["[A baby is crying in row two]"]
   expect tab.texts(css(".verdict b")) == [verdict]
+  expect tab.texts(css(".verdict span")) == ["{lead} dB above the rest"]
 }
