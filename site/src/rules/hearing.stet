@@ -99,6 +99,8 @@ pub fn Reception.is_heard(self) -> Bool {
 
 // How many decibels the voice stands above the rest. This is for the meter, and decides nothing.
 pub fn Reception.lead(self) -> F64 {
+  claim @is_heard() or result <= 5.9
+
   10.0 * (F64(max(@voice, 1)) / F64(max(@others(), 1))).log10()
 }
 

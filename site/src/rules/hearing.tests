@@ -69,3 +69,12 @@ test "faint gossip that tips a word gets the blame, unless something rang during
 test "the meter's figure is the voice's level above the rest" {
   expect hall_with(:speech, 0).reception_of(:queen).lead().is_near(13.0, 0.1)
 }
+
+test "the meter reads 6 dB or more just when the word is heard, and stays near the truth" {
+  for voice in 300..500 {
+    reception = Reception { voice, noise: 100 }
+    shown = reception.lead().to_fixed(1).to_float() else panic("it's a number")
+    expect (shown >= 6.0) == reception.is_heard()
+    expect shown.is_near(10.0 * (F64(voice) / 100.0).log10(), 0.125)
+  }
+}
