@@ -68,6 +68,7 @@ gossip cost a star.
   other sounds, and a blank with that word's reason if it didn't.
 - Given the hall's sounds in each tick of a word, it isn't blamed on feedback if no ring was above
   its resting level, and it's "too quiet" exactly if it would have been lost undisturbed.
+- The meter's figure for a lost word is never over 5.9 dB.
 
 ## What's only tested
 

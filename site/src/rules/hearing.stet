@@ -101,7 +101,10 @@ pub fn Reception.is_heard(self) -> Bool {
 pub fn Reception.lead(self) -> F64 {
   claim @is_heard() or result <= 5.9
 
-  10.0 * (F64(max(@voice, 1)) / F64(max(@others(), 1))).log10()
+  exact = 10.0 * (F64(max(@voice, 1)) / F64(max(@others(), 1))).log10()
+
+  // A word that just misses mustn't round up to the 6 dB that it needed.
+  if @is_heard() or exact <= 5.9 { exact } else { 5.9 }
 }
 
 pub table Cause | label: Str {
