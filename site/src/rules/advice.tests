@@ -17,7 +17,9 @@ fn obey(edit board: Desk, now: Show) {
 }
 
 test "doing what the stage manager says, twice a second, gets a rehearsal across" {
-  var now = Show(playwright.write(each(1..=20), :rehearsal)), board = Desk {}
+  // In plays 30 and 85, one filter isn't enough for a whisper beside a loudspeaker.
+  play = each(List.filled_by(20, i => i + 1) + [30, 85])
+  var now = Show(playwright.write(play, :rehearsal)), board = Desk {}
   while not now.is_over() {
     if now.tick % 25 == 0 { obey(edit board, now) }
     now.advance(board)

@@ -1,4 +1,4 @@
-import test_tabs { BrowserTab, css, open_tab }
+import test_tabs { BrowserTab, css, open_tab, wait }
 
 with test_tabs
 
@@ -89,4 +89,49 @@ test "pressing a pin cuts its own note, even if it has stepped aside and the han
   tab.point_at(css(".pin.actor-tree b"), 7.0, 10.0)
   tab.pointer_up()
   expect filter_states(tab) == ["B4", "off", "off"]
+}
+
+// In play 116 the Queen whispers beside a loudspeaker at 17 seconds, where she rings at A♯6.
+fn paused_at_whisper(filters_on: [FilterId]) -> BrowserTab {
+  tab = open_tab("/?play=116")
+  tab.set_frame_rate(4)
+  for offstage in ["Wizard", "Dragon", "Tree"] { tab.click("{offstage}’s microphone") }
+  for id in filters_on { tab.click("Filter {id.letter}") }
+  tab.click("Raise the curtain")
+  wait(17s)
+  tab.click("Pause")
+  tab
+}
+
+fn press_queens_pin(tab: BrowserTab) {
+  tab.point_at(css(".pin.actor-queen b"), 9.0, 9.0)
+  tab.pointer_down()
+  tab.pointer_up()
+}
+
+test "pressing a pin again adds a spare filter, but only if it's ringing" {
+  set_time_limit(120s)
+  tab = paused_at_whisper([])
+  for _ in 0..2 {
+    press_queens_pin(tab)
+    expect filter_states(tab) == ["A♯6", "off", "off"]
+    expect tab.texts(css(".actor-queen .margin")) == ["A♯6 −4.6"]
+  }
+
+  tab.type("Queen’s fader", "5")
+  expect tab.texts(css(".actor-queen .margin")) == ["A♯6 rings"]
+  expect tab.has_text(css(".advice"), "Press pin 2")
+  press_queens_pin(tab)
+  expect filter_states(tab) == ["A♯6", "A♯6", "off"]
+  expect tab.texts(css(".actor-queen .margin")) == ["A♯6 −11.6"]
+}
+
+test "with no filter to spare, a ringing pin takes one from another note" {
+  set_time_limit(120s)
+  tab = paused_at_whisper(FilterId.all)
+  press_queens_pin(tab)
+  tab.type("Queen’s fader", "5")
+  press_queens_pin(tab)
+  expect filter_states(tab) == ["F♯4", "A♯6", "A♯6"]
+  expect tab.texts(css(".actor-queen .margin")) == ["A♯6 −11.6"]
 }
