@@ -31,6 +31,15 @@ pub fn most_pressing(now: Show, board: Desk) -> Advice? {
   :mute_idler(try open.first_where(actor => cues.duty_of(now, actor) == :offstage))
 }
 
+// Whenever the stage manager says to press a pin, pressing it lowers that microphone's loop gain.
+pub proof fn advised_pin_helps(now: Show, board: Desk, actor: Actor) {
+  require most_pressing(now, board) is some(:stop_ring(ringing, _)) and ringing == actor
+
+  claim now.loop_gain(board, actor) is some(before)
+    and now.loop_gain(cues.after_press(now, board, actor), actor) is some(after)
+    and after < before
+}
+
 // What stops a line from getting across even in a quiet hall.
 fn for_line(board: Desk, line: Line) -> Advice? {
   channel = board.channel(line.actor)

@@ -5,7 +5,7 @@ import ./review { Review }
 // Does one thing that the stage manager asks.
 fn obey(edit board: Desk, now: Show) {
   match most_pressing(now, board) else return {
-    :stop_ring(_, note) => board.filters[Int(cues.filter_for(now, board, note))] = Filter {
+    :stop_ring(actor, note) => board.filters[Int(cues.filter_for_pin(now, board, actor))] = Filter {
       note,
       is_on: true,
     }

@@ -1,7 +1,7 @@
 // What the desk tells its operator: who's on, and how near each microphone is to ringing.
 import ../play/cast { Actor }
 import ../play/lines { Line, Word }
-import ./desk { Channel, Desk, Fader, FilterId, fader_bottom }
+import ./desk { Channel, Desk, Fader, Filter, FilterId, fader_bottom }
 import ./feedback
 import ./hearing { Reception }
 import ./levels { decibel }
@@ -79,6 +79,41 @@ pub fn filter_for(now: Show, board: Desk, note: Note) -> FilterId {
     offset = if filter.is_on { min((filter.note - note).abs(), 2) } else { 2 }
     (offset, filter.is_on, worst_gain_without(now, board, id) else Int.min_value())
   }) else panic("there are filters")
+}
+
+// Which filter goes to an actor's note when their pin is pressed.
+pub fn filter_for_pin(now: Show, board: Desk, actor: Actor) -> FilterId {
+  filter_for(now, board, now.note_of(actor))
+}
+
+pub spec fn after_press(now: Show, board: Desk, actor: Actor) -> Desk {
+  var pressed = board
+  pressed.filters[Int(filter_for_pin(now, board, actor))] = Filter {
+    note: now.note_of(actor),
+    is_on: true,
+  }
+
+  pressed
+}
+
+// Pressing a ringing pin deepens the cut at its note, unless all three filters are there already.
+// It disturbs no filter that's on while another is off.
+pub proof fn ringing_pin_cuts_deeper(now: Show, board: Desk, actor: Actor) {
+  require feedback.exceeds_one(now.loop_gain(board, actor))
+
+  spec note = now.note_of(actor)
+  spec pressed = after_press(now, board, actor)
+  claim if board.filters.all(filter => filter.is_on and filter.note == note) {
+    pressed == board
+  } else {
+    pressed.cut_at(note) > board.cut_at(note)
+  }
+
+  claim if board.filters.any(filter => not filter.is_on) {
+    every id: FilterId {
+      not board.filter(id).is_on or pressed.filter(id) == board.filter(id)
+    }
+  }
 }
 
 // The highest loop gain there would be among the microphones that a filter covers, if it were off.

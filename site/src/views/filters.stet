@@ -48,12 +48,21 @@ data Grip { id: FilterId, note: Note, x: F64 }
 view Chart() {
   var grips = Map<Int, Grip>()
 
-  // A pin hears a press before the chart does, and takes it for its own note.
-  fn grab(event: PointerEvent, note: Note) {
+  fn grab(event: PointerEvent, id: FilterId, note: Note) {
     if event.button != 0 or @grips.has(event.id) { return }
-    id = cues.filter_for(booth.performance, booth.board, note)
     @grips[event.id] = Grip { id, note, x: event.client_x }
     booth.tune_filter(id, note)
+  }
+
+  // A pin hears a press before the chart does, and takes it for its own note.
+  fn press_pin(event: PointerEvent, actor: Actor) {
+    id = cues.filter_for_pin(booth.performance, booth.board, actor)
+    grab(event, id, booth.performance.note_of(actor))
+  }
+
+  fn press_chart(event: PointerEvent) {
+    note = note_under(event)
+    grab(event, cues.filter_for(booth.performance, booth.board, note), note)
   }
 
   fn drag(event: PointerEvent) {
@@ -66,7 +75,7 @@ view Chart() {
     class="chart"
     role="img"
     aria-label="The note and loop gain of each open microphone"
-    on.pointerdown={grab(event, note_under(event))}
+    on.pointerdown={press_chart(event)}
     on.pointermove={drag(event)}
     on.pointerup={_ = @grips.swap_remove(event.id)}
     on.pointercancel={_ = @grips.swap_remove(event.id)}
@@ -77,7 +86,7 @@ view Chart() {
         <polygon class="cut" points={cut_outline()}/>
       </svg>
       for actor in Actor.all {
-        <Pin actor={actor} on.pointerdown={grab(event, booth.performance.note_of(actor))}/>
+        <Pin actor={actor} on.pointerdown={press_pin(event, actor)}/>
       }
     </div>
     <div class="keys">
