@@ -21,7 +21,8 @@ Start with the dress rehearsal, where the stage manager tells you what to do nex
 - **Switches.** Mute whoever isn't needed. That gives the others more margin, and keeps the gossip
   private.
 - **Filters.** Each open microphone is a pin on the chart, at the note that it would ring at. Press
-  a pin, and one of the three filters cuts that note.
+  a pin, and one of the three filters cuts that note. Pressing a ringing pin again adds another
+  filter: one that's off, or else one from another note.
 - **Keys.** 1 to 6 mute, Q to Y raise, A to H lower, Z, X and C switch a filter for the arrows to
   tune, and P pauses.
 
@@ -59,6 +60,9 @@ gossip cost a star.
   No filter makes a gain higher than it is with all of them off.
 - The fader position at which the red zone is said to start is exactly where the gain would exceed
   one.
+- The filter that's chosen for a ringing pin deepens the cut at its note, unless all three are there
+  already, and it's one that's off if any is. Whenever the stage manager's advice is to press a pin,
+  putting that filter on its note lowers that microphone's loop gain.
 - Every sample that the synthesizer puts out is under half of full scale, whatever it's asked to
   play. Samples up to 0.35 pass the limiter unchanged. The cap is on the signal, so how loud that
   is in the room still depends on your device's volume.

@@ -10,6 +10,7 @@ import ./show { Show }
 
 pub type Advice =
   | stop_ring(actor: Actor, note: Note)
+  | out_of_filters(actor: Actor, note: Note)
   | mute_gossip(Actor)
   | unmute(Actor)
   | push_up(Actor)
@@ -20,7 +21,12 @@ pub fn most_pressing(now: Show, board: Desk) -> Advice? {
   line = try cues.lines_to_come(now, 1).first()
   open = Actor.all.filter(actor => board.channel(actor).is_open())
   if open.first_where(actor => feedback.exceeds_one(now.loop_gain(board, actor))) is some(actor) {
-    return :stop_ring(actor, now.note_of(actor))
+    note = now.note_of(actor)
+    return if board.can_cut_more(note) {
+      :stop_ring(actor, note)
+    } else {
+      :out_of_filters(actor, note)
+    }
   }
 
   if open.first_where(actor => cues.duty_of(now, actor) == :gossiping) is some(actor) {
@@ -35,9 +41,11 @@ pub fn most_pressing(now: Show, board: Desk) -> Advice? {
 pub proof fn advised_pin_helps(now: Show, board: Desk, actor: Actor) {
   require most_pressing(now, board) is some(:stop_ring(ringing, _)) and ringing == actor
 
-  claim now.loop_gain(board, actor) is some(before)
-    and now.loop_gain(cues.after_press(now, board, actor), actor) is some(after)
-    and after < before
+  claim if cues.filter_for_pin(now, board, actor) returns id {
+    now.loop_gain(board, actor) is some(before)
+      and now.loop_gain(cues.tuned(board, id, now.note_of(actor)), actor) is some(after)
+      and after < before
+  }
 }
 
 // What stops a line from getting across even in a quiet hall.
@@ -54,6 +62,7 @@ fn for_line(board: Desk, line: Line) -> Advice? {
 pub fn Advice.sentence(self) -> Text {
   match self {
     :stop_ring(actor, note) => "The {actor.role} is ringing at {notes.name(note)}! Press pin {Int(actor) + 1} on the filter chart, or ease that fader down."
+    :out_of_filters(actor, note) => "The {actor.role} is ringing at {notes.name(note)} through all three filters! Mute anyone you can spare, or ease that fader down."
     :mute_gossip(actor) => "We can all hear the {actor.role} gossiping. Mute {Int(actor) + 1}!"
     :unmute(actor) => "This line is the {actor.role}’s, and that microphone is muted."
     :push_up(actor) => "They won’t hear the {actor.role}. Push the fader up. A whisper needs +5."

@@ -1,5 +1,8 @@
+import ../play/blocking { Track, mark_of }
 import ../play/playwright
+import ../play/script { Script }
 import ./desk { Filter }
+import ./floor { Spot }
 import ./review { Review }
 
 // Does one thing that the stage manager asks.
@@ -9,6 +12,7 @@ fn obey(edit board: Desk, now: Show) {
       note,
       is_on: true,
     }
+    :out_of_filters(_, _) => panic("no actor in these plays gets so near a loudspeaker")
     :mute_gossip(actor) | :mute_idler(actor) => board.channels[Int(actor)].is_muted = true
     :unmute(actor) => board.channels[Int(actor)].is_muted = false
     :push_up(actor) => board.channels[Int(actor)].fader = 5
@@ -26,4 +30,22 @@ test "doing what the stage manager says, twice a second, gets a rehearsal across
   }
 
   expect Review(now).stars() >= 4
+}
+
+// The Queen stands this far from a loudspeaker, and everyone else is well clear.
+fn queen_at(centimeters: Int, dialogue: [Line]) -> Show {
+  var tracks = [Track(mark_of(:knight)); 6]
+  tracks[Int(Actor.queen)] = Track(Spot { x: 500, y: centimeters })
+  Show(Script { title: "Test", night: :rehearsal, lines: dialogue, tracks, length: 500 })
+}
+
+test "she names a pin only while there's a filter left to put on its note" {
+  now = queen_at(2, [Line(:queen, :speech, "Hello", 0)])
+  var board = Desk { filters: [Filter { note: 36, is_on: true }; 3] }
+  expect most_pressing(now, board)?.sentence()
+    == "The Queen is ringing at C7 through all three filters! Mute anyone you can spare, or ease that fader down."
+
+  board.filters[2] = each(Filter { note: 36 }, Filter { note: 0, is_on: true })
+  expect most_pressing(now, board)?.sentence()
+    == "The Queen is ringing at C7! Press pin 2 on the filter chart, or ease that fader down."
 }

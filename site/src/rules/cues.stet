@@ -74,46 +74,50 @@ expect [none, some(-30), some(-29), some(0), some(1)].map(risk_of)
 // Which filter to move when someone points at a note. It's one that's already there or beside it,
 // or else one that's off, or else the one whose microphones are furthest from ringing without it.
 pub fn filter_for(now: Show, board: Desk, note: Note) -> FilterId {
-  FilterId.all.min_by(id => {
+  handiest(FilterId.all, now, board, note) else panic("there are filters")
+}
+
+fn handiest(choices: [FilterId], now: Show, board: Desk, note: Note) -> FilterId? {
+  choices.min_by(id => {
     filter = board.filter(id)
     offset = if filter.is_on { min((filter.note - note).abs(), 2) } else { 2 }
     (offset, filter.is_on, worst_gain_without(now, board, id) else Int.min_value())
-  }) else panic("there are filters")
+  })
 }
 
-// Which filter goes to an actor's note when their pin is pressed.
+// Which filter goes to an actor's note when their pin is pressed. A pin that's ringing needs more
+// cut than it has, so it gets a filter that's off, or else one from another note.
 pub fn filter_for_pin(now: Show, board: Desk, actor: Actor) -> FilterId {
-  filter_for(now, board, now.note_of(actor))
-}
+  spec is_ringing = feedback.exceeds_one(now.loop_gain(board, actor))
+  spec pitch = now.note_of(actor)
 
-pub spec fn after_press(now: Show, board: Desk, actor: Actor) -> Desk {
-  var pressed = board
-  pressed.filters[Int(filter_for_pin(now, board, actor))] = Filter {
-    note: now.note_of(actor),
-    is_on: true,
-  }
-
-  pressed
-}
-
-// Pressing a ringing pin deepens the cut at its note, unless all three filters are there already.
-// It disturbs no filter that's on while another is off.
-pub proof fn ringing_pin_cuts_deeper(now: Show, board: Desk, actor: Actor) {
-  require feedback.exceeds_one(now.loop_gain(board, actor))
-
-  spec note = now.note_of(actor)
-  spec pressed = after_press(now, board, actor)
-  claim if board.filters.all(filter => filter.is_on and filter.note == note) {
-    pressed == board
-  } else {
-    pressed.cut_at(note) > board.cut_at(note)
-  }
-
-  claim if board.filters.any(filter => not filter.is_on) {
-    every id: FilterId {
-      not board.filter(id).is_on or pressed.filter(id) == board.filter(id)
+  // The cut at a ringing pin's note deepens, unless all three filters are there already.
+  claim if is_ringing {
+    if board.filters.all(filter => filter.is_on and filter.note == pitch) {
+      tuned(board, result, pitch) == board
+    } else {
+      tuned(board, result, pitch).cut_at(pitch) > board.cut_at(pitch)
     }
   }
+
+  claim if is_ringing and board.filters.any(filter => not filter.is_on) {
+    not board.filter(result).is_on
+  }
+
+  note = now.note_of(actor)
+  if feedback.exceeds_one(now.loop_gain(board, actor)) {
+    if FilterId.all.first_where(id => not board.filter(id).is_on) is some(id) { return id }
+    elsewhere = FilterId.all.filter(id => board.filter(id).note != note)
+    if handiest(elsewhere, now, board, note) is some(id) { return id }
+  }
+
+  filter_for(now, board, note)
+}
+
+pub spec fn tuned(board: Desk, id: FilterId, note: Note) -> Desk {
+  var moved = board
+  moved.filters[Int(id)] = Filter { note, is_on: true }
+  moved
 }
 
 // The highest loop gain there would be among the microphones that a filter covers, if it were off.

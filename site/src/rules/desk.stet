@@ -49,3 +49,7 @@ pub fn Filter.cut_at(self, note: Note) -> Int {
 }
 
 pub fn Desk.cut_at(self, note: Note) -> Int { @filters.sum(filter => filter.cut_at(note)) }
+
+pub fn Desk.can_cut_more(self, note: Note) -> Bool {
+  @filters.any(filter => not filter.is_on or filter.note != note)
+}

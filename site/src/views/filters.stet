@@ -110,7 +110,7 @@ fn cut_outline() -> Text {
   "{points} {note_count},-1"
 }
 
-view Pin(actor: Actor, ...b) {
+view Pin(actor: Actor, ...div) {
   live note = booth.performance.note_of(actor)
   live gain = booth.performance.loop_gain(booth.board, actor)
 
@@ -124,8 +124,9 @@ view Pin(actor: Actor, ...b) {
       class="pin actor-{actor.name} risk-{cues.risk_of(tenths).name}"
       style.left="{percent_across(@note)}%"
       style.height="{percent_up(tenths)}%"
+      ...
     >
-      <b style.margin-left="{@rank * -15}px" ...>"{Int(actor) + 1}"</b>
+      <b style.margin-left="{@rank * -15}px">"{Int(actor) + 1}"</b>
     </div>
   }
 }

@@ -135,3 +135,19 @@ test "with no filter to spare, a ringing pin takes one from another note" {
   expect filter_states(tab) == ["F♯4", "A♯6", "A♯6"]
   expect tab.texts(css(".actor-queen .margin")) == ["A♯6 −11.6"]
 }
+
+test "a ringing pin's stem is part of the pin, but the bare chart above it isn't" {
+  tab = open_tab("/?play=7")
+  tab.type("Narrator’s fader", "12")
+  tab.type("Filter Z’s note", "9")
+  expect tab.texts(css(".actor-narrator .margin")) == ["G♯4 rings"]
+  if each(true, false) {
+    stem = tab.bounding_box(css(".pin.actor-narrator"))
+    tab.point_at(css(".pin.actor-narrator"), stem.width / 2.0, stem.height - 5.0)
+    tab.pointer_down()
+    expect filter_states(tab) == ["A4", "G♯4", "off"]
+  } else {
+    press_note(tab, 8)
+    expect filter_states(tab) == ["G♯4", "off", "off"]
+  }
+}

@@ -17,7 +17,8 @@ pub view Help(on.close) {
       <dd>
         "A microphone rings when the gain around its loop goes over 0 dB, which is the red part of "
         "its fader. The nearer the loudspeaker, the sooner it rings and the higher the note. Press "
-        "its pin on the chart, and a filter takes 12 dB off that note."
+        "its pin on the chart, and a filter takes 12 dB off that note. Pressing a ringing pin again "
+        "adds another filter."
       </dd>
       <dt>"Mute the rest"</dt>
       <dd>

@@ -1,0 +1,43 @@
+import ../play/blocking { Track, mark_of }
+import ../play/script { Script }
+import ./floor { Spot }
+
+// The Queen is 78 cm from a loudspeaker, where her note is 33. The Tree's is 21, and the rest are
+// at 7.
+fn on_stage() -> Show {
+  var tracks = [Track(mark_of(:queen)); 6]
+  tracks[Int(Actor.queen)] = Track(Spot { x: 500, y: 78 })
+  tracks[Int(Actor.tree)] = Track(Spot { x: 500, y: 156 })
+  Show(Script { title: "Test", night: :opening, tracks })
+}
+
+// Each filter is on the note that's given, or else off.
+fn desk_with(queens_fader: Fader, notes_on: [Note?]) -> Desk {
+  var board = Desk {}
+  board.channels[Int(Actor.queen)].fader = queens_fader
+  for i, wanted in notes_on {
+    if wanted is some(note) { board.filters[i] = Filter { note, is_on: true } }
+  }
+
+  board
+}
+
+fn taken_by_pin(queens_fader: Fader, notes_on: [Note?]) -> FilterId {
+  filter_for_pin(on_stage(), desk_with(queens_fader, notes_on), :queen)
+}
+
+test "a ringing pin takes a filter that's off, even if another is beside its note" {
+  expect taken_by_pin(12, [33, none, none]) == :x
+  expect taken_by_pin(12, [32, 7, none]) == :c
+}
+
+test "if none is off, it takes one from beside its note, or else the one that's least needed" {
+  expect taken_by_pin(12, [33, 21, 7]) == :c and taken_by_pin(12, [33, 7, 21]) == :x
+  expect taken_by_pin(12, [0, 7, 34]) == :c
+}
+
+test "a pin that isn't ringing keeps the filter that it has, and so does the bare chart" {
+  // With one filter on her note, the Queen's loop gain is exactly 0 dB at +2.
+  expect taken_by_pin(2, [none, 33, none]) == :x and taken_by_pin(3, [none, 33, none]) == :z
+  expect filter_for(on_stage(), desk_with(12, [none, 33, none]), 33) == :x
+}
