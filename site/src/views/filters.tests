@@ -120,7 +120,8 @@ test "pressing a pin again adds a spare filter, but only if it's ringing" {
 
   tab.type("Queen’s fader", "5")
   expect tab.texts(css(".actor-queen .margin")) == ["A♯6 rings"]
-  expect tab.has_text(css(".advice"), "Press pin 2")
+  expect tab.texts(css(".advice"))
+    == ["Stage manager: The Queen is ringing at A♯6! Press pin 2 on the filter chart."]
   press_queens_pin(tab)
   expect filter_states(tab) == ["A♯6", "A♯6", "off"]
   expect tab.texts(css(".actor-queen .margin")) == ["A♯6 −11.6"]
