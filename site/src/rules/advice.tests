@@ -3,6 +3,7 @@ import ../play/playwright
 import ../play/script { Script }
 import ./desk { Filter }
 import ./floor { Spot }
+import ./hearing { Delivery }
 import ./review { Review }
 
 // Does one thing that the stage manager asks.
@@ -48,4 +49,27 @@ test "she names a pin only while there's a filter left to put on its note" {
   board.filters[2] = each(Filter { note: 36 }, Filter { note: 0, is_on: true })
   expect most_pressing(now, board)?.sentence()
     == "The Queen is ringing at C7! Press pin 2 on the filter chart, or ease that fader down."
+}
+
+// The first line runs from tick 10 to 21, and the second from 50. The Tree gossips in between.
+test "she suggests easing a ringing fader, unless the line at hand is that actor's whisper" {
+  (first_actor, second_actor) = (each(Actor.queen, :knight), each(Actor.queen, :knight))
+  (first, second) = (each(Delivery.all), each(Delivery.all))
+  var now = queen_at(2, [
+    Line { ..Line(first_actor, first, "Hi", 10), delivery: :speech },
+    Line { ..Line(:tree, :speech, "Psst", 25), is_gossip: true },
+    Line { ..Line(second_actor, second, "Hi", 50), delivery: :whisper },
+  ])
+
+  out_of_filters = Desk { filters: [Filter { note: 36, is_on: true }; 3] }
+  while now.tick < 61 {
+    (actor, marked) = if now.tick < 21 { (first_actor, first) } else { (second_actor, second) }
+    for board in [Desk {}, out_of_filters] {
+      said = most_pressing(now, board)?.sentence() else ""
+      expect said.starts_with("The Queen is ringing")
+      expect said.contains("fader") == not (actor == :queen and marked == :whisper)
+    }
+
+    now.advance(Desk {})
+  }
 }
