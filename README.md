@@ -46,6 +46,10 @@ same hall with nobody else talking, no distortion and nothing ringing. Otherwise
 gossip, feedback and distortion gets the blame. But it's never "under feedback" unless some ring was
 above its faint resting level during the word.
 
+**The stage manager.** For a ring, she says to press its pin, or to mute others if all three filters
+are on its note already. She also suggests easing its fader, unless that actor has the line that's
+being said (or the next one, between lines) and it's marked as a whisper.
+
 **The review.** It prints every line of the script, and any gossip that was overheard. 95% of the
 script's words earns five stars, 85% four, 70% three, 50% two and 1% one. Six overheard words of
 gossip cost a star.
@@ -86,6 +90,8 @@ gossip cost a star.
   page and listens for a howl's pitch, the cap, and silence during a pause.
 - That the scripts are fair. In those that are tried, a perfect operator gets every word across
   with no howl, and leaving all the faders at one setting doesn't come close.
+- That a press on the page reaches the right pin and moves the chosen filter, that the stage manager
+  never suggests easing a whisperer's fader, and that following her earns four stars in 22 plays.
 - The stars, the counts, the choice among gossip, feedback and distortion as a blank's reason, and
   what the page draws.
 

@@ -9,8 +9,8 @@ import ./notes { Note }
 import ./show { Show }
 
 pub type Advice =
-  | stop_ring(actor: Actor, note: Note)
-  | out_of_filters(actor: Actor, note: Note)
+  | stop_ring(actor: Actor, note: Note, may_ease: Bool)
+  | out_of_filters(actor: Actor, note: Note, may_ease: Bool)
   | mute_gossip(Actor)
   | unmute(Actor)
   | push_up(Actor)
@@ -22,11 +22,11 @@ pub fn most_pressing(now: Show, board: Desk) -> Advice? {
   open = Actor.all.filter(actor => board.channel(actor).is_open())
   if open.first_where(actor => feedback.exceeds_one(now.loop_gain(board, actor))) is some(actor) {
     note = now.note_of(actor)
-    return if board.can_cut_more(note) {
-      :stop_ring(actor, note)
-    } else {
-      :out_of_filters(actor, note)
-    }
+
+    // A whisperer's fader would only have to go up again.
+    may_ease = line.actor != actor or line.direction != :whisper
+    if board.can_cut_more(note) { return :stop_ring(actor, note, may_ease) }
+    return :out_of_filters(actor, note, may_ease)
   }
 
   if open.first_where(actor => cues.duty_of(now, actor) == :gossiping) is some(actor) {
@@ -39,7 +39,7 @@ pub fn most_pressing(now: Show, board: Desk) -> Advice? {
 
 // Whenever the stage manager says to press a pin, pressing it lowers that microphone's loop gain.
 pub proof fn advised_pin_helps(now: Show, board: Desk, actor: Actor) {
-  require most_pressing(now, board) is some(:stop_ring(ringing, _)) and ringing == actor
+  require most_pressing(now, board) is some(:stop_ring(ringing, _, _)) and ringing == actor
 
   claim if cues.filter_for_pin(now, board, actor) returns id {
     now.loop_gain(board, actor) is some(before)
@@ -61,8 +61,8 @@ fn for_line(board: Desk, line: Line) -> Advice? {
 
 pub fn Advice.sentence(self) -> Text {
   match self {
-    :stop_ring(actor, note) => "The {actor.role} is ringing at {notes.name(note)}! Press pin {Int(actor) + 1} on the filter chart, or ease that fader down."
-    :out_of_filters(actor, note) => "The {actor.role} is ringing at {notes.name(note)} through all three filters! Mute anyone you can spare, or ease that fader down."
+    :stop_ring(actor, note, may_ease) => "The {actor.role} is ringing at {notes.name(note)}! Press pin {Int(actor) + 1} on the filter chart{or_ease(may_ease)}."
+    :out_of_filters(actor, note, may_ease) => "The {actor.role} is ringing at {notes.name(note)} through all three filters! Mute anyone you can spare{or_ease(may_ease)}."
     :mute_gossip(actor) => "We can all hear the {actor.role} gossiping. Mute {Int(actor) + 1}!"
     :unmute(actor) => "This line is the {actor.role}’s, and that microphone is muted."
     :push_up(actor) => "They won’t hear the {actor.role}. Push the fader up. A whisper needs +5."
@@ -70,4 +70,8 @@ pub fn Advice.sentence(self) -> Text {
     :mute_idler(actor) =>
       "The {actor.role} is offstage. Mute {Int(actor) + 1} to give everyone more margin."
   }
+}
+
+fn or_ease(may_ease: Bool) -> Str {
+  if may_ease { ", or ease that fader down" } else { "" }
 }

@@ -9,11 +9,10 @@ import ./review { Review }
 // Does one thing that the stage manager asks.
 fn obey(edit board: Desk, now: Show) {
   match most_pressing(now, board) else return {
-    :stop_ring(actor, note) => board.filters[Int(cues.filter_for_pin(now, board, actor))] = Filter {
-      note,
-      is_on: true,
-    }
-    :out_of_filters(_, _) => panic("no actor in these plays gets so near a loudspeaker")
+    :stop_ring(actor, note, _) => board.filters[
+      Int(cues.filter_for_pin(now, board, actor))
+    ] = Filter { note, is_on: true }
+    :out_of_filters(_, _, _) => panic("no actor in these plays gets so near a loudspeaker")
     :mute_gossip(actor) | :mute_idler(actor) => board.channels[Int(actor)].is_muted = true
     :unmute(actor) => board.channels[Int(actor)].is_muted = false
     :push_up(actor) => board.channels[Int(actor)].fader = 5
