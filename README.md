@@ -76,7 +76,7 @@ gossip cost a star.
   other sounds, and a blank with that word's reason if it didn't.
 - Given the hall's sounds in each tick of a word, it isn't blamed on feedback if no ring was above
   its resting level, and it's "too quiet" exactly if it would have been lost undisturbed.
-- The meter's figure for a lost word is never over 5.9 dB.
+- The figure that the meter is given for a lost word is never over 5.9 dB.
 
 ## What's only tested
 
@@ -90,8 +90,9 @@ gossip cost a star.
   page and listens for a howl's pitch, the cap, and silence during a pause.
 - That the scripts are fair. In those that are tried, a perfect operator gets every word across
   with no howl, and leaving all the faders at one setting doesn't come close.
-- That a press on the page reaches the right pin and moves the chosen filter, that the stage manager
-  never suggests easing a whisperer's fader, and that following her earns four stars in 22 plays.
+- Which filter a press takes when it has a choice, and that the page then moves that filter.
+- The stage manager's words, including when she suggests easing a fader, and that following her
+  earns at least four stars in the 22 plays that are tried.
 - The stars, the counts, the choice among gossip, feedback and distortion as a blank's reason, and
   what the page draws.
 

@@ -181,8 +181,10 @@ pub proof fn too_quiet_if_lost_anyway(so_far: [Reception], halls: [Hall], actor:
   spec word = so_far[halls.size]
   spec voice = halls.sum(hall => undisturbed(hall, actor).voice)
   spec rest = halls.sum(hall => undisturbed(hall, actor).others())
-  claim word.voice == voice and word.noise + word.resting_howl == rest
   claim (word.cause() == :too_quiet) == (voice == 0 or voice < 4 * rest)
+
+  // This is what carries over from one tick to the next.
+  claim word.voice == voice and word.noise + word.resting_howl == rest
 
   last = halls.last() else return
   earlier = halls[..halls.size - 1]
