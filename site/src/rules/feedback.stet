@@ -1,7 +1,7 @@
 // Feedback. Each open microphone closes a loop that runs through the desk, out of the nearest
 // loudspeaker, across the air and back in.
 import ../play/cast { Actor }
-import ./desk { Desk }
+import ./desk { Desk, Filter }
 import ./levels { Level, decibel }
 import ./notes
 
@@ -39,11 +39,23 @@ pub fn path_gain(desk: Desk, centimeters: Int, open_count: Int) -> Int {
 // The gain around the loop of an actor who is this far from a loudspeaker. Above 0 dB it's more
 // than one. A closed microphone makes no loop.
 pub fn loop_gain(desk: Desk, actor: Actor, centimeters: Int) -> Int? {
-  claim (result is not none) == desk.channel(actor).is_open()
+  spec own = desk.channels[Int(actor)]
+  spec open_count = desk.channels.count(it => not it.is_muted and it.fader > -18)
+  spec cut = desk.filters.sum(it => filter_cut(it, notes.ringing_at(centimeters)))
+  claim (result is not none) == (not own.is_muted and own.fader > -18)
+  claim if result is some(gain) {
+    gain == own.fader * 10 + air_gain(centimeters) + crowding(open_count) - cut
+  }
 
   channel = desk.channel(actor)
   if not channel.is_open() { return none }
   channel.fader * decibel + path_gain(desk, centimeters, desk.open_count())
+}
+
+// A filter that's on takes 12 dB off its own note, 9 dB a semitone away, and 4 dB two away.
+spec fn filter_cut(filter: Filter, note: Int) -> Int {
+  away = (filter.note - note).abs()
+  if filter.is_on and away <= 2 { [120, 90, 40][away] } else { 0 }
 }
 
 pub fn exceeds_one(gain: Int?) -> Bool { gain is some(tenths) and tenths > 0 }

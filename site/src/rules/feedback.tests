@@ -1,4 +1,4 @@
-import ./desk { Channel, Fader, Filter }
+import ./desk { Channel, Fader }
 
 type Centimeters = Int where 30 <= it <= 900
 
@@ -25,6 +25,16 @@ test "the loop gain is the textbook's" (fader: Fader, distance: Centimeters) {
   gain = loop_gain(desk_with(open, fader: fader), :narrator, distance) else return
   factor = F64(10.0).pow(F64(fader) / 20.0) * F64(open).sqrt() / (F64(distance) / 100.0)
   expect (F64(gain) / 10.0).is_near(20.0 * factor.log10(), 0.1)
+}
+
+// No proof can follow the logarithm, so this tries each distance. The hall is 14 m across.
+test "the air's gain is the inverse of the distance, at every distance in the hall" {
+  for centimeters in 1..=1500 {
+    factor = F64(10.0).pow(F64(air_gain(centimeters)) / 200.0)
+    expect (factor * F64(centimeters)).is_near(100.0, 0.58)
+  }
+
+  expect air_gain(0) == air_gain(1)
 }
 
 test "a filter cuts only the notes beside its own, and two on one note cut twice as much" {

@@ -22,7 +22,12 @@ pub fn Spot.nearest_loudspeaker(self) -> Spot {
 }
 
 // The length of the loop's path through the air.
-pub fn Spot.loop_length(self) -> Int { @distance_to(@nearest_loudspeaker()) }
+pub fn Spot.loop_length(self) -> Int {
+  claim every speaker in loudspeakers { result <= @distance_to(speaker) }
+  claim any speaker in loudspeakers { result == @distance_to(speaker) }
+
+  @distance_to(@nearest_loudspeaker())
+}
 
 pub fn Spot.is_offstage(self) -> Bool { @x < 0 or @x > stage_width }
 

@@ -3,7 +3,7 @@ import ../play/cast { Actor, cast_size }
 import ../play/lines { Line, Word }
 import ../play/script { Script }
 import ./desk { Desk }
-import ./feedback { Ring, resting_ring }
+import ./feedback { Ring, loudest_ring, resting_ring }
 import ./hearing { Hall, Reception, Voice, quiet_hall }
 import ./notes
 
@@ -30,6 +30,8 @@ pub fn Show.loop_length(self, actor: Actor) -> Int { @script.spot_of(actor, @tic
 pub fn Show.note_of(self, actor: Actor) -> notes.Note { notes.ringing_at(@loop_length(actor)) }
 
 pub fn Show.loop_gain(self, desk: Desk, actor: Actor) -> Int? {
+  claim result == feedback.loop_gain(desk, actor, @script.spot_of(actor, @tick).loop_length())
+
   feedback.loop_gain(desk, actor, @loop_length(actor))
 }
 
@@ -54,6 +56,19 @@ pub fn Show.advance(edit self, desk: Desk) {
   // Feedback grows only when the gain around its loop exceeds one.
   claim every actor: Actor {
     if @ring_of(actor) > old @ring_of(actor) { (old @loop_gain(desk, actor) else 0) > 0 }
+  }
+
+  // It does grow then, until the amplifier has no more to give, and it dies away below one.
+  claim every actor: Actor {
+    gain = old @loop_gain(desk, actor) else -1
+    (before, after) = (old @ring_of(actor), @ring_of(actor))
+    if gain > 0 {
+      after > before or after == loudest_ring
+    } else if gain < 0 {
+      after < before or after == resting_ring
+    } else {
+      after == before
+    }
   }
 
   // Closing a microphone always quiets its howl, whatever else is going on.
