@@ -28,6 +28,11 @@ pub table Delivery | level: Level | manner: Str {
 pub data Voice { level: Level, distortion: Level? = none }
 
 pub fn voice_through(channel: Channel, delivery: Delivery) -> Voice {
+  // A voice follows its fader up to 62 dB, and only one that's pushed past that distorts.
+  spec gain = if channel.is_muted or channel.fader == -18 { -280 } else { channel.fader * 10 }
+  claim result.level == min(delivery.level + gain, 620)
+  claim (result.distortion is not none) == (delivery.level + gain > 620)
+
   if not channel.is_open() { return Voice { level: delivery.level - unaided_loss } }
   amplified = delivery.level + channel.fader * decibel
   if amplified <= overload_level { return Voice { level: amplified } }
@@ -65,6 +70,15 @@ fn distortion_energy(voice: Voice?) -> Energy {
 
 // How one actor comes across during one tick.
 pub fn Hall.reception_of(self, actor: Actor) -> Reception {
+  // Every sound in the hall counts once: the actor's own voice for them, and the rest against.
+  spec own = @voices[Int(actor)]
+  claim result.voice == if own is some(it) { energy(it.level) } else { 0 }
+  claim result.voice + result.chatter
+    == @voices.sum(other => if other is some(it) { Int(energy(it.level)) } else { 0 })
+  claim result.distortion
+    == @voices.sum(other => if other?.distortion is some(level) { Int(energy(level)) } else { 0 })
+  claim result.howl == @rings.sum(ring => Int(energy(ring))) and result.noise == energy(@noise)
+
   voice = voice_energy(@voices[Int(actor)])
   Reception {
     voice,
@@ -128,6 +142,23 @@ pub proof fn one_voice_at_a_time(hall: Hall, first: Actor, second: Actor) {
   require first != second
 
   claim not (hall.reception_of(first).is_heard() and hall.reception_of(second).is_heard())
+}
+
+// No voice is heard unless it's over 5 dB above each of the other sounds.
+pub proof fn covered_is_unheard(hall: Hall, actor: Actor, other: Actor) {
+  require hall.reception_of(actor).is_heard()
+
+  spec level = hall.voices[Int(actor)]?.level else 0
+  claim level > hall.noise + 50 and level > hall.rings[Int(other)] + 50
+  claim if hall.voices[Int(other)] is some(voice) {
+    (other == actor or level > voice.level + 50) and level > (voice.distortion else 0) + 50
+  }
+
+  levels.four_times_is_six_decibels(hall.noise, level)
+  levels.four_times_is_six_decibels(hall.rings[Int(other)], level)
+  voice = hall.voices[Int(other)] else return
+  levels.four_times_is_six_decibels(voice.level, level)
+  levels.four_times_is_six_decibels(voice.distortion else 0, level)
 }
 
 // Nothing gets across while its microphone is closed, not even a shout.

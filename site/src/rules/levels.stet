@@ -48,6 +48,20 @@ pub fn energy(level: Level) -> Energy {
   energy_of_units(level / decibel % 10) * energy_of_tens(level / decibel / 10)
 }
 
+// A louder sound never counts for less, and 10 dB more is ten times the energy.
+pub proof fn energy_follows_level(softer: Level, louder: Level) {
+  require softer <= louder
+
+  claim energy(softer) <= energy(louder)
+  claim if louder == softer + 100 { energy(louder) == 10 * energy(softer) }
+}
+
+// Four times the energy is 6 dB, less what's lost in rounding to whole decibels.
+pub proof fn four_times_is_six_decibels(softer: Level, louder: Level) {
+  claim if energy(louder) >= 4 * energy(softer) { louder > softer + 50 }
+  claim if louder >= softer + 70 { energy(louder) > 4 * energy(softer) }
+}
+
 test "energy is ten times as much for each 10 dB" {
   for decibels in 0..=80 {
     exact = 10.0 * F64(10.0).pow(F64(decibels) / 10.0)

@@ -43,6 +43,28 @@ fn Show.voice_of(self, desk: Desk, actor: Actor) -> Voice? {
 
 // Everything that's sounding now. The audience's ears and the page's own sound both start here.
 pub fn Show.hall(self, desk: Desk) -> Hall {
+  // Each ring is there at its level, whether or not its microphone is still open.
+  claim every actor: Actor { result.rings[Int(actor)] == @rings[Int(actor)] }
+
+  // An actor's voice is there just while they're saying a word, whether it's gossip or not, as it's
+  // really delivered and through their own channel.
+  claim every actor: Actor {
+    if @script.lines.first_where(line => line.actor == actor and line.start <= @tick < line.end)
+          is some(line)
+        and line.words.any(word => word.start <= @tick < word.end) {
+      result.voices[Int(actor)] == hearing.voice_through(desk.channels[Int(actor)], line.delivery)
+    } else {
+      result.voices[Int(actor)] is none
+    }
+  }
+
+  // The hall is quiet, except during a disturbance.
+  claim if @script.disturbances.first_where(it => it.start <= @tick < it.end) is some(it) {
+    result.noise == it.noise.level
+  } else {
+    result.noise == 360
+  }
+
   var now = Hall { noise: @script.noise_level_at(@tick) }
   for actor in Actor.all {
     now.voices[Int(actor)] = @voice_of(desk, actor)
