@@ -19,7 +19,41 @@ pub type Show {
   pub readonly howl_ticks: Int = 0,
 }
 
-pub fn Show.new(take script: Script) -> Show { Show { script } }
+pub fn Show.new(take script: Script) -> Show {
+  // It's the same play, and nothing of it has been heard yet.
+  claim result.tick == 0 and result.howl_ticks == 0
+  claim every ring in result.rings { ring == resting_ring }
+  claim is_same_play(script, result.script)
+  claim every line in result.script.lines {
+    every word in line.words { word.reception == Reception {} }
+  }
+
+  var fresh = script
+  for edit line in fresh.lines { forget(edit line) }
+  Show { script: fresh }
+}
+
+fn forget(edit line: Line) {
+  claim is_same_line(old line, line)
+  claim every word in line.words { word.reception == Reception {} }
+
+  for edit word in line.words { word.reception = Reception {} }
+}
+
+// Two scripts are the same play if they differ only in how their words were received.
+spec fn is_same_play(one: Script, other: Script) -> Bool {
+  identical(other, Script { ..one, lines: other.lines })
+    and other.lines.size == one.lines.size
+    and every i, line in one.lines { is_same_line(line, other.lines[i]) }
+}
+
+spec fn is_same_line(one: Line, other: Line) -> Bool {
+  identical(other, Line { ..one, words: other.words })
+    and other.words.size == one.words.size
+    and every i, word in one.words {
+      identical(other.words[i], Word { ..word, reception: other.words[i].reception })
+    }
+}
 
 pub fn Show.is_over(self) -> Bool { @tick >= @script.length }
 
@@ -101,7 +135,7 @@ pub fn Show.advance(edit self, desk: Desk) {
   }
 
   // Each word that's being spoken gains this tick's sounds, and no other word changes.
-  claim @script.lines.size == old @script.lines.size
+  claim @tick == old @tick + 1 and is_same_play(old @script, @script)
   claim every i, line in old @script.lines {
     has_listened(line, @script.lines[i], old @hall(desk), old @tick)
   }
@@ -132,7 +166,7 @@ spec fn has_listened(before: Line, after: Line, now: Hall, tick: Int) -> Bool {
 }
 
 fn listen(edit line: Line, now: Hall, tick: Int) {
-  claim has_listened(old line, line, now, tick)
+  claim has_listened(old line, line, now, tick) and is_same_line(old line, line)
 
   actor = line.actor
   for edit word in line.words {

@@ -61,3 +61,11 @@ test "no one setting of all the faders gets a play across" {
   heard = verdicts(played(Show(playwright.write(each(1, 2), :opening)), _ => board))
   expect heard.count(is_heard => is_heard) * 100 / heard.size < 60
 }
+
+test "a show starts with nothing heard, even from a script that has been performed" {
+  first = played(tree_by_a_loudspeaker(), attentive_desk)
+  silence = Desk { channels: [Channel { is_muted: true }; 6] }
+  expect verdicts(first).all(is_heard => is_heard)
+  expect verdicts(played(Show(first.script), _ => silence)).all(is_heard => not is_heard)
+  expect Show(first.script).script == tree_by_a_loudspeaker().script
+}
