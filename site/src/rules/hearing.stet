@@ -168,27 +168,25 @@ pub proof fn closed_is_unheard(hall: Hall, actor: Actor, channel: Channel, deliv
   claim not hall.reception_of(actor).is_heard()
 }
 
-// `halls` has the hall in each tick of a word, and `so_far[n]` is the word after n of them.
-spec fn builds_up(so_far: [Reception], halls: [Hall], actor: Actor) -> Bool {
-  so_far.size == halls.size + 1 and so_far[0] == Reception {} and every i, hall in halls {
-    so_far[i].plus(hall.reception_of(actor)) returns _
-      and so_far[i + 1] == so_far[i].plus(hall.reception_of(actor))
-  }
+// Whether `word` is what an actor's voice comes to, if `halls` has the hall in each of its ticks.
+pub spec fn adds_up(word: Reception, halls: [Hall], actor: Actor) -> Bool {
+  word.voice == halls.sum(hall => hall.reception_of(actor).voice)
+    and word.noise == halls.sum(hall => hall.reception_of(actor).noise)
+    and word.chatter == halls.sum(hall => hall.reception_of(actor).chatter)
+    and word.howl == halls.sum(hall => hall.reception_of(actor).howl)
+    and word.distortion == halls.sum(hall => hall.reception_of(actor).distortion)
+    and word.resting_howl == halls.sum(hall => hall.reception_of(actor).resting_howl)
+    and word.has_rung == halls.any(hall => hall.reception_of(actor).has_rung)
 }
 
 // No word is blamed on feedback if nothing rang while it was said.
-pub proof fn no_ring_no_blame(so_far: [Reception], halls: [Hall], actor: Actor) {
-  require builds_up(so_far, halls, actor)
+pub proof fn no_ring_no_blame(word: Reception, halls: [Hall], actor: Actor) {
+  require adds_up(word, halls, actor)
   require every hall in halls {
     every ring in hall.rings { ring <= resting_ring }
   }
 
-  spec word = so_far[halls.size]
   claim word.cause() != :howl and not word.has_rung
-
-  if halls.size > 0 {
-    no_ring_no_blame(so_far[..halls.size], halls[..halls.size - 1], actor)
-  }
 }
 
 // How the same voice would come across in the same hall, with nobody else talking, no distortion
@@ -202,30 +200,39 @@ spec fn undisturbed(hall: Hall, actor: Actor) -> Reception {
   alone.reception_of(actor)
 }
 
+pub spec fn is_lost_anyway(halls: [Hall], actor: Actor) -> Bool {
+  voice = halls.sum(hall => undisturbed(hall, actor).voice)
+  voice == 0 or voice < 4 * halls.sum(hall => undisturbed(hall, actor).others())
+}
+
 // A word is too quiet exactly if it would have been lost even undisturbed.
-pub proof fn too_quiet_if_lost_anyway(so_far: [Reception], halls: [Hall], actor: Actor) {
-  require builds_up(so_far, halls, actor)
+pub proof fn too_quiet_if_lost_anyway(word: Reception, halls: [Hall], actor: Actor) {
+  require adds_up(word, halls, actor)
   require every hall in halls {
     every ring in hall.rings { ring >= resting_ring }
   }
 
-  spec word = so_far[halls.size]
-  spec voice = halls.sum(hall => undisturbed(hall, actor).voice)
-  spec rest = halls.sum(hall => undisturbed(hall, actor).others())
-  claim (word.cause() == :too_quiet) == (voice == 0 or voice < 4 * rest)
+  claim (word.cause() == :too_quiet) == is_lost_anyway(halls, actor)
 
-  // This is what carries over from one tick to the next.
-  claim word.voice == voice and word.noise + word.resting_howl == rest
+  ticks_undisturbed(halls, actor)
+}
+
+proof fn ticks_undisturbed(halls: [Hall], actor: Actor) {
+  require every hall in halls {
+    every ring in hall.rings { ring >= resting_ring }
+  }
+
+  claim halls.sum(hall => undisturbed(hall, actor).voice)
+    == halls.sum(hall => hall.reception_of(actor).voice)
+  claim halls.sum(hall => undisturbed(hall, actor).others())
+    == halls.sum(hall => hall.reception_of(actor).noise)
+      + halls.sum(hall => hall.reception_of(actor).resting_howl)
 
   last = halls.last() else return
   earlier = halls[..halls.size - 1]
-  too_quiet_if_lost_anyway(so_far[..halls.size], earlier, actor)
+  ticks_undisturbed(earlier, actor)
   tick_undisturbed(last, actor)
   prove halls == earlier + [last]
-  prove voice
-    == earlier.sum(hall => undisturbed(hall, actor).voice) + undisturbed(last, actor).voice
-  prove rest
-    == earlier.sum(hall => undisturbed(hall, actor).others()) + undisturbed(last, actor).others()
 }
 
 proof fn tick_undisturbed(hall: Hall, actor: Actor) {

@@ -17,6 +17,26 @@ pub type Show {
   pub readonly tick: Int = 0,
   pub readonly rings: [Ring; cast_size] = [resting_ring; cast_size],
   pub readonly howl_ticks: Int = 0,
+  // The hall in each tick so far. Only proofs can read this, and it's never really kept.
+  pub readonly halls: ProofOnly<List<Hall>> = proof_only([]),
+}
+  claim @halls.size == @tick
+  claim every hall in @halls {
+    every ring in hall.rings { ring >= resting_ring }
+  }
+  // A word's reception is the sum of the hall's sounds during that word, and nothing else.
+  claim every line in @script.lines { is_up_to_date(line, @halls) }
+
+// Picks a word's ticks out of a list that has an item for each tick so far.
+pub spec fn during<T: Exact>(word: Word, ticks: [T]) -> [T] {
+  from = word.start.clamp(0, ticks.size)
+  ticks[from..word.end.clamp(from, ticks.size)]
+}
+
+spec fn is_up_to_date(line: Line, halls: [Hall]) -> Bool {
+  every word in line.words {
+    hearing.adds_up(word.reception, during(word, halls), line.actor)
+  }
 }
 
 pub fn Show.new(take script: Script) -> Show {
@@ -140,6 +160,8 @@ pub fn Show.advance(edit self, desk: Desk) {
     has_listened(line, @script.lines[i], old @hall(desk), old @tick)
   }
 
+  claim @halls == old @halls + [old @hall(desk)]
+
   var rings = @rings
   for actor in Actor.all {
     rings[Int(actor)] = feedback.next_ring(@ring_of(actor), @loop_gain(desk, actor))
@@ -147,7 +169,13 @@ pub fn Show.advance(edit self, desk: Desk) {
 
   now = @hall(desk)
   tick = @tick
+  spec before = @script.lines
   for edit line in @script.lines { listen(edit line, now, tick) }
+  prove every i, line in before { is_up_to_date(@script.lines[i], @halls + [now]) } by {
+    stays_up_to_date(line, @script.lines[i], @halls, now)
+  }
+
+  @halls = proof_only(@halls + [now])
   @rings = rings
   if rings.any(is_howl) { @howl_ticks += 1 }
   @tick += 1
@@ -173,5 +201,23 @@ fn listen(edit line: Line, now: Hall, tick: Int) {
     if word.is_sounding(tick) {
       word.reception = word.reception.plus(now.reception_of(actor))
     }
+  }
+}
+
+proof fn stays_up_to_date(before: Line, after: Line, halls: [Hall], now: Hall) {
+  require is_up_to_date(before, halls), is_same_line(before, after)
+  require has_listened(before, after, now, halls.size)
+
+  claim is_up_to_date(after, halls + [now])
+
+  prove every i, word in before.words {
+    hearing.adds_up(after.words[i].reception, during(after.words[i], halls + [now]), after.actor)
+  } by {
+    prove during(after.words[i], halls + [now])
+      == if word.start <= halls.size < word.end {
+        during(word, halls) + [now]
+      } else {
+        during(word, halls)
+      }
   }
 }
