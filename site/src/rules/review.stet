@@ -3,8 +3,9 @@ import ../play/cast { Actor }
 import ../play/lines { Line, Word, ticks_per_second }
 import ../play/script { Night }
 import ../play/story { Setting }
+import ./feedback { resting_ring }
 import ./hearing { Cause, Delivery }
-import ./show { Show }
+import ./show { Show, during }
 
 // A blank keeps only the length of its word, so no view can give the word away.
 pub type Printed = word(Text) | blank(letters: Int, cause: Cause)
@@ -28,7 +29,7 @@ fn print_word(word: Word) -> Printed {
 }
 
 fn print_line(line: Line, setting: Setting) -> PrintedLine {
-  claim is_faithful(line, result)
+  claim is_faithful(line, result) and result.setting == setting
 
   words = line.words.map(print_word)
   PrintedLine {
@@ -44,6 +45,7 @@ fn print_line(line: Line, setting: Setting) -> PrintedLine {
 // that gives its own cause.
 spec fn is_faithful(line: Line, printed: PrintedLine) -> Bool {
   printed.actor == line.actor
+    and printed.delivery == line.delivery
     and printed.is_gossip == line.is_gossip
     and printed.words.size == line.words.size
     and every i, word in line.words {
@@ -52,7 +54,9 @@ spec fn is_faithful(line: Line, printed: PrintedLine) -> Bool {
       if sounds.voice > 0 and sounds.voice >= 4 * rest {
         printed.words[i] == :word(word.text)
       } else {
-        printed.words[i] is :blank(_, why) and why == sounds.cause()
+        printed.words[i] is :blank(letters, why)
+          and letters == word.text.char_count()
+          and why == sounds.cause()
       }
     }
 }
@@ -60,10 +64,57 @@ spec fn is_faithful(line: Line, printed: PrintedLine) -> Bool {
 pub fn Review.new(show: Show) -> Review {
   claim result.lines.size == show.script.lines.size
   claim every i, line in show.script.lines { is_faithful(line, result.lines[i]) }
+  claim every i, line in show.script.lines {
+    result.lines[i].setting == show.script.setting_at(line.start)
+  }
+
+  claim result.howl_ticks == show.howl_ticks
 
   play = show.script
   printed = play.lines.map(line => print_line(line, play.setting_at(line.start)))
   Review { title: play.title, night: play.night, lines: printed, howl_ticks: show.howl_ticks }
+}
+
+// This follows any word from the hall to the paper, in any show, however its desk was worked.
+pub proof fn paper_follows_the_hall(show: Show, written: Review, line_at: Size, word_at: Size) {
+  require written == Review(show)
+  require line_at < show.script.lines.size, word_at < show.script.lines[line_at].words.size
+
+  spec line = show.script.lines[line_at]
+  spec word = line.words[word_at]
+  spec printed = written.lines[line_at].words[word_at]
+  spec halls = during(word, show.halls)
+  spec voice = halls.sum(hall => hall.reception_of(line.actor).voice)
+  spec rest = halls.sum(hall => hall.reception_of(line.actor).noise)
+    + halls.sum(hall => hall.reception_of(line.actor).chatter)
+    + halls.sum(hall => hall.reception_of(line.actor).howl)
+    + halls.sum(hall => hall.reception_of(line.actor).distortion)
+
+  // It's printed if it had four times the energy of the rest, and is a blank if it didn't.
+  claim if voice > 0 and voice >= 4 * rest {
+    printed == :word(word.text)
+  } else {
+    printed is :blank(_, _)
+  }
+
+  // A blank is "too quiet" just if the word would have been lost even undisturbed.
+  claim if printed is :blank(_, why) {
+    (why == :too_quiet) == hearing.is_lost_anyway(halls, line.actor)
+  }
+
+  // It's "under feedback" only if something rang while it was said.
+  claim if printed is :blank(_, :howl) {
+    any hall in halls {
+      any ring in hall.rings { ring > resting_ring }
+    }
+  }
+
+  hearing.too_quiet_if_lost_anyway(word.reception, halls, line.actor)
+  if every hall in halls {
+    every ring in hall.rings { ring <= resting_ring }
+  } {
+    hearing.no_ring_no_blame(word.reception, halls, line.actor)
+  }
 }
 
 pub fn PrintedLine.heard_count(self) -> Size { @words.count(word => word is :word(_)) }
