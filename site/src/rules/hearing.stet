@@ -78,6 +78,7 @@ pub fn Hall.reception_of(self, actor: Actor) -> Reception {
   claim result.distortion
     == @voices.sum(other => if other?.distortion is some(level) { Int(energy(level)) } else { 0 })
   claim result.howl == @rings.sum(ring => Int(energy(ring))) and result.noise == energy(@noise)
+  claim result.chatter >= 0 and result.howl >= 0 and result.distortion >= 0
 
   voice = voice_energy(@voices[Int(actor)])
   Reception {
@@ -168,6 +169,11 @@ pub proof fn closed_is_unheard(hall: Hall, actor: Actor, channel: Channel, deliv
   claim not hall.reception_of(actor).is_heard()
 }
 
+// No voice is louder than this without its microphone.
+pub spec fn is_faint(hall: Hall, actor: Actor) -> Bool {
+  (hall.voices[Int(actor)]?.level else 0) <= 39 * decibel
+}
+
 // Whether `word` is what an actor's voice comes to, if `halls` has the hall in each of its ticks.
 pub spec fn adds_up(word: Reception, halls: [Hall], actor: Actor) -> Bool {
   word.voice == halls.sum(hall => hall.reception_of(actor).voice)
@@ -177,6 +183,24 @@ pub spec fn adds_up(word: Reception, halls: [Hall], actor: Actor) -> Bool {
     and word.distortion == halls.sum(hall => hall.reception_of(actor).distortion)
     and word.resting_howl == halls.sum(hall => hall.reception_of(actor).resting_howl)
     and word.has_rung == halls.any(hall => hall.reception_of(actor).has_rung)
+}
+
+// A word is lost if its voice was faint from start to end.
+pub proof fn faint_word_is_lost(word: Reception, halls: [Hall], actor: Actor) {
+  require adds_up(word, halls, actor)
+  require every hall in halls { is_faint(hall, actor) }
+
+  claim not word.is_heard()
+
+  prove every hall in halls {
+    hall.reception_of(actor).voice <= 80_000 and hall.reception_of(actor).noise >= 40_000
+  } by {
+    levels.energy_follows_level(hall.voices[Int(actor)]?.level else 0, 39 * decibel)
+    levels.energy_follows_level(quiet_hall, hall.noise)
+  }
+
+  prove word.voice <= 80_000 * halls.size and word.noise >= 40_000 * halls.size
+  prove word.chatter >= 0 and word.howl >= 0 and word.distortion >= 0
 }
 
 // No word is blamed on feedback if nothing rang while it was said.

@@ -117,6 +117,37 @@ pub proof fn paper_follows_the_hall(show: Show, written: Review, line_at: Size, 
   }
 }
 
+// What's said while a microphone is closed never gets into the paper, so muting keeps gossip
+// private.
+pub proof fn muted_stays_private(show: Show, written: Review, line_at: Size, word_at: Size) {
+  require written == Review(show)
+  require line_at < show.script.lines.size, word_at < show.script.lines[line_at].words.size
+
+  spec line = show.script.lines[line_at]
+  spec word = line.words[word_at]
+  spec is_muted = every desk in during(word, show.desks) { not desk.channel(line.actor).is_open() }
+  claim if is_muted { written.lines[line_at].words[word_at] is :blank(_, _) }
+
+  if is_muted {
+    hearing.faint_word_is_lost(word.reception, during(word, show.halls), line.actor)
+  }
+}
+
+// Someone who never lets a loop's gain exceed one is never told that there was feedback.
+pub proof fn careful_mix_is_never_blamed(
+  show: Show,
+  written: Review,
+  line_at: Size,
+  word_at: Size,
+) {
+  require written == Review(show), not show.has_exceeded_one
+  require line_at < show.script.lines.size, word_at < show.script.lines[line_at].words.size
+
+  claim written.howl_ticks == 0 and written.lines[line_at].words[word_at] is not :blank(_, :howl)
+
+  paper_follows_the_hall(show, written, line_at, word_at)
+}
+
 pub fn PrintedLine.heard_count(self) -> Size { @words.count(word => word is :word(_)) }
 
 // What's printed under a scene's heading. Gossip isn't in the script, so it only appears if some of

@@ -17,15 +17,31 @@ pub type Show {
   pub readonly tick: Int = 0,
   pub readonly rings: [Ring; cast_size] = [resting_ring; cast_size],
   pub readonly howl_ticks: Int = 0,
-  // The hall in each tick so far. Only proofs can read this, and it's never really kept.
+  // The hall and the desk in each tick so far, and whether any loop's gain has been over one. Only
+  // proofs can read these, and they're never really kept.
   pub readonly halls: ProofOnly<List<Hall>> = proof_only([]),
+  pub readonly desks: ProofOnly<List<Desk>> = proof_only([]),
+  pub readonly has_exceeded_one: ProofOnly<Bool> = proof_only(false),
 }
-  claim @halls.size == @tick
+  claim @halls.size == @tick and @desks.size == @tick
   claim every hall in @halls {
     every ring in hall.rings { ring >= resting_ring }
   }
   // A word's reception is the sum of the hall's sounds during that word, and nothing else.
   claim every line in @script.lines { is_up_to_date(line, @halls) }
+  claim every i, hall in @halls { closed_are_faint(hall, @desks[i]) }
+  // Until some loop's gain exceeds one, nothing rings at all.
+  claim if not @has_exceeded_one {
+    @howl_ticks == 0 and (every ring in @rings { ring == resting_ring }) and every hall in @halls {
+      every ring in hall.rings { ring == resting_ring }
+    }
+  }
+
+pub spec fn closed_are_faint(hall: Hall, desk: Desk) -> Bool {
+  every actor: Actor {
+    desk.channel(actor).is_open() or hearing.is_faint(hall, actor)
+  }
+}
 
 // Picks a word's ticks out of a list that has an item for each tick so far.
 pub spec fn during<T: Exact>(word: Word, ticks: [T]) -> [T] {
@@ -41,7 +57,7 @@ spec fn is_up_to_date(line: Line, halls: [Hall]) -> Bool {
 
 pub fn Show.new(take script: Script) -> Show {
   // It's the same play, and nothing of it has been heard yet.
-  claim result.tick == 0 and result.howl_ticks == 0
+  claim result.tick == 0 and result.howl_ticks == 0 and not result.has_exceeded_one
   claim every ring in result.rings { ring == resting_ring }
   claim is_same_play(script, result.script)
   claim every line in result.script.lines {
@@ -160,13 +176,12 @@ pub fn Show.advance(edit self, desk: Desk) {
     has_listened(line, @script.lines[i], old @hall(desk), old @tick)
   }
 
-  claim @halls == old @halls + [old @hall(desk)]
+  claim @halls == old @halls + [old @hall(desk)] and @desks == old @desks + [desk]
+  claim @has_exceeded_one
+    == (old @has_exceeded_one or any actor: Actor { (old @loop_gain(desk, actor) else 0) > 0 })
 
-  var rings = @rings
-  for actor in Actor.all {
-    rings[Int(actor)] = feedback.next_ring(@ring_of(actor), @loop_gain(desk, actor))
-  }
-
+  gains = @loop_gains(desk)
+  rings = next_rings(@rings, gains)
   now = @hall(desk)
   tick = @tick
   spec before = @script.lines
@@ -176,9 +191,27 @@ pub fn Show.advance(edit self, desk: Desk) {
   }
 
   @halls = proof_only(@halls + [now])
+  @desks = proof_only(@desks + [desk])
+  @has_exceeded_one = proof_only(@has_exceeded_one or any gain in gains { (gain else 0) > 0 })
   @rings = rings
   if rings.any(is_howl) { @howl_ticks += 1 }
   @tick += 1
+}
+
+fn Show.loop_gains(self, desk: Desk) -> [Int?; cast_size] {
+  claim every actor: Actor { result[Int(actor)] == @loop_gain(desk, actor) }
+
+  var gains: [Int?; cast_size] = [none; cast_size]
+  for actor in Actor.all { gains[Int(actor)] = @loop_gain(desk, actor) }
+  gains
+}
+
+fn next_rings(rings: [Ring; cast_size], gains: [Int?; cast_size]) -> [Ring; cast_size] {
+  claim every i in 0..cast_size { result[i] == feedback.next_ring(rings[i], gains[i]) }
+
+  var next = rings
+  for i in 0..cast_size { next[i] = feedback.next_ring(rings[i], gains[i]) }
+  next
 }
 
 spec fn has_listened(before: Line, after: Line, now: Hall, tick: Int) -> Bool {
