@@ -157,30 +157,59 @@ pub fn Review.scene(self, setting: Setting) -> List<PrintedLine> {
     if line.setting == setting and not line.is_gossip { result.has(line) }
   }
 
+  // The scene's lines keep their order, and none is repeated or added.
+  claim result == @lines.filter(line => line.setting == setting and belongs_in_paper(line))
+
+  // Gossip that nobody overheard isn't even printed as blanks.
+  claim every line in result {
+    not line.is_gossip or any word in line.words { word is :word(_) }
+  }
+
   @lines.filter(line => line.setting == setting and (not line.is_gossip or line.heard_count() > 0))
+}
+
+spec fn belongs_in_paper(line: PrintedLine) -> Bool {
+  not line.is_gossip or line.words.any(word => word is :word(_))
 }
 
 pub data Count { heard: Int, total: Int }
 
 // This rounds down, so that 100% means every word.
 pub fn Count.percent(self) -> Int {
+  claim if 0 <= @heard and 0 < @total { result * @total <= 100 * @heard < (result + 1) * @total }
+
   if @total == 0 { 0 } else { @heard * 100 / @total }
 }
 
 fn count_of(printed: [PrintedLine]) -> Count {
+  claim 0 <= result.heard <= result.total
+
   Count {
     heard: printed.sum(line => Int(line.heard_count())),
     total: printed.sum(line => Int(line.words.size)),
   }
 }
 
-pub fn Review.dialogue(self) -> Count { count_of(@lines.filter(line => not line.is_gossip)) }
+pub fn Review.dialogue(self) -> Count {
+  claim result.heard == words_printed(@lines.filter(line => not line.is_gossip))
+  claim result.total == @lines.filter(line => not line.is_gossip).sum(line => Int(line.words.size))
+
+  count_of(@lines.filter(line => not line.is_gossip))
+}
+
+spec fn words_printed(printed: [PrintedLine]) -> Int {
+  printed.sum(line => Int(line.words.count(word => word is :word(_))))
+}
 
 pub fn Review.part(self, actor: Actor) -> Count {
   count_of(@lines.filter(line => not line.is_gossip and line.actor == actor))
 }
 
-pub fn Review.overheard(self) -> Int { count_of(@lines.filter(line => line.is_gossip)).heard }
+pub fn Review.overheard(self) -> Int {
+  claim result == words_printed(@lines.filter(line => line.is_gossip))
+
+  count_of(@lines.filter(line => line.is_gossip)).heard
+}
 
 pub fn Review.lost_to(self, cause: Cause) -> Int {
   @lines
@@ -204,6 +233,20 @@ table stars_for(percent: Int) -> Stars {
 pub fn Review.is_scandal(self) -> Bool { @overheard() >= scandal_words }
 
 pub fn Review.stars(self) -> Stars {
-  earned = stars_for(@dialogue().percent())
+  // There's a star for each of these percentages that's reached, less one for a scandal.
+  spec words = @dialogue()
+  spec reached =
+    [1, 50, 70, 85, 95].count(share => words.total > 0 and 100 * words.heard >= share * words.total)
+  claim result == if @overheard() >= 6 and reached > 0 { reached - 1 } else { reached }
+
+  count = @dialogue()
+  percent = count.percent()
+  prove 0 <= percent <= 100
+  prove every share in [1, 50, 70, 85, 95] {
+    (percent >= share) == (count.total > 0 and 100 * count.heard >= share * count.total)
+  }
+
+  earned = stars_for(percent)
+  prove earned == reached
   if @is_scandal() { max(earned - 1, 0) } else { earned }
 }

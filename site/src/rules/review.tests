@@ -1,6 +1,6 @@
 import ../play/blocking { Track, mark_of }
 import ../play/playwright
-import ../play/script { Scene, Script }
+import ../play/script { Night, Scene, Script }
 import ./desk { Channel, Desk }
 import ./operators { played }
 
@@ -51,6 +51,20 @@ test "gossip that nobody heard isn't printed, but a line that nobody heard is" {
   written = Review(played(short_play(), _ => silence))
   expect written.scene(:palace).map(line => line.actor) == [:queen, :knight]
   expect written.stars() == 0
+}
+
+test "the scenes, one after another, print a whole play once and in order" (
+  seed: u32,
+  night: Night,
+) {
+  play = playwright.write(seed, night)
+  written = Review(Show(play))
+  printed = Setting.all.flat_map(setting => written.scene(setting))
+  expect printed.map(line => (line.actor, line.words.size))
+    == play.lines.filter(line => not line.is_gossip).map(line => (line.actor, line.words.size))
+  for setting in Setting.all {
+    expect written.scene(setting).map(line => line.actor) == setting.beats().map(beat => beat.actor)
+  }
 }
 
 fn stars_with(heard: Size, overheard: Size) -> Stars {

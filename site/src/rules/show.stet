@@ -170,6 +170,9 @@ pub fn Show.advance(edit self, desk: Desk) {
     }
   }
 
+  // The time spent howling counts each tick that leaves some ring louder than a quiet hall.
+  claim @howl_ticks == old @howl_ticks + if @rings.any(ring => ring > 360) { 1 } else { 0 }
+
   // Each word that's being spoken gains this tick's sounds, and no other word changes.
   claim @tick == old @tick + 1 and is_same_play(old @script, @script)
   claim every i, line in old @script.lines {

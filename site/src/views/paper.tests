@@ -59,6 +59,28 @@ test "the paper blanks just the lines that were lost" {
   expect tab.is_checked("Dress rehearsal") and tab.value("Queen’s fader") == "0"
 }
 
+// Reads back each scene's heading, speakers and words, with any gossip that was overheard in its
+// place.
+fn expect_whole_script(tab: BrowserTab, ended: Show) {
+  for i, scene in ended.script.scenes {
+    var speakers = List<Text>(), words = List<Text>()
+    next_start = ended.script.scenes.get(i + 1)?.start else ended.script.length
+    for line in ended.script.lines {
+      if line.start < scene.start or line.start >= next_start { continue }
+      said: List<Text> =
+        line.words.map(word => if word.reception.is_heard() { word.text } else { "" })
+      if line.is_gossip and said.all(text => text.is_empty()) { continue }
+      speakers.push(line.actor.role)
+      words += said
+    }
+
+    section = ".scenes section:nth-child({i + 1})"
+    expect tab.texts(css("{section} h3")) == ["Scene {i + 1}: {scene.setting.title}"]
+    expect tab.texts(css("{section} .line b")) == speakers
+    expect tab.texts(css("{section} .word")) == words
+  }
+}
+
 test "a desk that nobody touches howls, broadcasts the gossip, and goes on the record" {
   set_time_limit(240s)
   tab = started()
@@ -71,6 +93,7 @@ test "a desk that nobody touches howls, broadcasts the gossip, and goes on the r
   expect tab.texts(css(".figures dd"))[1..]
     == ["{(F64(untouched.howl_ticks) / 50.0).to_fixed(1)} s", "{overheard}"]
   expect tab.texts(css(".gossip .said"))[0] == "(overheard) That’s not apple juice in"
+  expect_whole_script(tab, untouched)
   expect tab.has_text(css(".remarks"), "A scandal costs a star.")
 
   percent = tab.texts(css(".figures dd"))[0]
