@@ -51,6 +51,23 @@ fn utterance_of(now: Show, actor: Actor, voice: Voice) -> Utterance? {
 }
 
 pub fn of_show(now: Show, board: Desk, volume: F64) -> Mix {
+  spec judged = now.hall(board)
+
+  // Just the voices that are judged are played, gossip too, at the same levels and distortion.
+  claim every actor: Actor {
+    result.utterances[Int(actor)]?.voice == judged.voices[Int(actor)]
+  }
+
+  // Each ring is played at its level, even while it dies away behind a closed microphone.
+  claim every actor: Actor {
+    result.rings[Int(actor)] == Tone { note: now.note_of(actor), level: judged.rings[Int(actor)] }
+  }
+
+  // Whatever makes the hall louder than a quiet one is played, and nothing else is.
+  claim result.noise == now.script.noise_at(now.tick) and result.applause == 0.0
+  claim result.noise_level == judged.noise and (result.noise?.level else 360) == judged.noise
+  claim result.filters == board.filters and identical(result.volume, volume)
+
   hall = now.hall(board)
   noise = now.script.noise_at(now.tick)
   var made = Mix { filters: board.filters.list(), noise, noise_level: hall.noise, volume }

@@ -7,6 +7,11 @@ import ../rules/hearing { Delivery, Voice }
 import ./signal { Biquad, amplitude, eased }
 
 const harmonic_count = 14
+
+// The worst distortion is judged to be as loud as its voice, so a wave that's cut off all the way
+// has to have twice the power.
+const clipped_peak = 1.414
+
 const syllable_seconds = F64(syllable_ticks) / F64(ticks_per_second)
 
 // One syllable as it's to be sounded. `start` is its first tick, which tells it from the last one.
@@ -136,5 +141,5 @@ fn Throat.next(edit self, noise: F64) -> F64 {
 
   breath = 0.6 * @low_band.next(noise) + 0.8 * @high_band.next(noise)
   clean = @shares.tone * tone + @shares.breath * breath + @shares.consonant * @teeth.next(noise)
-  if @drive > 1.0 { (clean * @drive).clamp(-1.3, 1.3) } else { clean }
+  if @drive > 1.0 { (clean * @drive).clamp(-clipped_peak, clipped_peak) } else { clean }
 }
