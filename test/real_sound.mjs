@@ -9,6 +9,8 @@ import { createServer } from "node:http"
 import { tmpdir } from "node:os"
 import { join } from "node:path"
 
+const roles = ["Narrator", "Queen", "Knight", "Wizard", "Dragon", "Tree"]
+
 // This runs in the page before its own script, and taps whatever is connected to the speakers.
 function tapSpeakers() {
   const connect = AudioNode.prototype.connect
@@ -35,6 +37,7 @@ function tapSpeakers() {
     slider.value = value
     slider.dispatchEvent(new Event("input", { bubbles: true }))
   }
+  window.count = selector => document.querySelectorAll(selector).length
   window.button = text => [...document.querySelectorAll("button")].find(it => it.textContent.trim() === text)
 }
 
@@ -100,9 +103,27 @@ try {
 
   await send("Page.enable", {}, sessionId)
   await send("Page.addScriptToEvaluateOnNewDocument", { source: `(${tapSpeakers})()` }, sessionId)
-  await send("Page.navigate", { url: `http://127.0.0.1:${server.address().port}/?play=7` }, sessionId)
-  await until("the page", () => run(`Boolean(window.button?.("Raise the curtain"))`))
-  await run(`button("Raise the curtain").click(); slide("Your volume", 100)`)
+  const raiseCurtain = async () => {
+    await send("Page.navigate", { url: `http://127.0.0.1:${server.address().port}/?play=7` }, sessionId)
+    await until("the page", () => run(`Boolean(window.button?.("Raise the curtain"))`))
+    await run(`button("Raise the curtain").click(); slide("Your volume", 100)`)
+  }
+
+  // The voices follow the desk on the page. The hall alone peaks near 0.03, and speech at 0 dB over 0.1.
+  await raiseCurtain()
+  for (const role of roles) await run(`slide("${role}’s fader", -18)`)
+  await until("a line that's lost to sound like an empty hall", async () => {
+    const { peak } = await listen()
+    return 0.005 < peak && peak < 0.06 && (await run(`count(".cue .lost") >= 3`))
+  })
+
+  await run(`slide("Queen’s fader", 3); slide("Knight’s fader", 3)`)
+  await until("a line that's heard to be played", async () => {
+    const { peak } = await listen()
+    return peak > 0.1 && (await run(`count(".cue .heard") >= 2 && count(".waves, .caption") === 0`))
+  })
+
+  await raiseCurtain()
 
   // The Dragon spends the first scene 4.15 m from a loudspeaker, where four waves are an E4.
   await run(`slide("Dragon’s fader", 12)`)
@@ -111,7 +132,7 @@ try {
     return peak > 0.15 && Math.abs(hertz - 329.6) < 4
   })
 
-  for (const role of ["Narrator", "Queen", "Knight", "Wizard", "Tree"]) await run(`slide("${role}’s fader", 12)`)
+  for (const role of roles) await run(`slide("${role}’s fader", 12)`)
   let loudMoments = 0
   await until("six howls to press on the cap", async () => (await listen()).peak > 0.45 && ++loudMoments > 15)
 
