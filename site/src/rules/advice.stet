@@ -18,9 +18,13 @@ pub type Advice =
   | mute_idler(Actor)
 
 pub fn most_pressing(now: Show, board: Desk) -> Advice? {
+  // While there's a line to come, she never ignores a ring that isn't dying away.
+  claim if cues.has_lines_to_come(now) and any actor: Actor { lingers(now, board, actor) } {
+    result is some(:stop_ring(_, _, _) | :out_of_filters(_, _, _))
+  }
+
   line = try cues.lines_to_come(now, 1).first()
-  open = Actor.all.filter(actor => board.channel(actor).is_open())
-  if open.first_where(actor => feedback.exceeds_one(now.loop_gain(board, actor))) is some(actor) {
+  if first_ringing(now, board) is some(actor) {
     note = now.note_of(actor)
 
     // A whisperer's fader would only have to go up again.
@@ -29,12 +33,31 @@ pub fn most_pressing(now: Show, board: Desk) -> Advice? {
     return :out_of_filters(actor, note, may_ease)
   }
 
+  open = Actor.all.filter(actor => board.channel(actor).is_open())
   if open.first_where(actor => cues.duty_of(now, actor) == :gossiping) is some(actor) {
     return :mute_gossip(actor)
   }
 
   if for_line(board, line) is some(advice) { return advice }
   :mute_idler(try open.first_where(actor => cues.duty_of(now, actor) == :offstage))
+}
+
+// Whether an actor's ring is above its resting level, and will be no softer in the next tick.
+spec fn lingers(now: Show, board: Desk, actor: Actor) -> Bool {
+  ring = now.ring_of(actor)
+  now.loop_gain(board, actor) returns _
+    and ring > feedback.resting_ring
+    and feedback.next_ring(ring, now.loop_gain(board, actor)) >= ring
+}
+
+fn first_ringing(now: Show, board: Desk) -> Actor? {
+  claim if result is some(actor) {
+    now.is_ringing(board, actor)
+  } else {
+    every actor: Actor { not lingers(now, board, actor) }
+  }
+
+  Actor.all.first_where(actor => now.is_ringing(board, actor))
 }
 
 // Whenever the stage manager says to press a pin, pressing it lowers that microphone's loop gain.

@@ -22,7 +22,8 @@ fn obey(edit board: Desk, now: Show) {
 
 test "doing what the stage manager says, twice a second, gets a rehearsal across" {
   // In plays 30 and 85, one filter isn't enough for a whisper beside a loudspeaker.
-  play = each(List.filled_by(20, i => i + 1) + [30, 85])
+  // In play 192, one filter brings a howl's gain down to exactly one.
+  play = each(List.filled_by(20, i => i + 1) + [30, 85, 192])
   var now = Show(playwright.write(play, :rehearsal)), board = Desk {}
   while not now.is_over() {
     if now.tick % 25 == 0 { obey(edit board, now) }
@@ -48,6 +49,25 @@ test "she names a pin only while there's a filter left to put on its note" {
   board.filters[2] = each(Filter { note: 36 }, Filter { note: 0, is_on: true })
   expect most_pressing(now, board)?.sentence()
     == "The Queen is ringing at C7! Press pin 2 on the filter chart, or ease that fader down."
+}
+
+test "a howl that's held by a gain of exactly one still gets advice, and another filter" {
+  // At 78 cm the note is A6. With one filter there, the Queen's loop gain is exactly 0 dB at +2.
+  var now = queen_at(78, [Line(:queen, :speech, "Hello", 400)]), board = Desk {}
+  board.channels[Int(Actor.queen)].fader = 2
+  var held = copy board
+  held.filters[0] = Filter { note: 33, is_on: true }
+  expect now.loop_gain(held, :queen) == 0
+  expect most_pressing(now, held) is not some(:stop_ring(_, _, _))
+
+  for _ in 0..60 { now.advance(board) }
+  for _ in 0..60 { now.advance(held) }
+  expect now.ring_of(:queen) == 600
+  expect most_pressing(now, held) is some(:stop_ring(:queen, 33, _))
+
+  obey(edit held, now)
+  for _ in 0..60 { now.advance(held) }
+  expect now.ring_of(:queen) == 150
 }
 
 // The first line runs from tick 10 to 21, and the second from 50. The Tree gossips in between.

@@ -11,12 +11,18 @@ import ./show { Show }
 
 // The next few scripted lines that haven't finished, starting with any that's being said.
 pub fn lines_to_come(now: Show, most: Size) -> List<Line> {
+  claim result.is_empty() == (most == 0 or not has_lines_to_come(now))
+
   var found = List<Line>()
   for line in now.script.lines {
     if found.size < most and not line.is_gossip and line.end > now.tick { found.push(line) }
   }
 
   found
+}
+
+pub spec fn has_lines_to_come(now: Show) -> Bool {
+  any line in now.script.lines { not line.is_gossip and line.end > now.tick }
 }
 
 pub table Duty | label: Str {
@@ -89,6 +95,7 @@ fn handiest(choices: [FilterId], now: Show, board: Desk, note: Note) -> FilterId
 // cut than it has, so it gets a filter that's off, or else one from another note.
 pub fn filter_for_pin(now: Show, board: Desk, actor: Actor) -> FilterId {
   spec is_ringing = feedback.exceeds_one(now.loop_gain(board, actor))
+    or (now.loop_gain(board, actor) == 0 and now.ring_of(actor) > feedback.resting_ring)
   spec pitch = now.note_of(actor)
 
   // The cut at a ringing pin's note deepens, unless all three filters are there already.
@@ -105,7 +112,7 @@ pub fn filter_for_pin(now: Show, board: Desk, actor: Actor) -> FilterId {
   }
 
   note = now.note_of(actor)
-  if feedback.exceeds_one(now.loop_gain(board, actor)) {
+  if now.is_ringing(board, actor) {
     if FilterId.all.first_where(id => not board.filter(id).is_on) is some(id) { return id }
     elsewhere = FilterId.all.filter(id => board.filter(id).note != note)
     if handiest(elsewhere, now, board, note) is some(id) { return id }
