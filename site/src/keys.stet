@@ -2,10 +2,8 @@
 import widgets/shortcuts { Command, Keys }
 import ./booth
 import ./play/cast { Actor }
-import ./rules/desk { FilterId }
+import ./rules/desk { FilterId, key_step }
 import ./views/front_of_house
-
-const step_decibels = 3
 
 type Action = switch(Actor) | raise(Actor) | lower(Actor) | filter(FilterId) | pause
 
@@ -46,8 +44,8 @@ pub fn press(event: KeyEvent) {
   if event.repeat and wanted is not :raise(_) | :lower(_) { return }
   match wanted {
     :switch(actor) => booth.toggle_mute(actor)
-    :raise(actor) => booth.set_fader(actor, booth.board.channel(actor).fader + step_decibels)
-    :lower(actor) => booth.set_fader(actor, booth.board.channel(actor).fader - step_decibels)
+    :raise(actor) => booth.set_fader(actor, booth.board.channel(actor).fader + key_step)
+    :lower(actor) => booth.set_fader(actor, booth.board.channel(actor).fader - key_step)
     :filter(id) => {
       booth.toggle_filter(id)
       Window.focus("filter-{id.name}")

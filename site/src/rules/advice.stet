@@ -2,7 +2,7 @@
 import ../play/cast { Actor }
 import ../play/lines { Line }
 import ./cues
-import ./desk { Desk }
+import ./desk { Desk, fader_bottom, key_step }
 import ./feedback
 import ./hearing { Hall }
 import ./notes { Note }
@@ -26,9 +26,7 @@ pub fn most_pressing(now: Show, board: Desk) -> Advice? {
   line = try cues.lines_to_come(now, 1).first()
   if first_ringing(now, board) is some(actor) {
     note = now.note_of(actor)
-
-    // A whisperer's fader would only have to go up again.
-    may_ease = line.actor != actor or line.direction != :whisper
+    may_ease = line.actor != actor or can_be_eased(board, line)
     if board.can_cut_more(note) { return :stop_ring(actor, note, may_ease) }
     return :out_of_filters(actor, note, may_ease)
   }
@@ -69,6 +67,47 @@ pub proof fn advised_pin_helps(now: Show, board: Desk, actor: Actor) {
       and now.loop_gain(cues.tuned(board, id, now.note_of(actor)), actor) is some(after)
       and after < before
   }
+}
+
+// A whisperer's fader would only have to go up again, and so would any that's nearly too low.
+fn can_be_eased(board: Desk, line: Line) -> Bool {
+  line.direction != :whisper
+    and for_line(eased(board, line.actor, key_step), line) is not some(:push_up(_))
+}
+
+fn eased(board: Desk, actor: Actor, decibels: Size) -> Desk {
+  var moved = board
+  moved.channels[Int(actor)].fader = max(board.channel(actor).fader - decibels, fader_bottom)
+  moved
+}
+
+// Whoever eases a fader as she suggests, by up to 3 dB, isn't then told to push it back up.
+pub proof fn easing_is_not_taken_back(now: Show, before: Desk, after: Desk, actor: Actor) {
+  require most_pressing(now, before)
+      is some(:stop_ring(ringing, _, true) | :out_of_filters(ringing, _, true))
+    and ringing == actor
+  require after.channel(actor).is_muted == before.channel(actor).is_muted
+  require after.channel(actor).fader >= before.channel(actor).fader - 3
+
+  claim most_pressing(now, after) != some(Advice.push_up(actor))
+
+  line = cues.lines_to_come(now, 1).first() else return
+  if line.actor == actor {
+    push_up_is_for_low_faders(eased(before, actor, key_step), line)
+    push_up_is_for_low_faders(after, line)
+  }
+}
+
+proof fn push_up_is_for_low_faders(board: Desk, line: Line) {
+  spec channel = board.channel(line.actor)
+  spec lowest = match line.direction {
+    :whisper => 5
+    :speech => -6
+    :shout => -17
+  }
+
+  claim (for_line(board, line) is some(:push_up(_)))
+    == (not channel.is_muted and channel.fader < lowest)
 }
 
 // What stops a line from getting across even in a quiet hall.

@@ -6,9 +6,14 @@ import ./floor { Spot }
 import ./hearing { Delivery }
 import ./review { Review }
 
-// Does one thing that the stage manager asks.
-fn obey(edit board: Desk, now: Show) {
+// When she offers a choice, a player takes her first suggestion, or her second, or each in turn.
+type Habit = presses_pins | eases_faders | alternates
+
+// Does one thing that the stage manager asks. A fader is eased by one press of its key.
+fn obey(edit board: Desk, now: Show, prefers_easing: Bool = false) {
   match most_pressing(now, board) else return {
+    :stop_ring(actor, _, true) if prefers_easing =>
+      board.channels[Int(actor)].fader = max(board.channel(actor).fader - 3, -18)
     :stop_ring(actor, note, _) => board.filters[
       Int(cues.filter_for_pin(now, board, actor))
     ] = Filter { note, is_on: true }
@@ -20,17 +25,39 @@ fn obey(edit board: Desk, now: Show) {
   }
 }
 
-test "doing what the stage manager says, twice a second, gets a rehearsal across" {
-  // In plays 30 and 85, one filter isn't enough for a whisper beside a loudspeaker.
-  // In play 192, one filter brings a howl's gain down to exactly one.
-  play = each(List.filled_by(20, i => i + 1) + [30, 85, 192])
+// Plays a rehearsal, and does what she says twice a second.
+fn followed(play: Int, habit: Habit) -> Review {
   var now = Show(playwright.write(play, :rehearsal)), board = Desk {}
   while not now.is_over() {
-    if now.tick % 25 == 0 { obey(edit board, now) }
+    if now.tick % 25 == 0 {
+      prefers_easing = habit == :eases_faders or (habit == :alternates and now.tick % 50 == 0)
+      obey(edit board, now, prefers_easing: prefers_easing)
+    }
+
     now.advance(board)
   }
 
-  expect Review(now).stars() >= 4
+  Review(now)
+}
+
+test "doing what the stage manager says, twice a second, gets a rehearsal across" {
+  set_time_limit(240s)
+
+  // In plays 30 and 85, one filter isn't enough for a whisper beside a loudspeaker. In play 192,
+  // one filter brings a howl's gain down to exactly one. In play 59, easing alone can't save a
+  // line.
+  play = each(1..=200)
+  expect followed(play, each(Habit.all)).stars() >= 4
+}
+
+type PlayNumber = Int where 1 <= it <= 99_999
+
+test "following her also works in plays that are drawn from all of the page's" (
+  play: PlayNumber,
+  habit: Habit,
+) {
+  set_time_limit(240s)
+  expect followed(play, habit).stars() >= 4
 }
 
 // The Queen stands this far from a loudspeaker, and everyone else is well clear.
@@ -90,5 +117,15 @@ test "she suggests easing a ringing fader, unless the line at hand is that actor
     }
 
     now.advance(Desk {})
+  }
+}
+
+test "she doesn't suggest easing a fader if one press of its key would lose the line" {
+  (direction, lowest) = each((Delivery.speech, -3), (:shout, -14))
+  now = queen_at(2, [Line(:queen, direction, "Hello", 0)])
+  var board = Desk {}
+  for fader in -17..=12 {
+    board.channels[Int(Actor.queen)].fader = fader
+    expect most_pressing(now, board) == Advice.stop_ring(:queen, 36, fader >= lowest)
   }
 }

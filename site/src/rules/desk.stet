@@ -7,6 +7,9 @@ pub const fader_bottom = -18
 pub const fader_top = 12
 pub const filter_count = 3
 
+// How many decibels one press of a key moves a fader.
+pub const key_step = 3
+
 // A fader's gain in whole decibels. At the very bottom its microphone is closed.
 pub type Fader = Int where fader_bottom <= it <= fader_top
 
