@@ -85,10 +85,13 @@ pub proof fn paper_follows_the_hall(show: Show, written: Review, line_at: Size, 
   spec printed = written.lines[line_at].words[word_at]
   spec halls = during(word, show.halls)
   spec voice = halls.sum(hall => hall.reception_of(line.actor).voice)
-  spec rest = halls.sum(hall => hall.reception_of(line.actor).noise)
-    + halls.sum(hall => hall.reception_of(line.actor).chatter)
-    + halls.sum(hall => hall.reception_of(line.actor).howl)
-    + halls.sum(hall => hall.reception_of(line.actor).distortion)
+  spec chatter = halls.sum(hall => hall.reception_of(line.actor).chatter)
+  spec howl = halls.sum(hall => hall.reception_of(line.actor).howl)
+  spec distortion = halls.sum(hall => hall.reception_of(line.actor).distortion)
+  spec rest = halls.sum(hall => hall.reception_of(line.actor).noise) + chatter + howl + distortion
+  spec has_rung = any hall in halls {
+    any ring in hall.rings { ring > resting_ring }
+  }
 
   // It's printed if it had four times the energy of the rest, and is a blank if it didn't.
   claim if voice > 0 and voice >= 4 * rest {
@@ -102,13 +105,15 @@ pub proof fn paper_follows_the_hall(show: Show, written: Review, line_at: Size, 
     (why == :too_quiet) == hearing.is_lost_anyway(halls, line.actor)
   }
 
-  // It's "under feedback" only if something rang while it was said.
-  claim if printed is :blank(_, :howl) {
-    any hall in halls {
-      any ring in hall.rings { ring > resting_ring }
-    }
+  // Otherwise the loudest sound is blamed, but feedback only if something rang during the word.
+  claim match printed {
+    :blank(_, :howl) => has_rung and howl >= max(chatter, distortion)
+    :blank(_, :chatter) => chatter >= distortion and (chatter >= howl or not has_rung)
+    :blank(_, :distortion) => distortion >= chatter and (distortion >= howl or not has_rung)
+    else => true
   }
 
+  prove word.reception.has_rung == has_rung
   hearing.too_quiet_if_lost_anyway(word.reception, halls, line.actor)
   if every hall in halls {
     every ring in hall.rings { ring <= resting_ring }
