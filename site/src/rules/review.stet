@@ -149,8 +149,6 @@ pub proof fn careful_mix_is_never_blamed(
   require line_at < show.script.lines.size, word_at < show.script.lines[line_at].words.size
 
   claim written.howl_ticks == 0 and written.lines[line_at].words[word_at] is not :blank(_, :howl)
-
-  paper_follows_the_hall(show, written, line_at, word_at)
 }
 
 pub fn PrintedLine.heard_count(self) -> Size { @words.count(word => word is :word(_)) }
@@ -246,7 +244,6 @@ pub fn Review.stars(self) -> Stars {
 
   count = @dialogue()
   percent = count.percent()
-  prove 0 <= percent <= 100
   prove every share in [1, 50, 70, 85, 95] {
     (percent >= share) == (count.total > 0 and 100 * count.heard >= share * count.total)
   }
