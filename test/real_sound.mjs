@@ -109,12 +109,17 @@ try {
     await run(`button("Raise the curtain").click(); slide("Your volume", 100)`)
   }
 
-  // The voices follow the desk on the page. The hall alone peaks near 0.03, and speech at 0 dB over 0.1.
+  // The voices follow the desk on the page. The hall alone peaks near 0.03, and speech at 0 dB near 0.1.
   await raiseCurtain()
   for (const role of roles) await run(`slide("${role}’s fader", -18)`)
-  await until("a line that's lost to sound like an empty hall", async () => {
+  const isLosingSpeech = () => run(`count(".cue .lost") >= 2 && count(".bubble.speech") > 0 && count(".caption") === 0`)
+  await until("lost speech to be quiet", async () => (await isLosingSpeech()) && (await listen()).peak < 0.06)
+  let lostMoments = 0
+  await until("a second of speech to be lost", async () => {
+    if (!(await isLosingSpeech())) return false
     const { peak } = await listen()
-    return 0.005 < peak && peak < 0.06 && (await run(`count(".cue .lost") >= 3`))
+    assert(peak < 0.06, `speech through a closed microphone was played at ${peak}`)
+    return peak > 0.005 && ++lostMoments >= 10
   })
 
   await run(`slide("Queen’s fader", 3); slide("Knight’s fader", 3)`)
