@@ -169,7 +169,7 @@ pub proof fn closed_is_unheard(hall: Hall, actor: Actor, channel: Channel, deliv
   claim not hall.reception_of(actor).is_heard()
 }
 
-// No voice is louder than this without its microphone.
+// A voice is faint if it's no louder than a shout without a microphone.
 pub spec fn is_faint(hall: Hall, actor: Actor) -> Bool {
   (hall.voices[Int(actor)]?.level else 0) <= 39 * decibel
 }
@@ -224,6 +224,7 @@ spec fn undisturbed(hall: Hall, actor: Actor) -> Reception {
   alone.reception_of(actor)
 }
 
+// Whether a word that was said in these halls would have been lost even undisturbed.
 pub spec fn is_lost_anyway(halls: [Hall], actor: Actor) -> Bool {
   voice = halls.sum(hall => undisturbed(hall, actor).voice)
   voice == 0 or voice < 4 * halls.sum(hall => undisturbed(hall, actor).others())

@@ -29,6 +29,7 @@ pub type Show {
   }
   // A word's reception is the sum of the hall's sounds during that word, and nothing else.
   claim every line in @script.lines { is_up_to_date(line, @halls) }
+  // A voice is faint in each tick that its microphone was closed.
   claim every i, hall in @halls { closed_are_faint(hall, @desks[i]) }
   // Until some loop's gain exceeds one, nothing rings at all.
   claim if not @has_exceeded_one {
@@ -186,6 +187,7 @@ pub fn Show.advance(edit self, desk: Desk) {
     has_listened(line, @script.lines[i], old @hall(desk), old @tick)
   }
 
+  // The history that the type's claims speak of is the real one.
   claim @halls == old @halls + [old @hall(desk)] and @desks == old @desks + [desk]
   claim @has_exceeded_one
     == (old @has_exceeded_one or any actor: Actor { (old @loop_gain(desk, actor) else 0) > 0 })
