@@ -35,11 +35,13 @@ browser.
 nearest loudspeaker (0 dB at one meter), plus 3 dB for each doubling of the open microphones, less the
 filters. It rings at the note nearest to the one whose four waves fit that distance, from C4 to C7.
 A ring is a tone that's played at the modeled level. It isn't a real delay loop, and it builds more
-slowly than one, so that you can react.
+slowly than one, so that you can react. At exactly 0 dB, a ring that has begun neither grows nor
+fades. It still counts as ringing, both to the stage manager and when you press its pin.
 
 **Hearing.** A word is heard if, over its whole length, it has four times the energy (6 dB) of all
 the other sounds together: the hall, other voices, rings and distortion. Filters change how the
-voices sound, but don't count against them.
+voices sound, but don't count against them. Each level is rounded down to a whole decibel. Rings at
+their faint resting level count too, by 0.2 dB in all, though they aren't played.
 
 **Why a word was lost.** It's "too quiet" if that voice, at that level, would have been lost in the
 same hall with nobody else talking, no distortion and nothing ringing. Otherwise the loudest of
@@ -48,7 +50,8 @@ above its faint resting level during the word.
 
 **The stage manager.** For a ring, she says to press its pin, or to mute others if all three filters
 are on its note already. She also suggests easing its fader, unless that actor has the line that's
-being said (or the next one, between lines) and it's marked as a whisper.
+being said (or the next one, between lines) and either it's marked as a whisper, or 3 dB less (one
+press of its key) would leave it too quiet.
 
 **The review.** It prints every line of the script, and any gossip that was overheard. 95% of the
 script's words earns five stars, 85% four, 70% three, 50% two and 1% one. Six overheard words of
@@ -56,45 +59,91 @@ gossip cost a star.
 
 ## What's proved
 
-`stet prove --thorough` proves these for every input.
+`stet prove --thorough` proves these for every input on which the code returns. They're about the
+rules, the mix and the limiter. That the page calls those with the desk on the screen, and draws what
+they say, is only tested.
 
-- A ring grows only in a tick when its loop's modeled gain exceeds one, and a howl falls in every
-  tick that its microphone is closed.
+**Feedback**
+
+- A microphone makes a loop just when it's neither muted nor at the bottom of its fader. The loop's
+  gain is the fader, plus the air's gain from the nearest loudspeaker, plus the cost of the open
+  microphones, less each filter's cut at its note. The figures for the distance, the air, that cost
+  and the note are only tested.
+- A ring grows in a tick when its loop's gain exceeds one, until it's at its loudest, and in no other
+  tick. It falls toward rest when the gain is under one, or its microphone is closed.
 - Opening another microphone, however low, raises the gain of every loop that was already open.
   No filter makes a gain higher than it is with all of them off.
 - The fader position at which the red zone is said to start is exactly where the gain would exceed
   one.
-- The filter that's chosen for a ringing pin deepens the cut at its note, unless all three are there
-  already, and it's one that's off if any is. Whenever the stage manager's advice is to press a pin,
-  putting that filter on its note lowers that microphone's loop gain.
-- Every sample that the synthesizer puts out is under half of full scale, whatever it's asked to
-  play. Samples up to 0.35 pass the limiter unchanged. The cap is on the signal, so how loud that
-  is in the room still depends on your device's volume.
-- Each tick adds the hall's sounds to just the words that are being spoken. At no moment do two
-  voices both stand clear of the rest, and nor does a voice whose microphone is closed.
-- The review has every line, with each word in its place if it had four times the energy of the
-  other sounds, and a blank with that word's reason if it didn't.
-- Given the hall's sounds in each tick of a word, it isn't blamed on feedback if no ring was above
-  its resting level, and it's "too quiet" exactly if it would have been lost undisturbed.
+
+**Hearing**
+
+- The hall holds all six rings, any disturbance, and the voice of each actor who's saying a word,
+  gossip included, as it's really delivered and through that actor's channel. A voice follows its
+  fader up to 62 dB, and distorts just if it's pushed past that. If two disturbances overlapped, or
+  two of one actor's lines, only the first would count.
+- Each of those sounds counts once, for a word or against it. At no moment is a voice clear unless
+  it's over 5 dB above each other sound, so two voices never are.
+- A show starts with nothing heard. From then on, what a word is judged by is the sum of the hall's
+  sounds in just that word's ticks, and nothing else in the script changes.
 - The figure that the meter is given for a lost word is never over 5.9 dB.
+
+**The review,** of any show, however its desk was worked
+
+- It has every line, with each word in its place if it had four times the energy of the hall's other
+  sounds while it was said, and a blank of its length if it didn't.
+- A blank is "too quiet" exactly if the word would have been lost undisturbed. Otherwise it names
+  the loudest of gossip, feedback and distortion, but feedback only if a ring was above its resting
+  level during the word.
+- No word is printed whose microphone was closed all through it. If no loop's gain ever exceeded
+  one, there's no time spent howling, and no word is "under feedback".
+- A scene lists its own lines once each and in order, with just the gossip of which a word was
+  overheard. That the four scenes, one after another, make up the play is only tested.
+- The counts of the script's words, of those that were heard and of overheard gossip are those of the
+  printed words, and the stars follow from them as the rule says.
+
+**The sound**
+
+- The synthesizer is asked to play just the voices, rings and noise that are in the hall, each at the
+  level that it's judged at. That it then plays them so is only tested.
+- Every sample that it puts out is under half of full scale, whatever it's asked to play. Samples up
+  to 0.35 pass the limiter unchanged. The cap is on the signal, so how loud that is in the room still
+  depends on your device's volume. The compiler lets no file but audio/output.stet use the browser's
+  sound.
+
+**The stage manager and the pins**
+
+- The filter that's chosen for a ringing pin deepens the cut at its note, unless all three are there
+  already, and it's one that's off if any is. Whenever her advice is to press a pin, putting that
+  filter on its note lowers that microphone's loop gain.
+- While a line is still to come, her advice is about a ring whenever one isn't dying away.
+- If she suggests easing a fader, easing it by up to 3 dB doesn't make her say, at that moment, to
+  push it back up.
 
 ## What's only tested
 
 `stet test --thorough --scripts` runs these, and needs Chromium.
 
-- The models behind those proofs: that the loop gain is the textbook's, that the note follows the
-  distance, and that the right voices and noises are in the hall, at the right energies.
-- That voices, rings and noises are really played within 2 dB of their modeled levels, and that the
-  sound fades if the page stops responding.
-- That the synthesizer is all that's connected to the speakers. test/real_sound.mjs plays the built
-  page and listens for a howl's pitch, the cap, and silence during a pause.
-- That the scripts are fair. In those that are tried, a perfect operator gets every word across
-  with no howl, and leaving all the faders at one setting doesn't come close.
+- The figures behind those proofs: the air's gain and the note at every distance in the hall, the
+  cost of each number of microphones, and the energy of each level. Where an actor stands, how far
+  that is from a loudspeaker, how fast a ring moves and how loud distortion is are tried by example.
+- That each actor's lines, gossip and distortion, each noise, and a ring as it grows and dies are
+  played within 2 dB of how they're judged, with the filters off. For voices and noises that's an
+  average over a line or two seconds, and a single word can be further out.
+- That the sound fades if the page stops responding.
+- That output.stet connects only the synthesizer to the speakers. test/real_sound.mjs plays the built
+  page, and listens for a lost line, a heard one, a howl's pitch, the cap, and a silent pause.
+- That the scripts are in order and fair. In those that are tried, nobody says two things at once,
+  every line ends before the show does, a perfect operator gets every word across with no howl, and
+  leaving all the faders at one setting doesn't come close.
 - Which filter a press takes when it has a choice, and that the page then moves that filter.
-- The stage manager's words, including when she suggests easing a fader, and that following her
-  earns at least four stars in the 22 plays that are tried.
-- The stars, the counts, the choice among gossip, feedback and distortion as a blank's reason, and
-  what the page draws.
+- The stage manager's words, and that following her twice a second earns at least four stars, whether
+  you press pins, ease faders by 3 dB, or do both. That's tried in plays 1 to 200, and in others that
+  are drawn at random.
+- The counts for each actor and each cause, the critic's remarks, and what the page draws.
+
+The ranges of faders, levels and notes, and sums that could overflow, are checked at run time where
+they aren't proved.
 
 Nobody has judged the sound by ear. It has only been measured.
 
