@@ -91,6 +91,18 @@ test "pressing a pin cuts its own note, even if it has stepped aside and the han
   expect filter_states(tab) == ["B4", "off", "off"]
 }
 
+test "on a phone, the Narrator's pin can be pressed between its neighbors" {
+  tab = open_tab("/?play=7")
+  tab.resize(390, 900)
+  for role in ["Narrator", "Queen"] { tab.type("{role}’s fader", "3") }
+  expect tab.texts(css(".actor-narrator .margin")) == ["G♯4 rings"]
+  wait(1s)
+  tab.point_at(css(".pin.actor-narrator b"), 9.0, 9.0)
+  tab.pointer_down()
+  tab.pointer_up()
+  expect filter_states(tab) == ["G♯4", "off", "off"]
+}
+
 // In play 116 the Queen whispers beside a loudspeaker at 17 seconds, where she rings at A♯6.
 fn paused_at_whisper(filters_on: [FilterId]) -> BrowserTab {
   tab = open_tab("/?play=116")
