@@ -103,6 +103,34 @@ test "on a phone, the Narrator's pin can be pressed between its neighbors" {
   expect filter_states(tab) == ["G♯4", "off", "off"]
 }
 
+fn expect_heads_apart(tab: BrowserTab) {
+  chart = tab.bounding_box(css(".chart"))
+  heads = tab.bounding_boxes(css(".pin b"))
+  expect heads.size == 6
+  for i, head in heads {
+    expect chart.x <= head.x and head.x + head.width <= chart.x + chart.width
+    expect not heads[..i].any(other => other.overlaps(head))
+  }
+}
+
+test "no pin covers another or leaves the chart, wherever the actors go and at any width" {
+  set_time_limit(240s)
+  tab = open_tab("/?play=7")
+  tab.set_frame_rate(2)
+  tab.click("Closing night")
+  tab.click("Raise the curtain")
+  for _ in 0..6 {
+    for width in [1280, 390, 900, 320, 1920] {
+      wait(3s)
+      tab.press("p")
+      tab.resize(width, 900)
+      wait(500ms)
+      expect_heads_apart(tab)
+      tab.press("p")
+    }
+  }
+}
+
 // In play 116 the Queen whispers beside a loudspeaker at 17 seconds, where she rings at A♯6.
 fn paused_at_whisper(filters_on: [FilterId]) -> BrowserTab {
   tab = open_tab("/?play=116")
