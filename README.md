@@ -22,7 +22,8 @@ Start with the dress rehearsal, where the stage manager tells you what to do nex
   private.
 - **Filters.** Each open microphone is a pin on the chart, at the note that it would ring at. Press
   a pin, and one of the three filters cuts that note. Pressing a ringing pin again adds another
-  filter: one that's off, or else one from another note.
+  filter: one that's off, or else one from another note. Pins that are close together spread their
+  heads sideways, so that each can be pressed.
 - **Keys.** 1 to 6 mute, Q to Y raise, A to H lower, Z, X and C switch a filter for the arrows to
   tune, and P pauses.
 

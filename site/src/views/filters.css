@@ -12,7 +12,8 @@
 .cut { fill: #4fe0d640; stroke: var(--filter); stroke-width: 1.5; vector-effect: non-scaling-stroke }
 
 .pin { position: absolute; bottom: 0; width: 3px; margin-left: -1.5px; background: var(--actor); transition: left 0.1s, height 0.1s }
-.pin b { position: absolute; top: 0; left: 50%; z-index: 1; width: 19px; translate: -50% -50%; border-radius: 50%; background: var(--actor); box-shadow: 0 0 0 1.5px var(--well); color: var(--night); font-size: 0.76rem; line-height: 19px; text-align: center }
+.pin b { position: absolute; top: 0; left: 50%; z-index: 1; width: 19px; translate: -50% -50%; border-radius: 50%; background: var(--actor); box-shadow: 0 0 0 1.5px var(--well); color: var(--night); font-size: 0.76rem; line-height: 19px; text-align: center; transition: margin-left 0.1s }
+.arm { position: absolute; top: -1px; height: 3px; background: var(--actor); transition: left 0.1s, width 0.1s }
 .pin.risk-ringing b { box-shadow: 0 0 0 3px var(--bad), 0 0 16px 6px var(--bad) }
 
 .keys { display: flex; gap: 1px; overflow: hidden; border-radius: 0 0 5px 5px; background: #8c86a0 }

@@ -1,10 +1,12 @@
 // The filters, under a chart of every open microphone's note and loop gain.
+import browser
 import ../booth
 import ../play/cast { Actor }
 import ../rules/cues
 import ../rules/desk { FilterId }
 import ../rules/levels { decibel }
 import ../rules/notes { Note, highest_note }
+import ./spacing
 
 const note_count = highest_note + 1
 
@@ -17,6 +19,17 @@ fn percent_across(note: Note) -> F64 { ((F64(note) + 0.5) * 100.0 / F64(note_cou
 fn percent_up(gain: Int) -> F64 {
   share = F64(gain - bottom_gain) / F64(top_gain - bottom_gain)
   (share * 100.0).clamp(4.0, 94.0).round_to(1)
+}
+
+// How many pixels to the right of its stem each open microphone's head goes, on a chart this wide.
+fn head_offsets(width: Int) -> Map<Actor, Int> {
+  open = Actor.all
+    .filter(actor => booth.board.channel(actor).is_open())
+    .sorted_by(actor => booth.performance.note_of(actor))
+  stems = open.map(actor => (2 * booth.performance.note_of(actor) + 1) * width / (2 * note_count))
+  var offsets = Map<Actor, Int>()
+  for i, head in spacing.spread(stems, width) { offsets[open[i]] = head - stems[i] }
+  offsets
 }
 
 fn note_under(event: PointerEvent) -> Note {
@@ -47,6 +60,12 @@ data Grip { id: FilterId, note: Note, x: F64 }
 
 view Chart() {
   var grips = Map<Int, Grip>()
+  var width = 0
+  live offsets = head_offsets(@width)
+
+  fn measure(element: HTMLElement) {
+    ResizeObserver(_ => @width = element.client_width).observe(element)
+  }
 
   fn grab(event: PointerEvent, id: FilterId, note: Note) {
     if event.button != 0 or @grips.has(event.id) { return }
@@ -75,6 +94,7 @@ view Chart() {
     class="chart"
     role="img"
     aria-label="The note and loop gain of each open microphone"
+    on.mount={measure(element)}
     on.pointerdown={press_chart(event)}
     on.pointermove={drag(event)}
     on.pointerup={_ = @grips.swap_remove(event.id)}
@@ -86,7 +106,9 @@ view Chart() {
         <polygon class="cut" points={cut_outline()}/>
       </svg>
       for actor in Actor.all {
-        <Pin actor={actor} on.pointerdown={press_pin(event, actor)}/>
+        if @offsets.get(actor) is some(offset) {
+          <Pin actor={actor} offset={offset} on.pointerdown={press_pin(event, actor)}/>
+        }
       }
     </div>
     <div class="keys">
@@ -110,14 +132,10 @@ fn cut_outline() -> Text {
   "{points} {note_count},-1"
 }
 
-view Pin(actor: Actor, ...div) {
+// An arm joins the stem to a head that has stepped aside.
+view Pin(actor: Actor, offset: Int, ...div) {
   live note = booth.performance.note_of(actor)
   live gain = booth.performance.loop_gain(booth.board, actor)
-
-  // A pin steps aside if an earlier one is on the same note.
-  live rank = Actor.all[..Int(actor)].count(
-    other => booth.board.channel(other).is_open() and booth.performance.note_of(other) == @note
-  )
 
   if @gain is some(tenths) {
     <div
@@ -126,7 +144,8 @@ view Pin(actor: Actor, ...div) {
       style.height="{percent_up(tenths)}%"
       ...
     >
-      <b style.margin-left="{@rank * -15}px">"{Int(actor) + 1}"</b>
+      <span class="arm" style.left="{min(offset, 0)}px" style.width="{offset.abs() + 3}px"></span>
+      <b style.margin-left="{offset}px">"{Int(actor) + 1}"</b>
     </div>
   }
 }
