@@ -60,6 +60,33 @@ test "following her also works in plays that are drawn from all of the page's" (
   expect followed(play, habit).stars() >= 4
 }
 
+fn rehearsal_at(play: Int, tick: Int, board: Desk) -> Show {
+  var now = Show(playwright.write(play, :rehearsal))
+  for _ in 0..tick { now.advance(board) }
+  now
+}
+
+// Does all that she asks during a pause, which must never bring the desk back to where it has been.
+fn expect_no_circle(now: Show, start: Desk, prefers_easing: Bool = false) -> Desk {
+  var board = start, tried = List<Desk>()
+  while most_pressing(now, board) is some(advice) and advice is not :out_of_filters(_, _, _) {
+    expect not tried.has(board)
+    tried.push(board)
+    obey(edit board, now, prefers_easing: prefers_easing)
+  }
+
+  board
+}
+
+test "three rings that need four filters don't pass one back and forth" {
+  // At 27 seconds the Narrator is beside a loudspeaker, where +9 takes two filters.
+  var board = Desk {}
+  for actor in [Actor.narrator, :queen, :knight] { board.channels[Int(actor)].fader = 9 }
+  now = rehearsal_at(7, 1350, board)
+  settled = expect_no_circle(now, board)
+  expect Actor.all.all(actor => not now.is_ringing(settled, actor))
+}
+
 // The Queen stands this far from a loudspeaker, and everyone else is well clear.
 fn queen_at(centimeters: Int, dialogue: [Line]) -> Show {
   var tracks = [Track(mark_of(:knight)); 6]
