@@ -69,6 +69,19 @@ pub proof fn advised_pin_helps(now: Show, board: Desk, actor: Actor) {
   }
 }
 
+// A pin that she names never leaves another microphone ringing at a higher gain, unless its own
+// actor has the line at hand and can't be eased.
+pub proof fn advised_pin_robs_nobody(now: Show, board: Desk, actor: Actor, other: Actor) {
+  require most_pressing(now, board) is some(:stop_ring(ringing, _, _)) and ringing == actor
+
+  claim if most_pressing(now, board) is some(:stop_ring(_, _, false)) {
+    cues.lines_to_come(now, 1).first()?.actor == actor
+  } else if cues.filter_for_pin(now, board, actor) returns id {
+    after = now.loop_gain(cues.tuned(board, id, now.note_of(actor)), other) else 0
+    after <= 0 or after <= (now.loop_gain(board, other) else 0)
+  }
+}
+
 // A whisperer's fader would only have to go up again, and so would any that's nearly too low.
 fn can_be_eased(board: Desk, line: Line) -> Bool {
   line.direction != :whisper

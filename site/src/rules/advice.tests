@@ -1,3 +1,4 @@
+import random
 import ../play/blocking { Track, mark_of }
 import ../play/playwright
 import ../play/script { Script }
@@ -85,6 +86,39 @@ test "three rings that need four filters don't pass one back and forth" {
   now = rehearsal_at(7, 1350, board)
   settled = expect_no_circle(now, board)
   expect Actor.all.all(actor => not now.is_ringing(settled, actor))
+}
+
+// The desk is drawn from a seed, so that high faders and busy filters are common.
+fn cluttered_desk(seed: u32) -> Desk {
+  var rng = random.new(seed), board = Desk {}
+  for edit channel in board.channels {
+    channel.fader = max(rng.between(-18, 12), rng.between(-18, 12))
+    channel.is_muted = rng.below(5) == 0
+  }
+
+  for edit filter in board.filters {
+    filter = Filter { note: rng.between(0, 36), is_on: rng.below(3) > 0 }
+  }
+
+  board
+}
+
+test "her advice never goes in a circle, from any desk at any moment" (
+  play: PlayNumber,
+  seed: u32,
+) {
+  set_time_limit(240s)
+  board = cluttered_desk(seed)
+  var now = Show(playwright.write(play, :rehearsal))
+  while not now.is_over() {
+    if now.tick % 250 == seed % 250 {
+      for prefers_easing in [false, true] {
+        _ = expect_no_circle(now, board, prefers_easing: prefers_easing)
+      }
+    }
+
+    now.advance(board)
+  }
 }
 
 // The Queen stands this far from a loudspeaker, and everyone else is well clear.
