@@ -52,7 +52,8 @@ above its faint resting level during the word.
 **The stage manager.** For a ring, she says to press its pin, or to mute others if all three filters
 are on its note already. She also suggests easing its fader, unless that actor has the line that's
 being said (or the next one, between lines) and either it's marked as a whisper, or 3 dB less (one
-press of its key) would leave it too quiet.
+press of its key) would leave it too quiet. If the pin would take a filter that another ring needs,
+she says only to ease the fader. But a line that can't be eased gets the filter all the same.
 
 **The review.** It prints every line of the script, and any gossip that was overheard. 95% of the
 script's words earns five stars, 85% four, 70% three, 50% two and 1% one. Six overheard words of
@@ -117,6 +118,8 @@ they say, is only tested.
 - The filter that's chosen for a ringing pin deepens the cut at its note, unless all three are there
   already, and it's one that's off if any is. Whenever her advice is to press a pin, putting that
   filter on its note lowers that microphone's loop gain.
+- If she also offers easing the fader, that press leaves no other loop both over one and higher than
+  it was. She only withholds that offer from the actor whose line is being said, or is next.
 - While a line is still to come, her advice is about a ring whenever one isn't dying away.
 - If she suggests easing a fader, easing it by up to 3 dB doesn't make her say, at that moment, to
   push it back up.
@@ -141,6 +144,7 @@ they say, is only tested.
 - The stage manager's words, and that following her twice a second earns at least four stars, whether
   you press pins, ease faders by 3 dB, or do both. That's tried in plays 1 to 200, and in others that
   are drawn at random.
+- That her advice never goes in a circle, from desks and moments that are drawn at random.
 - The counts for each actor and each cause, the critic's remarks, and what the page draws.
 
 The ranges of faders, levels and notes, and sums that could overflow, are checked at run time where

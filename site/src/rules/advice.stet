@@ -2,7 +2,7 @@
 import ../play/cast { Actor }
 import ../play/lines { Line }
 import ./cues
-import ./desk { Desk, fader_bottom, key_step }
+import ./desk { Desk, Filter, fader_bottom, key_step }
 import ./feedback
 import ./hearing { Hall }
 import ./notes { Note }
@@ -11,6 +11,7 @@ import ./show { Show }
 pub type Advice =
   | stop_ring(actor: Actor, note: Note, may_ease: Bool)
   | out_of_filters(actor: Actor, note: Note, may_ease: Bool)
+  | filter_in_use(actor: Actor, note: Note, holder: Actor)
   | mute_gossip(Actor)
   | unmute(Actor)
   | push_up(Actor)
@@ -20,15 +21,22 @@ pub type Advice =
 pub fn most_pressing(now: Show, board: Desk) -> Advice? {
   // While there's a line to come, she never ignores a ring that isn't dying away.
   claim if cues.has_lines_to_come(now) and any actor: Actor { lingers(now, board, actor) } {
-    result is some(:stop_ring(_, _, _) | :out_of_filters(_, _, _))
+    result is some(:stop_ring(_, _, _) | :out_of_filters(_, _, _) | :filter_in_use(_, _, _))
   }
 
   line = try cues.lines_to_come(now, 1).first()
   if first_ringing(now, board) is some(actor) {
     note = now.note_of(actor)
     may_ease = line.actor != actor or can_be_eased(board, line)
-    if board.can_cut_more(note) { return :stop_ring(actor, note, may_ease) }
-    return :out_of_filters(actor, note, may_ease)
+    if not board.can_cut_more(note) { return :out_of_filters(actor, note, may_ease) }
+
+    // Only a line that needs its level may take a filter from another ring. If both could, they'd
+    // pass it back and forth.
+    if may_ease and robbed_by_pin(now, board, actor) is some(holder) {
+      return :filter_in_use(actor, note, holder)
+    }
+
+    return :stop_ring(actor, note, may_ease)
   }
 
   open = Actor.all.filter(actor => board.channel(actor).is_open())
@@ -56,6 +64,26 @@ fn first_ringing(now: Show, board: Desk) -> Actor? {
   }
 
   Actor.all.first_where(actor => now.is_ringing(board, actor))
+}
+
+// Someone who'd be left ringing, with less cut than they have now, if this actor's pin were
+// pressed.
+fn robbed_by_pin(now: Show, board: Desk, actor: Actor) -> Actor? {
+  claim if result is none and cues.filter_for_pin(now, board, actor) returns id {
+    every other: Actor {
+      not is_robbed(now, board, cues.tuned(board, id, now.note_of(actor)), other)
+    }
+  }
+
+  var pressed = board
+  id = cues.filter_for_pin(now, board, actor)
+  pressed.filters[Int(id)] = Filter { note: now.note_of(actor), is_on: true }
+  Actor.all.first_where(other => is_robbed(now, board, pressed, other))
+}
+
+fn is_robbed(now: Show, before: Desk, after: Desk, actor: Actor) -> Bool {
+  note = now.note_of(actor)
+  now.is_ringing(after, actor) and after.cut_at(note) < before.cut_at(note)
 }
 
 // Whenever the stage manager says to press a pin, pressing it lowers that microphone's loop gain.
@@ -96,9 +124,9 @@ fn eased(board: Desk, actor: Actor, decibels: Size) -> Desk {
 
 // Whoever eases a fader as she suggests, by up to 3 dB, isn't then told to push it back up.
 pub proof fn easing_is_not_taken_back(now: Show, before: Desk, after: Desk, actor: Actor) {
-  require most_pressing(now, before)
-      is some(:stop_ring(ringing, _, true) | :out_of_filters(ringing, _, true))
-    and ringing == actor
+  require most_pressing(now, before) is some(
+    :stop_ring(ringing, _, true) | :out_of_filters(ringing, _, true) | :filter_in_use(ringing, _, _)
+  ) and ringing == actor
   require after.channel(actor).is_muted == before.channel(actor).is_muted
   require after.channel(actor).fader >= before.channel(actor).fader - 3
 
@@ -138,6 +166,7 @@ pub fn Advice.sentence(self) -> Text {
   match self {
     :stop_ring(actor, note, may_ease) => "The {actor.role} is ringing at {notes.name(note)}! Press pin {Int(actor) + 1} on the filter chart{or_ease(may_ease)}."
     :out_of_filters(actor, note, may_ease) => "The {actor.role} is ringing at {notes.name(note)} through all three filters! Mute anyone you can spare{or_ease(may_ease)}."
+    :filter_in_use(actor, note, holder) => "The {actor.role} is ringing at {notes.name(note)}, but the {holder.role} needs that filter! Ease fader {Int(actor) + 1} down."
     :mute_gossip(actor) => "We can all hear the {actor.role} gossiping. Mute {Int(actor) + 1}!"
     :unmute(actor) => "This line is the {actor.role}’s, and that microphone is muted."
     :push_up(actor) => "They won’t hear the {actor.role}. Push the fader up. A whisper needs +5."

@@ -10,11 +10,16 @@ import ./review { Review }
 // When she offers a choice, a player takes her first suggestion, or her second, or each in turn.
 type Habit = presses_pins | eases_faders | alternates
 
-// Does one thing that the stage manager asks. A fader is eased by one press of its key.
+// A fader is eased by one press of its key.
+fn ease(edit board: Desk, actor: Actor) {
+  board.channels[Int(actor)].fader = max(board.channel(actor).fader - 3, -18)
+}
+
+// Does one thing that the stage manager asks.
 fn obey(edit board: Desk, now: Show, prefers_easing: Bool = false) {
   match most_pressing(now, board) else return {
-    :stop_ring(actor, _, true) if prefers_easing =>
-      board.channels[Int(actor)].fader = max(board.channel(actor).fader - 3, -18)
+    :stop_ring(actor, _, true) if prefers_easing => ease(edit board, actor)
+    :filter_in_use(actor, _, _) => ease(edit board, actor)
     :stop_ring(actor, note, _) => board.filters[
       Int(cues.filter_for_pin(now, board, actor))
     ] = Filter { note, is_on: true }
@@ -137,6 +142,23 @@ test "she names a pin only while there's a filter left to put on its note" {
   board.filters[2] = each(Filter { note: 36 }, Filter { note: 0, is_on: true })
   expect most_pressing(now, board)?.sentence()
     == "The Queen is ringing at C7! Press pin 2 on the filter chart, or ease that fader down."
+}
+
+test "only a line that needs its level is told to take a filter from another ring" {
+  // The Queen rings at C7 through one filter. The Knight is at E4, and needs both of the others.
+  (direction, said) = each(
+    (
+      Delivery.speech,
+      "The Queen is ringing at C7, but the Knight needs that filter! Ease fader 2 down.",
+    ),
+    (:whisper, "The Queen is ringing at C7! Press pin 2 on the filter chart."),
+  )
+
+  var board = Desk { filters: [Filter { note: 2, is_on: true }; 3] }
+  board.filters[0].note = 36
+  board.channels[Int(Actor.knight)].fader = 12
+  expect most_pressing(queen_at(50, [Line(:queen, direction, "Hello", 0)]), board)?.sentence()
+    == said
 }
 
 test "a howl that's held by a gain of exactly one still gets advice, and another filter" {
