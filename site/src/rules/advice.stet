@@ -3,7 +3,6 @@ import ../play/cast { Actor }
 import ../play/lines { Line }
 import ./cues
 import ./desk { Desk, Filter, fader_bottom, key_step }
-import ./feedback
 import ./hearing { Hall }
 import ./notes { Note }
 import ./show { Show }
@@ -20,7 +19,7 @@ pub type Advice =
 
 pub fn most_pressing(now: Show, board: Desk) -> Advice? {
   // While there's a line to come, she never ignores a ring that isn't dying away.
-  claim if cues.has_lines_to_come(now) and any actor: Actor { lingers(now, board, actor) } {
+  claim if cues.has_lines_to_come(now) and any actor: Actor { cues.lingers(now, board, actor) } {
     result is some(:stop_ring(_, _, _) | :out_of_filters(_, _, _) | :filter_in_use(_, _, _))
   }
 
@@ -48,19 +47,11 @@ pub fn most_pressing(now: Show, board: Desk) -> Advice? {
   :mute_idler(try open.first_where(actor => cues.duty_of(now, actor) == :offstage))
 }
 
-// Whether an actor's ring is above its resting level, and will be no softer in the next tick.
-spec fn lingers(now: Show, board: Desk, actor: Actor) -> Bool {
-  ring = now.ring_of(actor)
-  now.loop_gain(board, actor) returns _
-    and ring > feedback.resting_ring
-    and feedback.next_ring(ring, now.loop_gain(board, actor)) >= ring
-}
-
 fn first_ringing(now: Show, board: Desk) -> Actor? {
   claim if result is some(actor) {
     now.is_ringing(board, actor)
   } else {
-    every actor: Actor { not lingers(now, board, actor) }
+    every actor: Actor { not cues.lingers(now, board, actor) }
   }
 
   Actor.all.first_where(actor => now.is_ringing(board, actor))

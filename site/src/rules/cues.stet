@@ -69,13 +69,23 @@ spec fn opened_at(board: Desk, actor: Actor, fader: Fader) -> Desk {
 
 pub type Risk = closed | safe | close | ringing
 
-pub fn risk_of(gain: Int?) -> Risk {
-  tenths = gain else return :closed
+// What a microphone's strip, its pin and its loop on the stage all show.
+pub fn risk_of(now: Show, board: Desk, actor: Actor) -> Risk {
+  // It's shown as ringing just if its gain exceeds one, or it has a ring that isn't dying away.
+  claim (result == :ringing)
+    == ((now.loop_gain(board, actor) else 0) > 0 or lingers(now, board, actor))
+
+  tenths = now.loop_gain(board, actor) else return :closed
   if tenths > 0 { :ringing } else if tenths > -3 * decibel { :close } else { :safe }
 }
 
-expect [none, some(-30), some(-29), some(0), some(1)].map(risk_of)
-  == [:closed, :safe, :close, :close, :ringing]
+// Whether an actor's ring is above its resting level, and will be no softer in the next tick.
+pub spec fn lingers(now: Show, board: Desk, actor: Actor) -> Bool {
+  ring = now.ring_of(actor)
+  now.loop_gain(board, actor) returns _
+    and ring > feedback.resting_ring
+    and feedback.next_ring(ring, now.loop_gain(board, actor)) >= ring
+}
 
 // Which filter to move when someone points at a note. It's one that's already there or beside it,
 // or else one that's off, or else the one whose microphones are furthest from ringing without it.

@@ -83,7 +83,7 @@ view Loudspeaker(spot: Spot) {
 view Loop(actor: Actor) {
   live spot = spot_of(actor)
   live speaker = @spot.nearest_loudspeaker()
-  live risk = cues.risk_of(booth.performance.loop_gain(booth.board, actor))
+  live risk = cues.risk_of(booth.performance, booth.board, actor)
   live swell = F64(booth.performance.ring_of(actor) - resting_ring) * 0.3
   live meters = F64(booth.performance.loop_length(actor)) / 100.0
 

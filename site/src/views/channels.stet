@@ -31,10 +31,11 @@ view Strip(actor: Actor) {
   live channel = booth.board.channel(actor)
   live duty = cues.duty_of(booth.performance, actor)
   live gain = booth.performance.loop_gain(booth.board, actor)
+  live risk = cues.risk_of(booth.performance, booth.board, actor)
   live note = booth.performance.note_of(actor)
 
   <div
-    class="strip actor-{actor.name} duty-{@duty.name} risk-{cues.risk_of(@gain).name}"
+    class="strip actor-{actor.name} duty-{@duty.name} risk-{@risk.name}"
     role="group"
     aria-label={actor.role}
   >
@@ -44,7 +45,7 @@ view Strip(actor: Actor) {
       if @gain is some(tenths) {
         <b>{notes.name(@note)}</b>
         <span>
-          if tenths > 0 { " rings" } else { " {signed_decibels(tenths)}" }
+          if @risk == :ringing { " rings" } else { " {signed_decibels(tenths)}" }
         </span>
       } else {
         "closed"

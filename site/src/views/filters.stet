@@ -136,10 +136,11 @@ fn cut_outline() -> Text {
 view Pin(actor: Actor, offset: Int, ...div) {
   live note = booth.performance.note_of(actor)
   live gain = booth.performance.loop_gain(booth.board, actor)
+  live risk = cues.risk_of(booth.performance, booth.board, actor)
 
   if @gain is some(tenths) {
     <div
-      class="pin actor-{actor.name} risk-{cues.risk_of(tenths).name}"
+      class="pin actor-{actor.name} risk-{@risk.name}"
       style.left="{percent_across(@note)}%"
       style.height="{percent_up(tenths)}%"
       ...
