@@ -37,7 +37,7 @@ nearest loudspeaker (0 dB at one meter), plus 3 dB for each doubling of the open
 filters. It rings at the note nearest to the one whose four waves fit that distance, from C4 to C7.
 A ring is a tone that's played at the modeled level. It isn't a real delay loop, and it builds more
 slowly than one, so that you can react. At exactly 0 dB, a ring that has begun neither grows nor
-fades. It still counts as ringing, both to the stage manager and when you press its pin.
+fades. It still counts as ringing: on the desk, to the stage manager and when you press its pin.
 
 **Hearing.** A word is heard if, over its whole length, it has four times the energy (6 dB) of all
 the other sounds together: the hall, other voices, rings and distortion. Filters change how the
@@ -77,6 +77,7 @@ they say, is only tested.
   No filter makes a gain higher than it is with all of them off.
 - The fader position at which the red zone is said to start is exactly where the gain would exceed
   one.
+- A microphone is marked as ringing just if its gain exceeds one, or its ring isn't dying away.
 
 **Hearing**
 

@@ -76,7 +76,8 @@ pub fn risk_of(now: Show, board: Desk, actor: Actor) -> Risk {
     == ((now.loop_gain(board, actor) else 0) > 0 or lingers(now, board, actor))
 
   tenths = now.loop_gain(board, actor) else return :closed
-  if tenths > 0 { :ringing } else if tenths > -3 * decibel { :close } else { :safe }
+  if now.is_ringing(board, actor) { return :ringing }
+  if tenths > -3 * decibel { :close } else { :safe }
 }
 
 // Whether an actor's ring is above its resting level, and will be no softer in the next tick.
