@@ -180,6 +180,13 @@ test "a howl that's held by a gain of exactly one still gets advice, and another
   expect now.ring_of(:queen) == 150
 }
 
+test "for a spoken line that's too quiet, she gives the level that speech needs" {
+  var board = Desk {}
+  board.channels[Int(Actor.narrator)].fader = -7
+  expect most_pressing(rehearsal_at(7, 0, board), board)?.sentence()
+    == "They won’t hear the Narrator. Push the fader up. Speech needs −6."
+}
+
 // The first line runs from tick 10 to 21, and the second from 50. The Tree gossips in between.
 test "she suggests easing a ringing fader, unless the line at hand is that actor's whisper" {
   (first_actor, second_actor) = (each(Actor.queen, :knight), each(Actor.queen, :knight))
