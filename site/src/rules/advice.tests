@@ -2,9 +2,10 @@ import random
 import ../play/blocking { Track, mark_of }
 import ../play/playwright
 import ../play/script { Script }
-import ./desk { Filter }
+import ./desk { Channel, Filter }
 import ./floor { Spot }
 import ./hearing { Delivery }
+import ./operators
 import ./review { Review }
 
 // When she offers a choice, a player takes her first suggestion, or her second, or each in turn.
@@ -13,6 +14,12 @@ type Habit = presses_pins | eases_faders | alternates
 // A fader is eased by one press of its key.
 fn ease(edit board: Desk, actor: Actor) {
   board.channels[Int(actor)].fader = max(board.channel(actor).fader - 3, -18)
+}
+
+// The figure that her sentence ends with, as in "Pull the fader down to −3."
+fn named_level(advice: Advice) -> Int {
+  figure = advice.sentence().cut_last(' ').1 else ""
+  figure.replace("−", "-").replace(".", "").to_int() else panic("she names a level")
 }
 
 // Does one thing that the stage manager asks.
@@ -133,6 +140,12 @@ fn queen_at(centimeters: Int, dialogue: [Line]) -> Show {
   Show(Script { title: "Test", night: :rehearsal, lines: dialogue, tracks, length: 500 })
 }
 
+fn queen_alone(fader: Int) -> Desk {
+  var board = Desk { channels: [Channel { is_muted: true }; 6] }
+  board.channels[Int(Actor.queen)] = Channel { fader }
+  board
+}
+
 test "she names a pin only while there's a filter left to put on its note" {
   now = queen_at(2, [Line(:queen, :speech, "Hello", 0)])
   var board = Desk { filters: [Filter { note: 36, is_on: true }; 3] }
@@ -185,6 +198,20 @@ test "for a spoken line that's too quiet, she gives the level that speech needs"
   board.channels[Int(Actor.narrator)].fader = -7
   expect most_pressing(rehearsal_at(7, 0, board), board)?.sentence()
     == "They won’t hear the Narrator. Push the fader up. Speech needs −6."
+}
+
+test "the level that she names is the nearest one at which the line gets across" {
+  line = Line(:queen, each(Delivery.all), "Hello", 0)
+  start = queen_at(410, [line])
+  working = List.filled_by(31, i => i - 18).filter(fader => {
+    Review(operators.played(start, _ => queen_alone(fader))).dialogue().heard == 1
+  })
+
+  for fader in -18..=12 {
+    named = most_pressing(start, queen_alone(fader)).map(named_level)
+    nearest = working.min_by(other => (other - fader).abs())
+    expect named == if nearest == fader { none } else { nearest }
+  }
 }
 
 // The first line runs from tick 10 to 21, and the second from 50. The Tree gossips in between.
