@@ -54,6 +54,7 @@ are on its note already. She also suggests easing its fader, unless that actor h
 being said (or the next one, between lines) and either it's marked as a whisper, or 3 dB less (one
 press of its key) would leave it too quiet. If the pin would take a filter that another ring needs,
 she says only to ease the fader. But a line that can't be eased gets the filter all the same.
+For a fader that's too low or too high for its line, she names the nearest level that will do.
 
 **The review.** It prints every line of the script, and any gossip that was overheard. 95% of the
 script's words earns five stars, 85% four, 70% three, 50% two and 1% one. Six overheard words of

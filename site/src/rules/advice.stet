@@ -3,7 +3,7 @@ import ../play/cast { Actor }
 import ../play/lines { Line }
 import ./cues
 import ./desk { Desk, Filter, fader_bottom, key_step }
-import ./hearing { Hall }
+import ./hearing { Delivery, Hall }
 import ./notes { Note }
 import ./show { Show }
 
@@ -13,7 +13,7 @@ pub type Advice =
   | filter_in_use(actor: Actor, note: Note, holder: Actor)
   | mute_gossip(Actor)
   | unmute(Actor)
-  | push_up(Actor)
+  | push_up(actor: Actor, direction: Delivery)
   | pull_down(Actor)
   | mute_idler(Actor)
 
@@ -104,7 +104,7 @@ pub proof fn advised_pin_robs_nobody(now: Show, board: Desk, actor: Actor, other
 // A whisperer's fader would only have to go up again, and so would any that's nearly too low.
 fn can_be_eased(board: Desk, line: Line) -> Bool {
   line.direction != :whisper
-    and for_line(eased(board, line.actor, key_step), line) is not some(:push_up(_))
+    and for_line(eased(board, line.actor, key_step), line) is not some(:push_up(_, _))
 }
 
 fn eased(board: Desk, actor: Actor, decibels: Size) -> Desk {
@@ -121,7 +121,7 @@ pub proof fn easing_is_not_taken_back(now: Show, before: Desk, after: Desk, acto
   require after.channel(actor).is_muted == before.channel(actor).is_muted
   require after.channel(actor).fader >= before.channel(actor).fader - 3
 
-  claim most_pressing(now, after) != some(Advice.push_up(actor))
+  claim if most_pressing(now, after) is some(:push_up(pushed, _)) { pushed != actor }
 
   line = cues.lines_to_come(now, 1).first() else return
   if line.actor == actor {
@@ -138,7 +138,7 @@ proof fn push_up_is_for_low_faders(board: Desk, line: Line) {
     :shout => -17
   }
 
-  claim (for_line(board, line) is some(:push_up(_)))
+  claim (for_line(board, line) is some(:push_up(_, _)))
     == (not channel.is_muted and channel.fader < lowest)
 }
 
@@ -150,7 +150,8 @@ fn for_line(board: Desk, line: Line) -> Advice? {
   alone.voices[Int(line.actor)] = hearing.voice_through(channel, line.direction)
   reception = alone.reception_of(line.actor)
   if reception.is_heard() { return none }
-  if reception.cause() == :distortion { :pull_down(line.actor) } else { :push_up(line.actor) }
+  if reception.cause() == :distortion { return :pull_down(line.actor) }
+  :push_up(line.actor, line.direction)
 }
 
 pub fn Advice.sentence(self) -> Text {
@@ -160,11 +161,18 @@ pub fn Advice.sentence(self) -> Text {
     :filter_in_use(actor, note, holder) => "The {actor.role} is ringing at {notes.name(note)}, but the {holder.role} needs that filter! Ease fader {Int(actor) + 1} down."
     :mute_gossip(actor) => "We can all hear the {actor.role} gossiping. Mute {Int(actor) + 1}!"
     :unmute(actor) => "This line is the {actor.role}’s, and that microphone is muted."
-    :push_up(actor) => "They won’t hear the {actor.role}. Push the fader up. A whisper needs +5."
+    :push_up(actor, direction) =>
+      "They won’t hear the {actor.role}. Push the fader up. {level_needed(direction)}"
     :pull_down(actor) => "The {actor.role}’s shout will distort. Pull the fader down to −3."
     :mute_idler(actor) =>
       "The {actor.role} is offstage. Mute {Int(actor) + 1} to give everyone more margin."
   }
+}
+
+table level_needed(direction: Delivery) -> Str {
+  :whisper => "A whisper needs +5."
+  :speech  => "Speech needs −6."
+  :shout   => "A shout needs −17."
 }
 
 fn or_ease(may_ease: Bool) -> Str {

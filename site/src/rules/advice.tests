@@ -24,7 +24,8 @@ fn named_level(advice: Advice) -> Int {
 
 // Does one thing that the stage manager asks.
 fn obey(edit board: Desk, now: Show, prefers_easing: Bool = false) {
-  match most_pressing(now, board) else return {
+  advice = most_pressing(now, board) else return
+  match advice {
     :stop_ring(actor, _, true) if prefers_easing => ease(edit board, actor)
     :filter_in_use(actor, _, _) => ease(edit board, actor)
     :stop_ring(actor, note, _) => board.filters[
@@ -33,8 +34,7 @@ fn obey(edit board: Desk, now: Show, prefers_easing: Bool = false) {
     :out_of_filters(_, _, _) => panic("no actor in these plays gets so near a loudspeaker")
     :mute_gossip(actor) | :mute_idler(actor) => board.channels[Int(actor)].is_muted = true
     :unmute(actor) => board.channels[Int(actor)].is_muted = false
-    :push_up(actor) => board.channels[Int(actor)].fader = 5
-    :pull_down(actor) => board.channels[Int(actor)].fader = -3
+    :push_up(actor, _) | :pull_down(actor) => board.channels[Int(actor)].fader = named_level(advice)
   }
 }
 
