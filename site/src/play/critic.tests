@@ -25,3 +25,18 @@ test "the critic blames the commonest cause, and names the child who suffered mo
     "Colin, as the Tree, learned 4 words, of which we heard 1.",
   ]
 }
+
+fn with_gossip(take written: Review, words: List<Printed>) -> Review {
+  aside = PrintedLine { actor: :queen, delivery: :speech, setting: :cave, is_gossip: true, words }
+  Review { ..written, lines: written.lines + [aside] }
+}
+
+test "the sound doesn't go unnoticed if it howled, or carried the gossip" {
+  clean = review_with([:word("Rustle")])
+  expect remarks(Review { ..clean, howl_ticks: 139 })
+    == ["Every word reached the back row. So did the howling."]
+  expect remarks(with_gossip(clean, List.filled(12, :word("Psst")))) == [
+    "Every word reached the back row. So did some from the wings.",
+    "What came from the wings is now before the school board. A scandal costs a star.",
+  ]
+}
