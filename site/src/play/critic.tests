@@ -40,3 +40,26 @@ test "the sound doesn't go unnoticed if it howled, or carried the gossip" {
     "What came from the wings is now before the school board. A scandal costs a star.",
   ]
 }
+
+// Each of `lost` is a word of the Tree's, and each of `leaks` says whether one of gossip got out.
+test "every remark agrees with the figures beside it" (lost: List<Cause>, leaks: List<Bool>) {
+  howl_ticks = each(0, 1, 500)
+  var words: List<Printed> = [:word("Rustle")]
+  for cause in lost { words.push(:blank(3, cause)) }
+  gossip: List<Printed> =
+    leaks.map(leak => if leak { :word("Psst") } else { :blank(4, :too_quiet) })
+  said = remarks(with_gossip(Review { ..review_with(words), howl_ticks }, gossip)).join(" ")
+
+  overheard = leaks.count(leak => leak)
+  expect said.contains("Every word") == lost.is_empty()
+  expect said.contains("Nobody noticed") == (lost.is_empty() and howl_ticks == 0 and overheard == 0)
+  expect said.contains("scandal") == (overheard >= 6)
+  expect howl_ticks > 0 or not said.contains("howling")
+  expect overheard > 0 or not said.contains("from the wings")
+  for cause in Cause.all {
+    if said.contains(complaint_about(cause)) {
+      expect lost.has(cause)
+      expect Cause.all.all(other => lost.count(it => it == other) <= lost.count(it => it == cause))
+    }
+  }
+}
