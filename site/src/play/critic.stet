@@ -21,12 +21,16 @@ table complaint_about(cause: Cause) -> Str {
   :distortion => "The shouting arrived as a sort of gravel."
 }
 
+fn what_else_was_heard(written: Review) -> Str {
+  if written.howl_ticks > 0 { return "So did the howling." }
+  if written.overheard() > 0 { return "So did some from the wings." }
+  "Nobody noticed the sound, which is the highest praise."
+}
+
 pub fn remarks(written: Review) -> List<Text> {
   var said = List<Text>()
   if written.dialogue().percent() == 100 {
-    said.push(
-      "Every word reached the back row. Nobody noticed the sound, which is the highest praise."
-    )
+    said.push("Every word reached the back row. {what_else_was_heard(written)}")
   } else {
     cause = Cause.all.max_by(it => written.lost_to(it)) else panic("there are causes")
     said.push(complaint_about(cause))
