@@ -12,6 +12,23 @@ It's written in Stet, whose pages are experimental. It has been tried only in Ch
 
 Browsers allow the sound only over https or from the same machine. Without it, you can mix by sight.
 
+## Open questions for the owner
+
+SPEC.md doesn't settle these. Each says what the page does today.
+
+- **Should a howl fade at exactly 0 dB?** It holds, so easing a fader to just outside its red part
+  can leave it going, as the Wizard's does from +4 to +1 in the first scene. It's marked as ringing.
+- **Should filters count against a voice?** They don't. All three on one voice can play a line 4 dB
+  under its judged level, and a word 8 dB, so the paper can print a word that was hard to hear.
+- **Should resting rings count against a word?** They do, though they aren't played. So speech at −7,
+  which is exactly 6 dB over a quiet hall, is lost.
+- **Should the headline follow the words, and not the stars?** After a scandal, every word heard is
+  "Play Almost Entirely Audible", and up to 49% is a "Bold Experiment in Mime".
+- **Should the stage manager say "We can all hear" only of gossip that's heard?** She says it of any
+  open microphone, even at −17.
+- **Does it need to suit more devices?** On a phone that's held sideways, the stage and the desk don't
+  fit on one screen. The keys go by their letters, so their columns only line up on QWERTY.
+
 ## How to play
 
 Start with the dress rehearsal, where the stage manager tells you what to do next.
@@ -37,7 +54,7 @@ nearest loudspeaker (0 dB at one meter), plus 3 dB for each doubling of the open
 filters. It rings at the note nearest to the one whose four waves fit that distance, from C4 to C7.
 A ring is a tone that's played at the modeled level. It isn't a real delay loop, and it builds more
 slowly than one, so that you can react. At exactly 0 dB, a ring that has begun neither grows nor
-fades. It still counts as ringing: on the desk, to the stage manager and when you press its pin.
+fades. It still counts as ringing on the desk, to the stage manager, and when you press its pin.
 
 **Hearing.** A word is heard if, over its whole length, it has four times the energy (6 dB) of all
 the other sounds together: the hall, other voices, rings and distortion. Filters change how the
@@ -96,9 +113,9 @@ they say, is only tested.
 
 - It has every line, with each word in its place if it had four times the energy of the hall's other
   sounds while it was said, and a blank of its length if it didn't.
-- A blank is "too quiet" exactly if the word would have been lost undisturbed. Otherwise it names
-  the loudest of gossip, feedback and distortion, but feedback only if a ring was above its resting
-  level during the word.
+- A blank is "too quiet" exactly if the word would have been lost with no gossip, feedback or
+  distortion, so a word that's covered by the baby is too quiet. Otherwise it names the loudest of
+  those three, but feedback only if a ring was above its resting level during the word.
 - No word is printed whose microphone was closed all through it. If no loop's gain ever exceeded
   one, there's no time spent howling, and no word is "under feedback".
 - A scene lists its own lines once each and in order, with just the gossip of which a word was
@@ -112,19 +129,21 @@ they say, is only tested.
   level that it's judged at. That it then plays them so is only tested.
 - Every sample that it puts out is under half of full scale, whatever it's asked to play. Samples up
   to 0.35 pass the limiter unchanged. The cap is on the signal, so how loud that is in the room still
-  depends on your device's volume. The compiler lets no file but audio/output.stet use the browser's
-  sound.
+  depends on your device's volume. The compiler lets no file but audio/output.stet use Web Audio.
+  It wouldn't stop an `<audio>` tag, which would bypass the cap. The page has none.
 
 **The stage manager and the pins**
 
 - The filter that's chosen for a ringing pin deepens the cut at its note, unless all three are there
   already, and it's one that's off if any is. Whenever her advice is to press a pin, putting that
   filter on its note lowers that microphone's loop gain.
-- If she also offers easing the fader, that press leaves no other loop both over one and higher than
-  it was. She only withholds that offer from the actor whose line is being said, or is next.
+- A pin that she names never takes another loop's gain over one, or further over. The exception is
+  the actor whose line is being said or is next, when she doesn't suggest easing their fader.
 - While a line is still to come, her advice is about a ring whenever one isn't dying away.
 - If she suggests easing a fader, easing it by up to 3 dB doesn't make her say, at that moment, to
   push it back up.
+- The places that are chosen for the pins' heads are at least 22 pixels apart, and on the chart if
+  it's wide enough for them all.
 
 ## What's only tested
 
@@ -143,9 +162,11 @@ they say, is only tested.
   every line ends before the show does, a perfect operator gets every word across with no howl, and
   leaving all the faders at one setting doesn't come close.
 - Which filter a press takes when it has a choice, and that the page then moves that filter.
-- The stage manager's words, and that following her twice a second earns at least four stars, whether
-  you press pins, ease faders by 3 dB, or do both. That's tried in plays 1 to 200, and in others that
-  are drawn at random.
+- That no pin's head is drawn over another, in windows from 320 to 1920 pixels wide. Two can still
+  overlap for a tenth of a second, as they slide past each other.
+- The stage manager's words, with the notes and levels that she names. That following her twice a
+  second from an untouched desk earns at least four stars, whether you prefer pins, easing faders by
+  3 dB, or both. That's tried in plays 1 to 200, and in others that are drawn at random.
 - That her advice never goes in a circle, from desks and moments that are drawn at random.
 - The counts for each actor and each cause, the critic's remarks, and what the page draws.
 
