@@ -40,6 +40,22 @@ test "a filter on its note stops the howl, and so does muting it" {
   expect after.howl_ticks == 0 and verdicts(after).all(is_heard => is_heard)
 }
 
+test "a howl that's eased to exactly 0 dB falls by 5 dB a second, and lets the next lines across" {
+  var now = Show(playwright.write(116, :rehearsal)), board = Desk {}
+  board.channels[Int(Actor.wizard)].fader = 4
+  for _ in 0..200 { now.advance(board) }
+  board.channels[Int(Actor.wizard)].fader = 1
+  for second in 0..=9 {
+    expect now.loop_gain(board, :wizard) == 0 and now.ring_of(:wizard) == 600 - 50 * second
+    for _ in 0..50 { now.advance(board) }
+  }
+
+  line = played(now, _ => board).script.lines.first_where(it => it.actor == :knight)
+    else panic("the Knight has lines")
+  expect line.words.map(word => word.text).join(" ") == "Fear not, for I am quite brave."
+  expect line.words.count(word => word.reception.is_heard()) == 7
+}
+
 test "a crying baby covers the words that it's under, unless the fader is pushed up" {
   (fader, is_heard) = each((0, false), (2, true))
   crying = Disturbance { noise: :baby, start: 14, end: 40 }

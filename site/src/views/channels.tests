@@ -32,25 +32,26 @@ test "a fader rings once it's pushed into its red zone" {
   expect tab.texts(css(".actor-queen .margin")) == ["G4 rings"]
 }
 
-test "a howl that's held at exactly 0 dB is shown as ringing, until it's let go" {
-  tab = open_tab("/?play=7")
-  tab.set_frame_rate(4)
-  tab.type("Wizard’s fader", "1")
-  expect tab.texts(css(".actor-wizard .margin")) == ["B4 0.0"]
-  expect tab.count(css(".risk-ringing")) == 0
-
+test "a howl dies away once its fader is just outside the red, and isn't shown as ringing" {
+  tab = open_tab("/?play=116")
+  tab.set_frame_rate(10)
   tab.type("Wizard’s fader", "4")
   tab.click("Raise the curtain")
   wait(4s)
-  tab.press("f")
-  wait(4s)
-  expect tab.value("Wizard’s fader") == "1" and tab.texts(css(".count")) == ["0 of 8 heard"]
   expect tab.texts(css(".strip.risk-ringing .margin")) == ["B4 rings"]
   expect tab.texts(css(".pin.risk-ringing")) == ["4"]
   expect tab.texts(css(".loop text")) == ["2.8 m · B4"]
+  expect tab.has_text(css(".advice"), "The Wizard is ringing")
 
-  tab.press("f")
-  expect tab.count(css(".risk-ringing")) == 0
+  tab.type("Wizard’s fader", "1")
+  expect tab.texts(css(".actor-wizard .margin")) == ["B4 0.0"]
+  expect tab.count(css(".risk-ringing")) == 0 and not tab.has_text(css(".advice"), "ringing")
+  expect tab.count(css(".waves")) == 1
+
+  wait(9.2s)
+  expect tab.count(css(".waves")) == 0
+  expect tab.texts(css(".cue .words"))[0] == "Fear not, for I am quite brave."
+  expect tab.texts(css(".cue .heard")) == ["Fear"]
 }
 
 test "the strips say who's speaking, who's next and who's offstage" {
