@@ -23,6 +23,13 @@ pub fn most_pressing(now: Show, board: Desk) -> Advice? {
     result is some(:stop_ring(_, _, _) | :out_of_filters(_, _, _) | :filter_in_use(_, _, _))
   }
 
+  // She only says that someone is ringing if their loop's gain exceeds one.
+  claim if result is some(
+    :stop_ring(actor, _, _) | :out_of_filters(actor, _, _) | :filter_in_use(actor, _, _)
+  ) {
+    (now.loop_gain(board, actor) else 0) > 0
+  }
+
   line = try cues.lines_to_come(now, 1).first()
   if first_ringing(now, board) is some(actor) {
     note = now.note_of(actor)

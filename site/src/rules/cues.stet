@@ -61,6 +61,15 @@ pub proof fn red_zone_is_true(board: Desk, actor: Actor, centimeters: Int, fader
     == (fader > highest_safe_fader(board, actor, centimeters))
 }
 
+// Anywhere outside the red part, a ring gets softer in each tick until it's at rest.
+pub proof fn outside_the_red_is_safe(now: Show, board: Desk, actor: Actor) {
+  require board.channel(actor).fader <= highest_safe_fader(board, actor, now.loop_length(actor))
+
+  spec ring = now.ring_of(actor)
+  spec next = feedback.next_ring(ring, now.loop_gain(board, actor))
+  claim next < ring or next == feedback.resting_ring
+}
+
 spec fn opened_at(board: Desk, actor: Actor, fader: Fader) -> Desk {
   var moved = board
   moved.channels[Int(actor)] = Channel { fader }
@@ -71,9 +80,8 @@ pub type Risk = closed | safe | close | ringing
 
 // What a microphone's strip, its pin and its loop on the stage all show.
 pub fn risk_of(now: Show, board: Desk, actor: Actor) -> Risk {
-  // It's shown as ringing just if its gain exceeds one, or it has a ring that isn't dying away.
-  claim (result == :ringing)
-    == ((now.loop_gain(board, actor) else 0) > 0 or lingers(now, board, actor))
+  // It's shown as ringing just if its gain exceeds one.
+  claim (result == :ringing) == ((now.loop_gain(board, actor) else 0) > 0)
 
   tenths = now.loop_gain(board, actor) else return :closed
   if now.is_ringing(board, actor) { return :ringing }

@@ -63,7 +63,7 @@ pub fn exceeds_one(gain: Int?) -> Bool { gain is some(tenths) and tenths > 0 }
 // A ring's level one tick later. It's slower than real feedback, to give people time to react.
 pub fn next_ring(ring: Ring, gain: Int?) -> Ring {
   claim (result > ring) == (gain is some(tenths) and tenths > 0 and ring < loudest_ring)
-  claim if (gain else -1) < 0 and ring > resting_ring { result < ring }
+  claim if (gain else 0) <= 0 and ring > resting_ring { result < ring }
 
   change = match gain {
     some(tenths) if tenths >= 0 => min(tenths.ceil_div(10), fastest_rise)

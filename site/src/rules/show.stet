@@ -158,16 +158,14 @@ pub fn Show.advance(edit self, desk: Desk) {
     if @ring_of(actor) > old @ring_of(actor) { (old @loop_gain(desk, actor) else 0) > 0 }
   }
 
-  // It does grow then, until the amplifier has no more to give, and it dies away below one.
+  // It does grow then, until the amplifier has no more to give. Otherwise it dies away.
   claim every actor: Actor {
-    gain = old @loop_gain(desk, actor) else -1
+    gain = old @loop_gain(desk, actor) else 0
     (before, after) = (old @ring_of(actor), @ring_of(actor))
     if gain > 0 {
       after > before or after == loudest_ring
-    } else if gain < 0 {
-      after < before or after == resting_ring
     } else {
-      after == before
+      after < before or after == resting_ring
     }
   }
 
