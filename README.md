@@ -16,8 +16,6 @@ Browsers allow the sound only over https or from the same machine. Without it, y
 
 SPEC.md doesn't settle these. Each says what the page does today.
 
-- **Should a howl fade at exactly 0 dB?** It holds, so easing a fader to just outside its red part
-  can leave it going, as the Wizard's does from +4 to +1 in the first scene. It's marked as ringing.
 - **Should filters count against a voice?** They don't. All three on one voice can play a line 4 dB
   under its judged level, and a word 8 dB, so the paper can print a word that was hard to hear.
 - **Should resting rings count against a word?** They do, though they aren't played. So speech at −7,
@@ -53,8 +51,9 @@ browser.
 nearest loudspeaker (0 dB at one meter), plus 3 dB for each doubling of the open microphones, less the
 filters. It rings at the note nearest to the one whose four waves fit that distance, from C4 to C7.
 A ring is a tone that's played at the modeled level. It isn't a real delay loop, and it builds more
-slowly than one, so that you can react. At exactly 0 dB, a ring that has begun neither grows nor
-fades. It still counts as ringing on the desk, to the stage manager, and when you press its pin.
+slowly than one, so that you can react. It grows only while its gain is over 0 dB, and only then
+does its microphone count as ringing. Otherwise it dies away until it's at rest. At exactly 0 dB it
+falls by 5 dB a second, as it does at −0.1 dB.
 
 **Hearing.** A word is heard if, over its whole length, it has four times the energy (6 dB) of all
 the other sounds together: the hall, other voices, rings and distortion. Filters change how the
@@ -90,12 +89,12 @@ they say, is only tested.
   microphones, less each filter's cut at its note. The figures for the distance, the air, that cost
   and the note are only tested.
 - A ring grows in a tick when its loop's gain exceeds one, until it's at its loudest, and in no other
-  tick. It falls toward rest when the gain is under one, or its microphone is closed.
+  tick. In every other tick it falls, until it's at rest.
 - Opening another microphone, however low, raises the gain of every loop that was already open.
   No filter makes a gain higher than it is with all of them off.
 - The fader position at which the red zone is said to start is exactly where the gain would exceed
-  one.
-- A microphone is marked as ringing just if its gain exceeds one, or its ring isn't dying away.
+  one. At any position below that, a ring dies away.
+- A microphone is marked as ringing just if its gain exceeds one.
 
 **Hearing**
 
@@ -139,7 +138,8 @@ they say, is only tested.
   filter on its note lowers that microphone's loop gain.
 - A pin that she names never takes another loop's gain over one, or further over. The exception is
   the actor whose line is being said or is next, when she doesn't suggest easing their fader.
-- While a line is still to come, her advice is about a ring whenever one isn't dying away.
+- While a line is still to come, her advice is about a ring whenever some loop's gain exceeds one.
+  She never says that a microphone is ringing unless its own does.
 - If she suggests easing a fader, easing it by up to 3 dB doesn't make her say, at that moment, to
   push it back up.
 - The places that are chosen for the pins' heads are at least 22 pixels apart, and on the chart if

@@ -18,8 +18,9 @@ pub type Advice =
   | mute_idler(Actor)
 
 pub fn most_pressing(now: Show, board: Desk) -> Advice? {
-  // While there's a line to come, she never ignores a ring that isn't dying away.
-  claim if cues.has_lines_to_come(now) and any actor: Actor { cues.lingers(now, board, actor) } {
+  // While there's a line to come, she never ignores a loop whose gain exceeds one.
+  claim if cues.has_lines_to_come(now)
+      and any actor: Actor { (now.loop_gain(board, actor) else 0) > 0 } {
     result is some(:stop_ring(_, _, _) | :out_of_filters(_, _, _) | :filter_in_use(_, _, _))
   }
 
@@ -58,7 +59,7 @@ fn first_ringing(now: Show, board: Desk) -> Actor? {
   claim if result is some(actor) {
     now.is_ringing(board, actor)
   } else {
-    every actor: Actor { not cues.lingers(now, board, actor) }
+    every actor: Actor { (now.loop_gain(board, actor) else 0) <= 0 }
   }
 
   Actor.all.first_where(actor => now.is_ringing(board, actor))

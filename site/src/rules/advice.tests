@@ -174,22 +174,22 @@ test "only a line that needs its level is told to take a filter from another rin
     == said
 }
 
-test "a howl that's held by a gain of exactly one still gets advice, and another filter" {
+test "a howl at a gain of exactly one is left to die away, and its pin takes no second filter" {
   // At 78 cm the note is A6. With one filter there, the Queen's loop gain is exactly 0 dB at +2.
-  var now = queen_at(78, [Line(:queen, :speech, "Hello", 400)]), board = Desk {}
+  var now = queen_at(78, [Line(:queen, :speech, "Hello", 600)]), board = Desk {}
   board.channels[Int(Actor.queen)].fader = 2
-  var held = copy board
-  held.filters[0] = Filter { note: 33, is_on: true }
-  expect now.loop_gain(held, :queen) == 0
-  expect most_pressing(now, held) is not some(:stop_ring(_, _, _))
-
   for _ in 0..60 { now.advance(board) }
-  for _ in 0..60 { now.advance(held) }
   expect now.ring_of(:queen) == 600
-  expect most_pressing(now, held) is some(:stop_ring(:queen, 33, _))
+  expect most_pressing(now, board) is some(:stop_ring(:queen, 33, _))
 
-  obey(edit held, now)
-  for _ in 0..60 { now.advance(held) }
+  obey(edit board, now)
+  expect now.loop_gain(board, :queen) == 0 and board.filter(:z).is_on
+  for _ in 0..450 {
+    expect most_pressing(now, board) is not some(:stop_ring(_, _, _))
+    expect cues.filter_for_pin(now, board, :queen) == :z
+    now.advance(board)
+  }
+
   expect now.ring_of(:queen) == 150
 }
 

@@ -88,14 +88,6 @@ pub fn risk_of(now: Show, board: Desk, actor: Actor) -> Risk {
   if tenths > -3 * decibel { :close } else { :safe }
 }
 
-// Whether an actor's ring is above its resting level, and will be no softer in the next tick.
-pub spec fn lingers(now: Show, board: Desk, actor: Actor) -> Bool {
-  ring = now.ring_of(actor)
-  now.loop_gain(board, actor) returns _
-    and ring > feedback.resting_ring
-    and feedback.next_ring(ring, now.loop_gain(board, actor)) >= ring
-}
-
 // Which filter to move when someone points at a note. It's one that's already there or beside it,
 // or else one that's off, or else the one whose microphones are furthest from ringing without it.
 pub fn filter_for(now: Show, board: Desk, note: Note) -> FilterId {
@@ -113,8 +105,7 @@ fn handiest(choices: [FilterId], now: Show, board: Desk, note: Note) -> FilterId
 // Which filter goes to an actor's note when their pin is pressed. A pin that's ringing needs more
 // cut than it has, so it gets a filter that's off, or else one from another note.
 pub fn filter_for_pin(now: Show, board: Desk, actor: Actor) -> FilterId {
-  spec is_ringing = feedback.exceeds_one(now.loop_gain(board, actor))
-    or (now.loop_gain(board, actor) == 0 and now.ring_of(actor) > feedback.resting_ring)
+  spec is_ringing = (now.loop_gain(board, actor) else 0) > 0
   spec pitch = now.note_of(actor)
 
   // The cut at a ringing pin's note deepens, unless all three filters are there already.

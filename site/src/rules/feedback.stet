@@ -15,6 +15,9 @@ pub type Ring = Level where resting_ring <= it <= loudest_ring
 const fastest_rise = 8
 const fastest_fall = 15
 
+// Even at a gain of exactly one a ring falls this much, as it does just below one.
+const slowest_fall = 1
+
 // Sound falls by 6 dB with each doubling of the distance. At one meter, a lone microphone whose
 // fader is at 0 dB has a loop gain of exactly one.
 fn air_gain(centimeters: Int) -> Int {
@@ -66,8 +69,8 @@ pub fn next_ring(ring: Ring, gain: Int?) -> Ring {
   claim if (gain else 0) <= 0 and ring > resting_ring { result < ring }
 
   change = match gain {
-    some(tenths) if tenths >= 0 => min(tenths.ceil_div(10), fastest_rise)
-    some(tenths) => max(tenths.floor_div(4), -fastest_fall)
+    some(tenths) if tenths > 0 => min(tenths.ceil_div(10), fastest_rise)
+    some(tenths) => tenths.floor_div(4).clamp(-fastest_fall, -slowest_fall)
     none => -fastest_fall
   }
 

@@ -53,9 +53,10 @@ test "a filter cuts only the notes beside its own, and two on one note cut twice
   expect loop_gain(filtered, :narrator, 156) == -279
 }
 
-test "a ring holds at a gain of one, and grows faster the further the gain is above it" {
-  expect next_ring(300, 0) == 300
+test "a ring falls slowly at a gain of one, and moves faster the further the gain is from it" {
+  expect next_ring(300, 0) == 299
   expect next_ring(300, 1) == 301 and next_ring(300, 30) == 303
   expect next_ring(300, -1) == 299 and next_ring(300, none) == 285
+  expect [-4, -5, -56, -57, -200].map(gain => next_ring(300, gain)) == [299, 298, 286, 285, 285]
   expect next_ring(loudest_ring, 200) == loudest_ring
 }

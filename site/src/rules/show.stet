@@ -106,11 +106,8 @@ pub fn Show.loop_gain(self, desk: Desk, actor: Actor) -> Int? {
   feedback.loop_gain(desk, actor, @loop_length(actor))
 }
 
-// Whether a microphone needs less gain. A ring doesn't grow at a gain of exactly one, but nor does
-// it fade.
 pub fn Show.is_ringing(self, desk: Desk, actor: Actor) -> Bool {
-  gain = @loop_gain(desk, actor) else return false
-  gain > 0 or (gain == 0 and @ring_of(actor) > resting_ring)
+  feedback.exceeds_one(@loop_gain(desk, actor))
 }
 
 fn Show.voice_of(self, desk: Desk, actor: Actor) -> Voice? {
