@@ -1,4 +1,8 @@
+import ../rules/desk { Channel, Desk }
+import ../rules/operators { played }
 import ../rules/review { Printed, PrintedLine }
+import ../rules/show { Show }
+import ./playwright
 
 fn review_with(trees_words: List<Printed>) -> Review {
   var printed = List<PrintedLine>()
@@ -62,4 +66,22 @@ test "every remark agrees with the figures beside it" (lost: List<Cause>, leaks:
       expect Cause.all.all(other => lost.count(it => it == other) <= lost.count(it => it == cause))
     }
   }
+}
+
+test "a scandal takes a star from a show that lost no words, and leaves its headline" {
+  written = with_gossip(review_with([:word("Rustle")]), List.filled(6, :word("Psst")))
+  expect written.stars() == 4 and headline(written) == "A Triumph, and We Heard It"
+}
+
+test "the headlines of three rehearsals whose desks never move" {
+  (play, channel, figures, expected) = each(
+    (116, Channel {}, (36, 10, 0), "Lovely Costumes, Say Parents"),
+    (116, Channel { is_muted: true }, (0, 0, 0), "Bold Experiment in Mime"),
+    (4, Channel { fader: -6 }, (75, 14, 2), "Parents Get the Gist"),
+  )
+
+  board = Desk { channels: [channel; 6] }
+  written = Review(played(Show(playwright.write(play, :rehearsal)), _ => board))
+  expect (written.dialogue().percent(), written.overheard(), Int(written.stars())) == figures
+  expect headline(written) == expected
 }

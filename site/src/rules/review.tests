@@ -100,4 +100,6 @@ test "a Narrator who is one decibel short is too quiet, and isn't under feedback
 
 test "a desk that nobody touches loses words to every cause" {
   expect losses_with(Desk {}) == [34, 2, 53, 17]
+  written = Review(played(Show(playwright.write(116, :rehearsal)), _ => Desk {}))
+  expect written.howl_seconds().to_fixed(1) == "46.6"
 }

@@ -121,3 +121,20 @@ test "a show that's too quiet and never rings isn't blamed on the loudspeakers" 
   expect tab.has_text(css(".remarks"), "Much of what we missed was simply too quiet")
   expect not tab.has_text(css(".remarks"), "singing part")
 }
+
+test "a scandal costs a star in the paper and on the record, but the headline follows the words" {
+  set_time_limit(240s)
+  tab = open_tab("/?play=4")
+  tab.set_frame_rate(4)
+  for actor in Actor.all { tab.type("{actor.role}’s fader", "-6") }
+  tab.click("Raise the curtain")
+  finish(tab)
+
+  figures = tab.texts(css(".figures dd"))
+  expect figures[0] == "75%" and figures[2] == "14" and tab.is_visible(role(:img, "2 of 5 stars"))
+  expect tab.has_text(css(".remarks"), "A scandal costs a star.")
+  expect tab.texts(css(".notice h2")) == ["Parents Get the Gist"]
+
+  tab.click("Try it again")
+  expect tab.attribute(css(".best .stars"), "aria-label") == "2 of 5 stars"
+}
