@@ -12,7 +12,12 @@ table headline_for(stars: Stars) -> Str {
   else => "Bold Experiment in Mime"
 }
 
-pub fn headline(written: Review) -> Str { headline_for(written.stars()) }
+pub fn headline(written: Review) -> Str {
+  // It says how much of the script was heard, whatever else was.
+  claim result == headline_for(written.dialogue().shares_reached())
+
+  headline_for(written.stars())
+}
 
 table complaint_about(cause: Cause) -> Str {
   :too_quiet  => "Much of what we missed was simply too quiet, though the lips moved beautifully."

@@ -73,6 +73,25 @@ test "a scandal takes a star from a show that lost no words, and leaves its head
   expect written.stars() == 4 and headline(written) == "A Triumph, and We Heard It"
 }
 
+test "each headline has its share of the words, however much gossip got out" (overheard: u8) {
+  (least, most, expected) = each(
+    (0, 1, "Bold Experiment in Mime"),
+    (2, 99, "Lovely Costumes, Say Parents"),
+    (100, 139, "Plot Remains a Mystery"),
+    (140, 169, "Parents Get the Gist"),
+    (170, 189, "Play Almost Entirely Audible"),
+    (190, 200, "A Triumph, and We Heard It"),
+  )
+
+  for heard in [least, most] {
+    words: List<Printed> =
+      List.filled_by(200, i => if i < heard { :word("Yes") } else { :blank(2, :howl) })
+    line = PrintedLine { actor: :tree, delivery: :speech, setting: :cave, is_gossip: false, words }
+    written = Review { title: "Test", night: :opening, lines: [line], howl_ticks: 0 }
+    expect headline(with_gossip(written, List.filled(overheard, :word("Psst")))) == expected
+  }
+}
+
 test "the headlines of three rehearsals whose desks never move" {
   (play, channel, figures, expected) = each(
     (116, Channel {}, (36, 10, 0), "Lovely Costumes, Say Parents"),

@@ -184,6 +184,11 @@ pub fn Count.percent(self) -> Int {
   if @total == 0 { 0 } else { @heard * 100 / @total }
 }
 
+// How many of the percentages that each earn a star have been reached.
+pub spec fn Count.shares_reached(self) -> Stars {
+  [1, 50, 70, 85, 95].count(share => @total > 0 and 100 * @heard >= share * @total)
+}
+
 fn count_of(printed: [PrintedLine]) -> Count {
   claim 0 <= result.heard <= result.total
 
@@ -236,10 +241,8 @@ table stars_for(percent: Int) -> Stars {
 pub fn Review.is_scandal(self) -> Bool { @overheard() >= scandal_words }
 
 pub fn Review.stars(self) -> Stars {
-  // There's a star for each of these percentages that's reached, less one for a scandal.
-  spec words = @dialogue()
-  spec reached =
-    [1, 50, 70, 85, 95].count(share => words.total > 0 and 100 * words.heard >= share * words.total)
+  // There's a star for each share of the words that's reached, less one for a scandal.
+  spec reached = @dialogue().shares_reached()
   claim result == if @overheard() >= 6 and reached > 0 { reached - 1 } else { reached }
 
   count = @dialogue()
