@@ -20,8 +20,6 @@ SPEC.md doesn't settle these. Each says what the page does today.
   under its judged level, and a word 8 dB, so the paper can print a word that was hard to hear.
 - **Should resting rings count against a word?** They do, though they aren't played. So speech at −7,
   which is exactly 6 dB over a quiet hall, is lost.
-- **Should the headline follow the words, and not the stars?** After a scandal, every word heard is
-  "Play Almost Entirely Audible", and up to 49% is a "Bold Experiment in Mime".
 - **Should the stage manager say "We can all hear" only of gossip that's heard?** She says it of any
   open microphone, even at −17.
 - **Does it need to suit more devices?** On a phone that's held sideways, the stage and the desk don't
@@ -74,7 +72,8 @@ For a fader that's too low or too high for its line, she names the nearest level
 
 **The review.** It prints every line of the script, and any gossip that was overheard. 95% of the
 script's words earns five stars, 85% four, 70% three, 50% two and 1% one. Six overheard words of
-gossip cost a star.
+gossip are a scandal, which costs a star, in the review and in the kept best. The headline goes by
+the stars that the words alone earn.
 
 ## What's proved
 
@@ -121,6 +120,8 @@ they say, is only tested.
   overheard. That the four scenes, one after another, make up the play is only tested.
 - The counts of the script's words, of those that were heard and of overheard gossip are those of the
   printed words, and the stars follow from them as the rule says.
+- The headline is the one for the stars that the words alone earn, whatever gossip was overheard.
+  Which sentence goes with which stars is only tested.
 
 **The sound**
 

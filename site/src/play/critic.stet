@@ -16,7 +16,7 @@ pub fn headline(written: Review) -> Str {
   // It says how much of the script was heard, whatever else was.
   claim result == headline_for(written.dialogue().shares_reached())
 
-  headline_for(written.stars())
+  headline_for(written.stars_for_words())
 }
 
 table complaint_about(cause: Cause) -> Str {

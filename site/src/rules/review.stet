@@ -240,10 +240,9 @@ table stars_for(percent: Int) -> Stars {
 
 pub fn Review.is_scandal(self) -> Bool { @overheard() >= scandal_words }
 
-pub fn Review.stars(self) -> Stars {
-  // There's a star for each share of the words that's reached, less one for a scandal.
-  spec reached = @dialogue().shares_reached()
-  claim result == if @overheard() >= 6 and reached > 0 { reached - 1 } else { reached }
+// The stars that the script's words earn, before any scandal.
+pub fn Review.stars_for_words(self) -> Stars {
+  claim result == @dialogue().shares_reached()
 
   count = @dialogue()
   percent = count.percent()
@@ -251,7 +250,14 @@ pub fn Review.stars(self) -> Stars {
     (percent >= share) == (count.total > 0 and 100 * count.heard >= share * count.total)
   }
 
-  earned = stars_for(percent)
-  prove earned == reached
+  stars_for(percent)
+}
+
+pub fn Review.stars(self) -> Stars {
+  // There's a star for each share of the words that's reached, less one for a scandal.
+  spec reached = @dialogue().shares_reached()
+  claim result == if @overheard() >= 6 and reached > 0 { reached - 1 } else { reached }
+
+  earned = @stars_for_words()
   if @is_scandal() { max(earned - 1, 0) } else { earned }
 }
