@@ -46,3 +46,21 @@ test "gossip shows in a bubble, which goes gray when its microphone is muted" {
   tab.click("Dragon’s microphone")
   expect tab.count(css(".bubble.gossip.private")) == 1
 }
+
+// In play 7 the Dragon's first word of gossip runs from 12.8 to 13.02 seconds.
+test "she says that we can all hear the gossip only once a word of it has been overheard" {
+  (fader, later) = each(
+    (-17, "The Dragon is gossiping with the microphone on. Mute 5!"),
+    (0, "We can all hear the Dragon gossiping. Mute 5!"),
+  )
+
+  tab = open_tab("/?play=7")
+  tab.set_frame_rate(20)
+  tab.type("Dragon’s fader", "{fader}")
+  tab.click("Raise the curtain")
+  wait(12.9s)
+  expect tab.texts(css(".advice"))
+    == ["Stage manager: The Dragon is gossiping with the microphone on. Mute 5!"]
+  wait(600ms)
+  expect tab.texts(css(".advice")) == ["Stage manager: {later}"]
+}
