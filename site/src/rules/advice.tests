@@ -133,6 +133,36 @@ test "her advice never goes in a circle, from any desk at any moment" (
   }
 }
 
+test "she says that we can all hear just the gossip that has a finished word in the paper" (
+  play: PlayNumber,
+  seed: u32,
+) {
+  set_time_limit(240s)
+  var now = Show(playwright.write(play, :rehearsal)), rng = random.new(seed), board = Desk {}
+  var warnings = List<(Int, Text)>()
+  while not now.is_over() {
+    // The faders keep moving, so that a word can start out clear and end up lost.
+    if rng.below(10) == 0 {
+      for edit channel in board.channels { channel.fader = rng.between(-18, 0) }
+    }
+
+    said = most_pressing(now, board)?.sentence() else ""
+    if said.contains("gossiping") { warnings.push((now.tick, said)) }
+    now.advance(board)
+  }
+
+  written = Review(now)
+  for (tick, said) in warnings {
+    at = now.script.lines.find_where(line => {
+      line.is_gossip and line.is_under_way(tick) and said.contains(line.actor.role)
+    }) else panic("whoever she names is gossiping")
+
+    finished = now.script.lines[at].words.count(word => word.end <= tick)
+    expect said.starts_with("We can all hear")
+      == written.lines[at].words[..finished].any(word => word is :word(_))
+  }
+}
+
 // The Queen stands this far from a loudspeaker, and everyone else is well clear.
 fn queen_at(centimeters: Int, dialogue: [Line]) -> Show {
   var tracks = [Track(mark_of(:knight)); 6]
