@@ -20,8 +20,6 @@ SPEC.md doesn't settle these. Each says what the page does today.
   under its judged level, and a word 8 dB, so the paper can print a word that was hard to hear.
 - **Should resting rings count against a word?** They do, though they aren't played. So speech at −7,
   which is exactly 6 dB over a quiet hall, is lost.
-- **Should the stage manager say "We can all hear" only of gossip that's heard?** She says it of any
-  open microphone, even at −17.
 - **Does it need to suit more devices?** On a phone that's held sideways, the stage and the desk don't
   fit on one screen. The keys go by their letters, so their columns only line up on QWERTY.
 
@@ -69,6 +67,8 @@ being said (or the next one, between lines) and either it's marked as a whisper,
 press of its key) would leave it too quiet. If the pin would take a filter that another ring needs,
 she says only to ease the fader. But a line that can't be eased gets the filter all the same.
 For a fader that's too low or too high for its line, she names the nearest level that will do.
+She asks you to mute any open microphone that's carrying gossip, but says "We can all hear" only once
+a finished word of that line has been overheard.
 
 **The review.** It prints every line of the script, and any gossip that was overheard. 95% of the
 script's words earns five stars, 85% four, 70% three, 50% two and 1% one. Six overheard words of
@@ -168,6 +168,7 @@ they say, is only tested.
 - The stage manager's words, with the notes and levels that she names. That following her twice a
   second from an untouched desk earns at least four stars, whether you prefer pins, easing faders by
   3 dB, or both. That's tried in plays 1 to 200, and in others that are drawn at random.
+- That she says "We can all hear" whenever she warns of gossip that has been overheard.
 - That her advice never goes in a circle, from desks and moments that are drawn at random.
 - The counts for each actor and each cause, the critic's remarks, and what the page draws.
 

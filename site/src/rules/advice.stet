@@ -11,7 +11,7 @@ pub type Advice =
   | stop_ring(actor: Actor, note: Note, may_ease: Bool)
   | out_of_filters(actor: Actor, note: Note, may_ease: Bool)
   | filter_in_use(actor: Actor, note: Note, holder: Actor)
-  | mute_gossip(Actor)
+  | mute_gossip(actor: Actor, is_overheard: Bool)
   | unmute(Actor)
   | push_up(actor: Actor, direction: Delivery)
   | pull_down(Actor)
@@ -48,7 +48,7 @@ pub fn most_pressing(now: Show, board: Desk) -> Advice? {
 
   open = Actor.all.filter(actor => board.channel(actor).is_open())
   if open.first_where(actor => cues.duty_of(now, actor) == :gossiping) is some(actor) {
-    return :mute_gossip(actor)
+    return :mute_gossip(actor, cues.has_got_across(now, actor))
   }
 
   if for_line(board, line) is some(advice) { return advice }
@@ -167,7 +167,10 @@ pub fn Advice.sentence(self) -> Text {
     :stop_ring(actor, note, may_ease) => "The {actor.role} is ringing at {notes.name(note)}! Press pin {Int(actor) + 1} on the filter chart{or_ease(may_ease)}."
     :out_of_filters(actor, note, may_ease) => "The {actor.role} is ringing at {notes.name(note)} through all three filters! Mute anyone you can spare{or_ease(may_ease)}."
     :filter_in_use(actor, note, holder) => "The {actor.role} is ringing at {notes.name(note)}, but the {holder.role} needs that filter! Ease fader {Int(actor) + 1} down."
-    :mute_gossip(actor) => "We can all hear the {actor.role} gossiping. Mute {Int(actor) + 1}!"
+    :mute_gossip(actor, true) =>
+      "We can all hear the {actor.role} gossiping. Mute {Int(actor) + 1}!"
+    :mute_gossip(actor, false) =>
+      "The {actor.role} is gossiping with the microphone on. Mute {Int(actor) + 1}!"
     :unmute(actor) => "This line is the {actor.role}’s, and that microphone is muted."
     :push_up(actor, direction) =>
       "They won’t hear the {actor.role}. Push the fader up. {level_needed(direction)}"

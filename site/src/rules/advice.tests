@@ -32,7 +32,7 @@ fn obey(edit board: Desk, now: Show, prefers_easing: Bool = false) {
       Int(cues.filter_for_pin(now, board, actor))
     ] = Filter { note, is_on: true }
     :out_of_filters(_, _, _) => panic("no actor in these plays gets so near a loudspeaker")
-    :mute_gossip(actor) | :mute_idler(actor) => board.channels[Int(actor)].is_muted = true
+    :mute_gossip(actor, _) | :mute_idler(actor) => board.channels[Int(actor)].is_muted = true
     :unmute(actor) => board.channels[Int(actor)].is_muted = false
     :push_up(actor, _) | :pull_down(actor) => board.channels[Int(actor)].fader = named_level(advice)
   }

@@ -153,6 +153,13 @@ pub fn fate_of(word: Word, tick: Int) -> Fate {
   if word.reception.is_heard() { :heard } else { :lost }
 }
 
+// Whether a finished word of the line that an actor is saying was heard. One that's still sounding
+// doesn't count, since it may yet be lost.
+pub fn has_got_across(now: Show, actor: Actor) -> Bool {
+  line = now.script.line_of(actor, now.tick) else return false
+  line.words.any(word => fate_of(word, now.tick) == :heard)
+}
+
 // How the scripted words that are finished have fared.
 pub fn count_so_far(now: Show) -> Count {
   var count = Count { heard: 0, total: 0 }
