@@ -143,6 +143,8 @@ they say, is only tested.
   She never says that a microphone is ringing unless its own does.
 - If she suggests easing a fader, easing it by up to 3 dB doesn't make her say, at that moment, to
   push it back up.
+- If she says that we can all hear some gossip, the review of that show has a word of that line,
+  however the desk is worked from then on.
 - The places that are chosen for the pins' heads are at least 22 pixels apart, and on the chart if
   it's wide enough for them all.
 

@@ -5,6 +5,7 @@ import ./cues
 import ./desk { Desk, Filter, fader_bottom, key_step }
 import ./hearing { Delivery, Hall }
 import ./notes { Note }
+import ./review { Review }
 import ./show { Show }
 
 pub type Advice =
@@ -107,6 +108,34 @@ pub proof fn advised_pin_robs_nobody(now: Show, board: Desk, actor: Actor, other
     after = now.loop_gain(cues.tuned(board, id, now.note_of(actor)), other) else 0
     after <= 0 or after <= (now.loop_gain(board, other) else 0)
   }
+}
+
+// If she says that we can all hear some gossip, the paper prints a word of that line, however the
+// desk is worked from then on.
+pub proof fn overheard_gossip_is_printed(
+  now: Show,
+  board: Desk,
+  actor: Actor,
+  ended: Show,
+  written: Review,
+) {
+  require most_pressing(now, board) is some(:mute_gossip(named, true)) and named == actor
+  require ended.continues(now), written == Review(ended)
+
+  claim any i, line in now.script.lines {
+    line.actor == actor
+      and line.is_gossip
+      and line.start <= now.tick < line.end
+      and written.lines[i].words.any(word => word is :word(_))
+  }
+
+  line_at = now.script.lines.find_where(line => line.actor == actor and line.is_under_way(now.tick))
+    else return
+  word_at = now.script.lines[line_at].words.find_where(
+    word => cues.fate_of(word, now.tick) == :heard
+  ) else return
+  show.finished_word_is_settled(now, ended, line_at, word_at)
+  prove written.lines[line_at].words[word_at] is :word(_)
 }
 
 // A whisperer's fader would only have to go up again, and so would any that's nearly too low.

@@ -6,7 +6,6 @@ import ./desk { Channel, Filter }
 import ./floor { Spot }
 import ./hearing { Delivery }
 import ./operators
-import ./review { Review }
 
 // When she offers a choice, a player takes her first suggestion, or her second, or each in turn.
 type Habit = presses_pins | eases_faders | alternates

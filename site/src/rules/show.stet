@@ -92,6 +92,25 @@ spec fn is_same_line(one: Line, other: Line) -> Bool {
     }
 }
 
+// Whether this is the same performance as `earlier`, at that tick or a later one.
+pub spec fn Show.continues(self, earlier: Show) -> Bool {
+  is_same_play(earlier.script, @script)
+    and earlier.tick <= @tick
+    and @halls[..earlier.tick] == earlier.halls
+}
+
+// Nothing that happens later changes how a finished word was received.
+pub proof fn finished_word_is_settled(now: Show, later: Show, line_at: Size, word_at: Size) {
+  require later.continues(now)
+  require line_at < now.script.lines.size, word_at < now.script.lines[line_at].words.size
+  require now.script.lines[line_at].words[word_at].end <= now.tick
+
+  spec word = now.script.lines[line_at].words[word_at]
+  claim later.script.lines[line_at].words[word_at].reception == word.reception
+
+  prove during(word, later.halls) == during(word, now.halls)
+}
+
 pub fn Show.is_over(self) -> Bool { @tick >= @script.length }
 
 pub fn Show.ring_of(self, actor: Actor) -> Ring { @rings[Int(actor)] }
@@ -184,6 +203,7 @@ pub fn Show.advance(edit self, desk: Desk) {
 
   // The history that the type's claims speak of is the real one.
   claim @halls == old @halls + [old @hall(desk)] and @desks == old @desks + [desk]
+  claim @continues(old self)
   claim @has_exceeded_one
     == (old @has_exceeded_one or any actor: Actor { (old @loop_gain(desk, actor) else 0) > 0 })
 
