@@ -21,6 +21,27 @@ test "a pause holds the show while the desk still works" {
   expect tab.texts(css(".count")) == ["8 of 19 heard"]
 }
 
+// Presses whatever is under the pointer, without moving it.
+fn press_here(tab: BrowserTab) {
+  tab.pointer_down()
+  tab.pointer_up()
+}
+
+test "pressing Pause twice, quickly or slowly, leaves the show paused and opens nothing" {
+  tab = started()
+  tab.resize(each(1280, 390), 800)
+  tab.hover("Pause")
+  press_here(tab)
+  wait(each(100ms, 2s))
+  press_here(tab)
+  expect tab.count(css("dialog")) == 0 and tab.is_visible("Carry on")
+
+  tab.press("p")
+  expect not tab.is_visible("Carry on")
+  tab.click("How to play")
+  expect tab.count(css("dialog")) == 1
+}
+
 test "hiding the tab pauses the show" {
   tab = started()
   wait(8s)
