@@ -29,8 +29,9 @@ view Page() {
         <Icon name={icons.circle_help}/>
         <span class="wide-only">"How to play"</span>
       </button>
-      if booth.phase == :playing {
-        <button aria-label="Pause" on.click={booth.pause()}>
+      // It keeps its place during a pause, so that nothing slides under the pointer.
+      if booth.phase is :playing | :paused {
+        <button aria-label="Pause" disabled={booth.phase == :paused} on.click={booth.pause()}>
           <Icon name={icons.pause}/>
           <span class="wide-only">"Pause"</span>
         </button>
