@@ -75,6 +75,9 @@ script's words earns five stars, 85% four, 70% three, 50% two and 1% one. Six ov
 gossip are a scandal, which costs a star, in the review and in the kept best. The headline goes by
 the stars that the words alone earn.
 
+**Double clicks.** For half a second after a click changes the screen, another on the same spot does
+nothing, so it can't land on a fader that has appeared there. Pause keeps its place during a pause.
+
 ## What's proved
 
 `stet prove --thorough` proves these for every input on which the code returns. They're about the
@@ -172,6 +175,7 @@ they say, is only tested.
   3 dB, or both. That's tried in plays 1 to 200, and in others that are drawn at random.
 - That she says "We can all hear" whenever she warns of gossip that has been overheard.
 - That her advice never goes in a circle, from desks and moments that are drawn at random.
+- That a double click on a button that changes the screen does just what one click does.
 - The counts for each actor and each cause, the critic's remarks, and what the page draws.
 
 The ranges of faders, levels and notes, and sums that could overflow, are checked at run time where

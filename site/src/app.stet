@@ -5,6 +5,7 @@ import ./booth
 import ./keys
 import ./stage/stage
 import ./views/channels
+import ./views/double_click
 import ./views/filters
 import ./views/front_of_house
 import ./views/help
@@ -21,7 +22,11 @@ view Page() {
     @shows_help = true
   }
 
-  <main class="dark" on.keydown={keys.press(event)}>
+  <main
+    class="dark"
+    on.keydown={keys.press(event)}
+    on.pointerup={double_click.remember(event, @shows_help)}
+  >
     <header class="top">
       <h1>"Sound for the School Play"</h1>
       <Volume/>
@@ -46,7 +51,11 @@ view Page() {
       </div>
       <div class="desk"><channels.Channels/><filters.Filters/></div>
     }
-    if @shows_help { <help.Help on.close={@shows_help = false}/> }
+    if @shows_help {
+      <help.Help on.close={@shows_help = false}/>
+    } else {
+      <double_click.Shield shows_help={false}/>
+    }
   </main>
 }
 

@@ -3,6 +3,7 @@ import widgets/dialog
 import widgets/shortcuts { KeyCaps }
 import ../keys
 import ../play/cast { Actor }
+import ./double_click
 
 pub view Help(on.close) {
   <dialog.Dialog class="help" aria-label="How to play" on.close={on.close()}>
@@ -47,5 +48,6 @@ pub view Help(on.close) {
       " pauses."
     </p>
     <button class="primary" on.click={on.close()}>"Got it"</button>
+    <double_click.Shield shows_help={true}/>
   </dialog.Dialog>
 }

@@ -1,0 +1,31 @@
+// When a click changes the screen, something else comes to lie under the pointer. This keeps the
+// second half of a double click from landing on it.
+import ../booth { Phase }
+
+const double_click_time = 500ms
+
+// A press that has just ended, with its place in the window and the screen that it was made on.
+data Press { x: F64, y: F64, phase: Phase, shows_help: Bool }
+
+var latest: Press? = none
+
+pub action remember(event: PointerEvent, shows_help: Bool) {
+  restart if running
+
+  @latest = Press { x: event.client_x, y: event.client_y, phase: booth.phase, shows_help }
+  await sleep(double_click_time)
+  @latest = none
+}
+
+// An invisible patch, the size of a fingertip, that takes the press and leaves the focus alone.
+pub view Shield(shows_help: Bool) {
+  if @latest is some(press) and (press.phase != booth.phase or press.shows_help != shows_help) {
+    <div
+      class="shield"
+      style.left="{press.x}px"
+      style.top="{press.y}px"
+      on.mousedown={event.prevent_default()}
+      on.pointerup={event.stop_propagation()}
+    ></div>
+  }
+}
