@@ -1,4 +1,4 @@
-import test_tabs { BrowserTab, css, open_blank_tab, open_tab, wait }
+import test_tabs { BoundingBox, BrowserTab, css, open_blank_tab, open_tab, wait }
 
 with test_tabs
 
@@ -129,6 +129,36 @@ test "the page fits a phone, with the faders and the chart in reach during a sho
   expect not tab.overflows_horizontally(css("html"))
   chart = tab.bounding_box(css(".chart"))
   expect chart.y + chart.height <= 780.0
+}
+
+const turn_the_phone = "Turn your phone upright, or make the window taller, to reach the desk."
+
+fn is_in_window(box: BoundingBox, width: Int, height: Int) -> Bool {
+  box.x >= 0.0
+    and box.x + box.width <= F64(width)
+    and box.y >= 0.0
+    and box.y + box.height <= F64(height)
+}
+
+fn sees_turn_the_phone(tab: BrowserTab, width: Int, height: Int) -> Bool {
+  tab.is_visible(turn_the_phone)
+    and is_in_window(tab.bounding_box(css("p", text: turn_the_phone)), width, height)
+}
+
+test "a phone that's held sideways is told to turn, until the review, and the show runs on" {
+  set_time_limit(240s)
+  tab = open_blank_tab()
+  tab.resize(844, 390)
+  tab.visit("/?play=7")
+  tab.set_frame_rate(4)
+  expect sees_turn_the_phone(tab, 844, 390)
+  tab.click("Raise the curtain")
+  wait(5s)
+  expect sees_turn_the_phone(tab, 844, 390)
+  wait(3s)
+  expect tab.texts(css(".count")) == ["8 of 8 heard"]
+  wait(127s)
+  expect tab.is_visible("The School Bugle") and not tab.is_visible(turn_the_phone)
 }
 
 test "nothing that someone does at random breaks the page" {
