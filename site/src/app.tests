@@ -161,6 +161,28 @@ test "a phone that's held sideways is told to turn, until the review, and the sh
   expect tab.is_visible("The School Bugle") and not tab.is_visible(turn_the_phone)
 }
 
+test "just the short, wide windows are told to turn, wherever they're scrolled to" {
+  set_time_limit(240s)
+  tab = open_tab("/?play=7")
+  tab.set_frame_rate(4)
+  for step in ["Raise the curtain", "Pause", "Abandon this show"] {
+    tab.click(step)
+    for (width, height) in [
+      (844, 390), (568, 320), (932, 430), (1920, 499), (451, 450),
+      (1920, 500), (450, 450), (320, 480), (390, 844), (1280, 800),
+    ] {
+      tab.resize(width, height)
+      is_short_and_wide = width > height and height < 500
+      expect tab.is_visible(turn_the_phone) == is_short_and_wide
+      if not is_short_and_wide { continue }
+      for control in ["Your volume", "Filter C"] {
+        tab.hover(control)
+        expect sees_turn_the_phone(tab, width, height)
+      }
+    }
+  }
+}
+
 test "nothing that someone does at random breaks the page" {
   set_time_limit(120s)
   tab = open_tab("/?play=7")
