@@ -75,6 +75,9 @@ script's words earns five stars, 85% four, 70% three, 50% two and 1% one. Six ov
 gossip are a scandal, which costs a star, in the review and in the kept best. The headline goes by
 the stars that the words alone earn.
 
+**Short windows.** One that's wider than it's tall, and under 500 pixels tall, says to turn the phone
+upright or make the window taller, on every screen but the review. That blocks and pauses nothing.
+
 **Double clicks.** For half a second after a click changes the screen, another on the same spot does
 nothing, so it can't land on a fader that has appeared there. Pause keeps its place during a pause.
 
@@ -176,6 +179,7 @@ they say, is only tested.
 - That she says "We can all hear" whenever she warns of gossip that has been overheard.
 - That her advice never goes in a circle, from desks and moments that are drawn at random.
 - That a double click on a button that changes the screen does just what one click does.
+- Which windows are told to turn, and that the sentence stays in sight as they scroll.
 - The counts for each actor and each cause, the critic's remarks, and what the page draws.
 
 The ranges of faders, levels and notes, and sums that could overflow, are checked at run time where

@@ -45,6 +45,9 @@ view Page() {
     if booth.phase is :reviewed(written) {
       <paper.Paper written={written}><front_of_house.Encore/></paper.Paper>
     } else {
+      <p class="turn-the-phone">
+        "Turn your phone upright, or make the window taller, to reach the desk."
+      </p>
       <div class="house">
         <stage.Stage><front_of_house.Notice/></stage.Stage>
         if booth.phase == :lobby { <front_of_house.Playbill/> } else { <prompt.PromptBook/> }
