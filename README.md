@@ -135,8 +135,8 @@ they say, is only tested.
   level that it's judged at. That it then plays them so is only tested.
 - Every sample that it puts out is under half of full scale, whatever it's asked to play. Samples up
   to 0.35 pass the limiter unchanged. The cap is on the signal, so how loud that is in the room still
-  depends on your device's volume. The compiler lets no file but audio/output.stet use Web Audio.
-  It wouldn't stop an `<audio>` tag, which would bypass the cap. The page has none.
+  depends on your device's volume. The compiler lets no file but audio/output.stet use Web Audio,
+  lets no markup load a file, as an `<audio>` or a `<video>` would, and refuses `Audio()`.
 
 **The stage manager and the pins**
 
@@ -167,6 +167,8 @@ they say, is only tested.
 - That the sound fades if the page stops responding.
 - That output.stet connects only the synthesizer to the speakers. test/real_sound.mjs plays the built
   page, and listens for a lost line, a heard one, a howl's pitch, the cap, and a silent pause.
+- That no screen has an `<audio>`, a `<video>` or an `<iframe>` at all, even one that loads nothing. A
+  test searches the source of every module, and index.html, for them.
 - That the scripts are in order and fair. In those that are tried, nobody says two things at once,
   every line ends before the show does, a perfect operator gets every word across with no howl, and
   leaving all the faders at one setting doesn't come close.

@@ -7,4 +7,7 @@ limits site
   // The cap is proved of the synthesizer, so no other module may make a sound of its own.
   only site/src/audio/output may use Media
 
+  // Nor may anything load a recording, as an <audio> or Audio() would, and play it around the cap.
+  nobody may use Dom.load, Network
+
 ui site/
