@@ -12,17 +12,6 @@ It's written in Stet, whose pages are experimental. It has been tried only in Ch
 
 Browsers allow the sound only over https or from the same machine. Without it, you can mix by sight.
 
-## Open questions for the owner
-
-SPEC.md doesn't settle these. Each says what the page does today.
-
-- **Should filters count against a voice?** They don't. All three on one voice can play a line 4 dB
-  under its judged level, and a word 8 dB, so the paper can print a word that was hard to hear.
-- **Should resting rings count against a word?** They do, though they aren't played. So speech at −7,
-  which is exactly 6 dB over a quiet hall, is lost.
-- **Does it need to suit more devices?** On a phone that's held sideways, the stage and the desk don't
-  fit on one screen. The keys go by their letters, so their columns only line up on QWERTY.
-
 ## How to play
 
 Start with the dress rehearsal, where the stage manager tells you what to do next.
@@ -34,7 +23,7 @@ Start with the dress rehearsal, where the stage manager tells you what to do nex
 - **Filters.** Each open microphone is a pin on the chart, at the note that it would ring at. Press
   a pin, and one of the three filters cuts that note. Pressing a ringing pin again adds another
   filter: one that's off, or else one from another note. Pins that are close together spread their
-  heads sideways, so that each can be pressed.
+  heads sideways, so that each can be pressed. A pin's stem counts as the pin.
 - **Keys.** 1 to 6 mute, Q to Y raise, A to H lower, Z, X and C switch a filter for the arrows to
   tune, and P pauses.
 
@@ -58,8 +47,8 @@ their faint resting level count too, by 0.2 dB in all, though they aren't played
 
 **Why a word was lost.** It's "too quiet" if that voice, at that level, would have been lost in the
 same hall with nobody else talking, no distortion and nothing ringing. Otherwise the loudest of
-gossip, feedback and distortion gets the blame. But it's never "under feedback" unless some ring was
-above its faint resting level during the word.
+gossip, feedback and distortion gets the blame, even if it was faint and only tipped the word. But it's
+never "under feedback" unless some ring was above its faint resting level during the word.
 
 **The stage manager.** For a ring, she says to press its pin, or to mute others if all three filters
 are on its note already. She also suggests easing its fader, unless that actor has the line that's
@@ -80,6 +69,14 @@ upright or make the window taller, on every screen but the review. That blocks a
 
 **Double clicks.** For half a second after a click changes the screen, another on the same spot does
 nothing, so it can't land on a fader that has appeared there. Pause keeps its place during a pause.
+
+## Limits
+
+- **Filters don't count against a voice.** All three on one voice can play a line 4 dB under its
+  judged level, and a word 8 dB, so the paper can print a word that was hard to hear.
+- **Resting rings do count against a word,** though they aren't played. So speech at −7, which is
+  exactly 6 dB over a quiet hall, is lost.
+- **The keys go by their letters,** so their columns only line up on QWERTY.
 
 ## What's proved
 
