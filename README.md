@@ -133,7 +133,7 @@ they say, is only tested.
 - Every sample that it puts out is under half of full scale, whatever it's asked to play. Samples up
   to 0.35 pass the limiter unchanged. The cap is on the signal, so how loud that is in the room still
   depends on your device's volume. The compiler lets no file but audio/output.stet use Web Audio,
-  lets no markup load a file, as an `<audio>` or a `<video>` would, and refuses `Audio()`.
+  lets no view load a file, as an `<audio>` or a `<video>` would, and refuses `Audio()`.
 
 **The stage manager and the pins**
 
