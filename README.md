@@ -24,11 +24,14 @@ Start with the dress rehearsal, where the stage manager tells you what to do nex
   a pin, and one of the three filters cuts that note. Pressing a ringing pin again adds another
   filter: one that's off, or else one from another note. Pins that are close together spread their
   heads sideways, so that each can be pressed. A pin's stem counts as the pin.
+- **Cues.** Save the desk for a line, on the cue sheet or during a show, and Go brings it back.
 - **Keys.** 1 to 6 mute, Q to Y raise, A to H lower, Z, X and C switch a filter for the arrows to
-  tune, and P pauses.
+  tune, and P pauses. V is Go, and M saves a cue. B presses the pin of the ringing microphone with
+  the highest loop gain, or the lowest number on a tie.
 
-An address such as `?play=7` always gives the same script. Each night's best review is kept in the
-browser.
+An address such as `?play=7` always gives the same script. One with no play's number opens the play
+in which you last saved a cue, even if you've since deleted it. Cues, and each night's best review,
+are kept in the browser.
 
 ## The rules
 
@@ -50,6 +53,20 @@ same hall with nobody else talking, no distortion and nothing ringing. Otherwise
 gossip, feedback and distortion gets the blame, even if it was faint and only tipped the word. But it's
 never "under feedback" unless some ring was above its faint resting level during the word.
 
+**Cues.** A cue holds all six faders and switches, and no filters. It has the number of its line, 1
+to 24. The *current* line is the one being said, or else the next, and gossip never counts. A play's
+three nights share one sheet, which shows each line as it's written. A saved cue changes only when
+you replace or delete it. A damaged one is ignored, and costs no other cue and no best review. If
+the browser refuses to keep a change, it lasts until you leave, and the sheet says so.
+
+**Go.** Every show starts with nothing fired. On standby is the first cue that's neither fired nor
+passed, and a cue is passed once a later cue's line is current or over. Go waits until the line
+before the cue's has begun, though cue 1 needn't. It does just what your hands could, and no cue
+fires by itself. It turns red and names exactly the microphones that would be ringing just after it,
+but still fires. A cue that's saved during a show is for the current line, and counts as fired. Once
+the last line ends, nothing can be fired or saved. A show uses the sheet as it was when the curtain
+rose, so what's saved or deleted in another tab waits for the next show.
+
 **The stage manager.** For a ring, she says to press its pin, or to mute others if all three filters
 are on its note already. She also suggests easing its fader, unless that actor has the line that's
 being said (or the next one, between lines) and either it's marked as a whisper, or 3 dB less (one
@@ -57,12 +74,16 @@ press of its key) would leave it too quiet. If the pin would take a filter that 
 she says only to ease the fader. But a line that can't be eased gets the filter all the same.
 For a fader that's too low or too high for its line, she names the nearest level that will do.
 She asks you to mute any open microphone that's carrying gossip, but says "We can all hear" only once
-a finished word of that line has been overheard.
+a finished word of that line has been overheard. While a line is still to come, she calls the standby
+cue once its line is current or over. Only a ring, or gossip on an open microphone, comes first.
 
 **The review.** It prints every line of the script, and any gossip that was overheard. 95% of the
 script's words earns five stars, 85% four, 70% three, 50% two and 1% one. Six overheard words of
 gossip are a scandal, which costs a star, in the review and in the kept best. The headline goes by
-the stars that the words alone earn.
+the stars that the words alone earn. Blanks in gossip are gray, since the legend doesn't count them.
+A cue was early if it was fired while the line before was being said, late if its own line had begun,
+and missed if it was never fired. Cues that were saved during that show are left out, and cues earn
+and cost no stars.
 
 **Short windows.** One that's wider than it's tall, and under 500 pixels tall, says to turn the phone
 upright or make the window taller, on every screen but the review. That blocks and pauses nothing.
