@@ -39,6 +39,9 @@ ul { padding: 0; list-style: none; font: 0.84rem var(--font-sans) }
 .lost-howl { background: repeating-linear-gradient(135deg, #d23b2e 0 4px, #f09a86 4px 6px) }
 .lost-distortion { background: repeating-linear-gradient(90deg, #2f6296 0 3px, #9dbfdf 3px 5px) }
 
+/* The legend doesn't count blanks in gossip, so they have none of its colors. */
+.lost-uncounted { background: #a6a6a6 }
+
 @media (max-width: 860px) {
   .paper { grid-template-columns: minmax(0, 1fr); padding: 12px 16px 20px }
   .notice { padding: 0; border: 0 }

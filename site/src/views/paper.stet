@@ -83,7 +83,7 @@ view Speech(line: PrintedLine) {
         match printed {
           :word(text) => <span class="word">{text}</span>
           :blank(letters, cause) => <span
-            class="word blank lost-{cause.name}"
+            class="word blank lost-{if line.is_gossip { "uncounted" } else { cause.name }}"
             role="img"
             aria-label="lost, {cause.label}"
             style.width="{F64(letters) / 2.0}em"

@@ -138,3 +138,16 @@ test "a scandal costs a star in the paper and on the record, but the headline fo
   tab.click("Try it again")
   expect tab.attribute(css(".best .stars"), "aria-label") == "2 of 5 stars"
 }
+
+test "the legend's colors are on just the blanks that it counts, and those in gossip are gray" {
+  set_time_limit(240s)
+  tab = open_tab("/?play=116")
+  tab.set_frame_rate(4)
+  tab.click("Raise the curtain")
+  finish(tab)
+
+  expect tab.texts(css(".legend li"))
+    == ["34 too quiet", "2 under gossip", "53 under feedback", "17 distorted"]
+  expect Cause.all.map(cause => tab.count(css(".blank.lost-{cause.name}"))) == [34, 2, 53, 17]
+  expect tab.count(css(".gossip .blank")) == 2 and tab.count(css(".gossip .lost-uncounted")) == 2
+}
