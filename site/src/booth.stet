@@ -5,6 +5,7 @@ import ./play/lines { ticks_per_second }
 import ./play/playwright
 import ./play/script { Night }
 import ./records
+import ./rules/cues
 import ./rules/desk { Desk, Filter, FilterId, fader_bottom, fader_top }
 import ./rules/notes { highest_note }
 import ./rules/review { Review }
@@ -106,3 +107,8 @@ pub fn tune_filter(id: FilterId, note: Int) {
 }
 
 pub fn toggle_filter(id: FilterId) { @board.filters[Int(id)].is_on = not @board.filter(id).is_on }
+
+pub fn press_worst_pin() {
+  actor = cues.worst_ring(@performance, @board) else return
+  tune_filter(cues.filter_for_pin(@performance, @board, actor), @performance.note_of(actor))
+}

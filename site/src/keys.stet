@@ -5,7 +5,7 @@ import ./play/cast { Actor }
 import ./rules/desk { FilterId, key_step }
 import ./views/front_of_house
 
-type Action = switch(Actor) | raise(Actor) | lower(Actor) | filter(FilterId) | pause
+type Action = switch(Actor) | raise(Actor) | lower(Actor) | filter(FilterId) | worst_pin | pause
 
 pub data Column { switch: Keys, raise: Keys, lower: Keys }
 
@@ -19,7 +19,11 @@ pub table column_of(actor: Actor) -> Column {
 }
 
 fn all_commands() -> List<Command<Action>> {
-  var all: List<Command<Action>> = [Command { id: :pause, label: "Pause", keys: "p" }]
+  var all: List<Command<Action>> = [
+    Command { id: :pause, label: "Pause", keys: "p" },
+    Command { id: :worst_pin, label: "Press the worst ring’s pin", keys: "b" },
+  ]
+
   for actor in Actor.all {
     column = column_of(actor)
     all.push(Command { id: :switch(actor), label: "Mute the {actor.role}", keys: column.switch })
@@ -50,6 +54,7 @@ pub fn press(event: KeyEvent) {
       booth.toggle_filter(id)
       Window.focus("filter-{id.name}")
     }
+    :worst_pin => booth.press_worst_pin()
     :pause => if booth.phase == :paused { front_of_house.begin() } else { booth.pause() }
   }
 }

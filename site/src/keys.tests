@@ -1,4 +1,4 @@
-import test_tabs { css, open_tab, wait }
+import test_tabs { BrowserTab, css, open_tab, wait }
 
 with test_tabs
 
@@ -41,4 +41,30 @@ test "P pauses and carries on, and so does opening the help, which keeps the key
   tab.press("p")
   tab.click("Got it")
   expect tab.is_visible("Carry on")
+}
+
+fn notes_being_cut(tab: BrowserTab) -> List<Text> { tab.texts(css(".tuner.on .knob")) }
+
+test "B presses the pin of the worst ring, and does nothing once none is left" {
+  tab = open_tab("/?play=116")
+  tab.type("Narrator’s fader", "6")
+  tab.type("Wizard’s fader", "4")
+  tab.press("b")
+  expect notes_being_cut(tab) == ["G♯4"] and tab.attribute("Filter Z", "aria-pressed") == "true"
+  tab.press("b")
+  expect notes_being_cut(tab) == ["G♯4", "B4"]
+  expect tab.attribute("Filter X", "aria-pressed") == "true"
+  settled = tab.screen()
+  tab.press("b")
+  expect tab.screen() == settled
+}
+
+test "B goes by the gain and not the number, and presses once however long it's held" {
+  tab = open_tab("/?play=116")
+  tab.type("Narrator’s fader", "6")
+  tab.type("Tree’s fader", "9")
+  tab.key_down("b")
+  tab.key_repeat("b")
+  tab.key_up("b")
+  expect notes_being_cut(tab) == ["B4"]
 }

@@ -88,6 +88,26 @@ pub fn risk_of(now: Show, board: Desk, actor: Actor) -> Risk {
   if tenths > -3 * decibel { :close } else { :safe }
 }
 
+// The ringing microphone with the highest loop gain, or the lowest number on a tie.
+pub fn worst_ring(now: Show, board: Desk) -> Actor? {
+  claim (result is none) == every actor: Actor { (now.loop_gain(board, actor) else 0) <= 0 }
+  claim if result is some(worst) {
+    now.loop_gain(board, worst) is some(highest) and highest > 0 and every other: Actor {
+      gain = now.loop_gain(board, other) else 0
+      gain < highest or (gain == highest and Int(other) >= Int(worst))
+    }
+  }
+
+  var worst: Actor? = none, highest = 0
+  for actor in Actor.all {
+    if now.loop_gain(board, actor) is some(gain) and gain > highest {
+      (worst, highest) = (actor, gain)
+    }
+  }
+
+  worst
+}
+
 // Which filter to move when someone points at a note. It's one that's already there or beside it,
 // or else one that's off, or else the one whose microphones are furthest from ringing without it.
 pub fn filter_for(now: Show, board: Desk, note: Note) -> FilterId {

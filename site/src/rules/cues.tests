@@ -56,3 +56,22 @@ test "a pin that isn't ringing keeps the filter that it has, and so does the bar
   expect taken_by_pin(2, [none, 33, none]) == :x and taken_by_pin(3, [none, 33, none]) == :z
   expect filter_for(on_stage(), desk_with(12, [none, 33, none]), 33) == :x
 }
+
+test "the worst ring has the highest gain, and a gain of exactly one isn't a ring" {
+  // The Queen's gain is her fader less 2 dB. The Tree's is 3.9 dB more than his fader.
+  var board = desk_with(2, [33])
+  board.channels[Int(Actor.tree)].fader = -4
+  expect worst_ring(on_stage(), board) is none
+  board.channels[Int(Actor.queen)].fader = 5
+  board.channels[Int(Actor.tree)].fader = -1
+  expect worst_ring(on_stage(), board) == Actor.queen
+  board.channels[Int(Actor.tree)].fader = 0
+  expect worst_ring(on_stage(), board) == Actor.tree
+}
+
+test "of two rings with the same gain, the worst is the one with the lower number" {
+  var board = desk_with(-18, [])
+  board.channels[Int(Actor.knight)].fader = 12
+  board.channels[Int(Actor.dragon)].fader = 12
+  expect worst_ring(on_stage(), board) == Actor.knight
+}
