@@ -11,6 +11,7 @@ import ./views/front_of_house
 import ./views/help
 import ./views/paper
 import ./views/prompt
+import ./views/sheet
 
 const config = site.Config { base: "./" }
 
@@ -49,7 +50,11 @@ view Page() {
         "Turn your phone upright, or make the window taller, to reach the desk."
       </p>
       <div class="house">
-        <stage.Stage><front_of_house.Notice/></stage.Stage>
+        if booth.shows_sheet {
+          <sheet.CueSheet/>
+        } else {
+          <stage.Stage><front_of_house.Notice/></stage.Stage>
+        }
         if booth.phase == :lobby { <front_of_house.Playbill/> } else { <prompt.PromptBook/> }
       </div>
       <div class="desk"><channels.Channels/><filters.Filters/></div>

@@ -61,7 +61,7 @@ test "a double click on a button that changes the screen does what one click doe
   tab.resize(width, height)
   for button in [
     "How to play", "Got it", "Raise the curtain", "Pause", "Carry on", "How to play", "Got it",
-    "Abandon this show",
+    "Abandon this show", "Cue sheet", "Cue sheet",
   ] {
     expect_second_press_is_idle(tab, button)
     wait(1s)

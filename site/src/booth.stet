@@ -1,10 +1,13 @@
 // The page's state: which show is on, how far it has got, and how the desk is set.
 import router
+import storage
+import ./cue_store
 import ./play/cast { Actor }
 import ./play/lines { ticks_per_second }
 import ./play/playwright
-import ./play/script { Night }
+import ./play/script { LineNumber, Night }
 import ./records
+import ./rules/cue_sheet { Cue }
 import ./rules/cues
 import ./rules/desk { Desk, Filter, FilterId, fader_bottom, fader_top }
 import ./rules/notes { highest_note }
@@ -21,16 +24,24 @@ const last_play_number = 99_999
 pub type Phase = lobby | playing | paused | reviewed(Review)
 
 pub var phase = Phase.lobby
-pub var play_number = requested_play() else random_play()
+pub var play_number = requested_play() else last_cued_play() else random_play()
 pub var night = Night.rehearsal
 pub var board = Desk {}
 pub var performance = Show(playwright.write(@play_number, @night))
 
+// Whether the cue sheet is open. It closes as the curtain rises.
+pub var shows_sheet = false
+pub var sheet = cue_store.sheet_of(@play_number)
+
 pub live hall = @performance.hall(@board)
+live other_tabs = storage.watch(cue_store.key_prefix, on.outside_change: read_sheet())
 
 // An address such as "?play=12" asks for a particular script.
-fn requested_play() -> Int? {
-  number = try router.query("play")?.to_int()
+fn requested_play() -> Int? { as_play(try router.query("play")?.to_int()) }
+
+fn last_cued_play() -> Int? { as_play(try cue_store.last_play()) }
+
+fn as_play(number: Int) -> Int? {
   if 1 <= number <= last_play_number { number } else { none }
 }
 
@@ -43,6 +54,7 @@ pub fn another_play() -> Int {
 // Raises the curtain, or ends a pause.
 pub fn carry_on() {
   if @phase is :lobby | :paused { @phase = :playing }
+  @shows_sheet = false
 }
 
 pub fn pause() {
@@ -63,6 +75,7 @@ pub fn set_up(number: Int, chosen: Night) {
   @play_number = number
   @board = Desk {}
   choose_night(chosen)
+  read_sheet()
 }
 
 pub fn choose_night(chosen: Night) {
@@ -111,4 +124,22 @@ pub fn toggle_filter(id: FilterId) { @board.filters[Int(id)].is_on = not @board.
 pub fn press_worst_pin() {
   actor = cues.worst_ring(@performance, @board) else return
   tune_filter(cues.filter_for_pin(@performance, @board, actor), @performance.note_of(actor))
+}
+
+pub fn toggle_sheet() { @shows_sheet = not @shows_sheet }
+
+fn read_sheet() { @sheet = cue_store.sheet_of(@play_number) }
+
+pub fn save_cue(number: LineNumber) {
+  cue_store.put(@play_number, number, Cue.of(@board))
+  read_sheet()
+}
+
+pub fn load_cue(number: LineNumber) {
+  if @sheet.cue(number) is some(cue) { @board = cue.loaded_on(@board) }
+}
+
+pub fn delete_cue(number: LineNumber) {
+  cue_store.put(@play_number, number, none)
+  read_sheet()
 }

@@ -49,3 +49,9 @@ test "more goes wrong on later nights" (seed: u32) {
   expect play.lines.count(line => line.delivery != line.direction) == surprises
   expect dialogue_of(play).any(line => play.spot_of(line.actor, line.end - 1).loop_length() < 200)
 }
+
+test "the lines are numbered from 1 to 24, and gossip has no number" (seed: u32, night: Night) {
+  play = write(seed, night)
+  for i, line in dialogue_of(play) { expect play.number_of(line) == i + 1 }
+  expect play.lines.all(line => not line.is_gossip or play.number_of(line) is none)
+}

@@ -23,6 +23,11 @@ pub table Noise | caption: Str                      | level: Level {
   rain          | "Rain is drumming on the roof"    | 420
 }
 
+// Every play has this many lines. They're numbered in order, and gossip doesn't count.
+pub const line_count = 24
+
+pub type LineNumber = Int where 1 <= it <= line_count
+
 pub data Disturbance { noise: Noise, start: Int, end: Int }
 pub data Scene { setting: Setting, start: Int }
 
@@ -46,6 +51,14 @@ pub fn Script.setting_at(self, tick: Int) -> Setting {
 // The line that an actor is in the middle of, which may be gossip.
 pub fn Script.line_of(self, actor: Actor, tick: Int) -> read Line? {
   @lines.first_where(line => line.actor == actor and line.is_under_way(tick))
+}
+
+pub fn Script.lines_begun(self, tick: Int) -> Size {
+  @lines.count(line => not line.is_gossip and line.start <= tick)
+}
+
+pub fn Script.number_of(self, line: Line) -> LineNumber? {
+  if line.is_gossip { none } else { LineNumber.of(@lines_begun(line.start)) }
 }
 
 pub fn Script.noise_at(self, tick: Int) -> Noise? {

@@ -71,7 +71,7 @@ fn travel(gain: F64) -> F64 {
   (100.0 * (gain - F64(fader_bottom)) / F64(fader_top - fader_bottom)).clamp(0.0, 100.0)
 }
 
-fn fader_text(fader: Int) -> Text {
+pub fn fader_text(fader: Int) -> Text {
   if fader == fader_bottom { return "off" }
   if fader > 0 { "+{fader}" } else if fader < 0 { "−{-fader}" } else { "0" }
 }

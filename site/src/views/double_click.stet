@@ -4,22 +4,28 @@ import ../booth { Phase }
 
 const double_click_time = 500ms
 
+data Screen { phase: Phase, shows_sheet: Bool, shows_help: Bool }
+
 // A press that has just ended, with its place in the window and the screen that it was made on.
-data Press { x: F64, y: F64, phase: Phase, shows_help: Bool }
+data Press { x: F64, y: F64, screen: Screen }
 
 var latest: Press? = none
+
+fn current_screen(shows_help: Bool) -> Screen {
+  Screen { phase: booth.phase, shows_sheet: booth.shows_sheet, shows_help }
+}
 
 pub action remember(event: PointerEvent, shows_help: Bool) {
   restart if running
 
-  @latest = Press { x: event.client_x, y: event.client_y, phase: booth.phase, shows_help }
+  @latest = Press { x: event.client_x, y: event.client_y, screen: current_screen(shows_help) }
   await sleep(double_click_time)
   @latest = none
 }
 
 // An invisible patch, the size of a fingertip, that takes the press and leaves the focus alone.
 pub view Shield(shows_help: Bool) {
-  if @latest is some(press) and (press.phase != booth.phase or press.shows_help != shows_help) {
+  if @latest is some(press) and press.screen != current_screen(shows_help) {
     <div
       class="shield"
       style.left="{press.x}px"

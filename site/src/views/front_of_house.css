@@ -7,6 +7,7 @@ label:has(:checked) { border-color: var(--gold) }
 .night, .best { display: grid; line-height: 1.25 }
 .best { margin-inline-start: auto; text-align: end; white-space: nowrap }
 small, .fine-print { color: var(--dim); font-size: 0.76rem; font-weight: 400 }
+.actions { display: grid; grid-template-columns: auto 1fr; gap: 8px }
 .start { min-height: 42px; font-size: 1.05rem; font-weight: 700 }
 .fine-print { text-align: center }
 

@@ -46,7 +46,10 @@ pub view Playbill() {
         </label>
       }
     </fieldset>
-    <button class="primary start" autofocus on.click={begin()}>"Raise the curtain"</button>
+    <div class="actions">
+      <button aria-pressed={booth.shows_sheet} on.click={booth.toggle_sheet()}>"Cue sheet"</button>
+      <button class="primary start" autofocus on.click={begin()}>"Raise the curtain"</button>
+    </div>
     <p class="fine-print">"It will squeal, so start with your volume low."</p>
   </section>
 }

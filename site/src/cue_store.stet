@@ -1,0 +1,70 @@
+// Each play's cues, which are kept in the browser. Every cue has a key of its own, so neither
+// damage to one nor a save in another tab can cost any other.
+import json { Json }
+import ./play/cast { cast_size }
+import ./play/script { LineNumber, line_count }
+import ./rules/cue_sheet { Cue, Sheet }
+import ./rules/desk { Channel, Fader }
+
+pub const key_prefix = "cue/"
+const last_play_key = "last-cued-play"
+
+// Unlike a Channel this has no defaults, so a cue with a part missing counts as damaged.
+data KeptCue { faders: [Fader; cast_size], muted: [Bool; cast_size] }
+KeptCue is Json { is_saved = true }
+
+// The saves and deletions that the browser wouldn't keep, by their keys.
+var refused = Map<Text, Cue?>()
+
+pub live has_refused = not @refused.is_empty()
+
+fn key_of(play: Int, number: LineNumber) -> Text { "{key_prefix}{play}/{number}" }
+
+fn encode(cue: Cue) -> Text {
+  var kept = KeptCue { faders: [0; cast_size], muted: [false; cast_size] }
+  for i, channel in cue.channels {
+    kept.faders[i] = channel.fader
+    kept.muted[i] = channel.is_muted
+  }
+
+  json.encode(kept)
+}
+
+fn decode(text: Str) -> Cue? {
+  kept = try json.try_decode<KeptCue>(text)
+  var cue = Cue { channels: [Channel {}; cast_size] }
+  for i in 0..cast_size {
+    cue.channels[i] = Channel { fader: kept.faders[i], is_muted: kept.muted[i] }
+  }
+
+  cue
+}
+
+fn cue_under(key: Str) -> Cue? {
+  if @refused.get(key) is some(latest) { return latest }
+  decode(try Storage.get(:local, key))
+}
+
+pub fn sheet_of(play: Int) -> Sheet {
+  var sheet = Sheet {}
+  for number in 1..=line_count { sheet.put(number, cue_under(key_of(play, number))) }
+  sheet
+}
+
+// Saves a line's cue, or deletes it if `cue` is none.
+pub fn put(play: Int, number: LineNumber, cue: Cue?) {
+  key = key_of(play, number)
+  text = cue.map(encode)
+  if not Storage.set(:local, key, text) {
+    @refused[key] = cue
+    return
+  }
+
+  _ = @refused.swap_remove(key)
+  if cue is not none { _ = Storage.set(:local, last_play_key, "{play}") }
+}
+
+// The play in which a cue was last saved.
+pub fn last_play() -> Int? { Storage.get(:local, last_play_key)?.to_int() }
+
+test "a cue reads back as it was written" (cue: Cue) { expect decode(encode(cue)) == cue }

@@ -1,0 +1,28 @@
+// Cues, which are saved settings of the faders and switches. Each line of a play can have one.
+import ../play/cast { cast_size }
+import ../play/script { LineNumber, line_count }
+import ./desk { Channel, Desk }
+
+pub data Cue { channels: [Channel; cast_size] }
+
+pub fn Cue.of(board: Desk) -> Cue { Cue { channels: board.channels } }
+
+// The desk as it would be with this cue on it.
+pub fn Cue.loaded_on(self, board: Desk) -> Desk {
+  claim result.channels == @channels and result.filters == board.filters
+
+  Desk { ..board, channels: @channels }
+}
+
+pub data Sheet { cues: [Cue?; line_count] = [none; line_count] }
+
+pub fn Sheet.cue(self, number: LineNumber) -> Cue? { @cues[number - 1] }
+
+// Saves a line's cue, or deletes it if `cue` is none.
+pub fn Sheet.put(edit self, number: LineNumber, cue: Cue?) {
+  claim every other: LineNumber {
+    @cue(other) == if other == number { cue } else { old @cue(other) }
+  }
+
+  @cues[number - 1] = cue
+}
