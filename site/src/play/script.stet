@@ -57,6 +57,10 @@ pub fn Script.lines_begun(self, tick: Int) -> Size {
   @lines.count(line => not line.is_gossip and line.start <= tick)
 }
 
+pub fn Script.lines_over(self, tick: Int) -> Size {
+  @lines.count(line => not line.is_gossip and line.end <= tick)
+}
+
 pub fn Script.number_of(self, line: Line) -> LineNumber? {
   if line.is_gossip { none } else { LineNumber.of(@lines_begun(line.start)) }
 }

@@ -1,0 +1,102 @@
+// The cues of one show: which is on standby, when Go may fire it, and what has become of each.
+import ../play/script { LineNumber, line_count }
+import ./cue_sheet { Cue, Sheet }
+import ./desk { Desk }
+import ./show { Show }
+
+// A cue that's saved during the show counts as fired.
+pub type Status = waiting | fired | saved
+
+// Other files can't write these fields, so only `go` fires a cue and only `save` changes one.
+pub type CueRun {
+  pub readonly sheet: Sheet,
+  pub readonly statuses: [Status; line_count] = [Status.waiting; line_count],
+}
+
+pub fn CueRun.new(sheet: Sheet) -> CueRun {
+  claim result.sheet == sheet and every number: LineNumber { result.status(number) == :waiting }
+
+  CueRun { sheet }
+}
+
+pub fn CueRun.status(self, number: LineNumber) -> Status { @statuses[number - 1] }
+
+// The line that's being said, or else the next. There's none once the last has ended.
+pub fn current_line(now: Show) -> LineNumber? { LineNumber.of(now.script.lines_over(now.tick) + 1) }
+
+pub spec fn has_begun(now: Show, number: Int) -> Bool {
+  now.script.lines.count(line => not line.is_gossip and line.start <= now.tick) >= number
+}
+
+pub spec fn is_over(now: Show, number: Int) -> Bool {
+  now.script.lines.count(line => not line.is_gossip and line.end <= now.tick) >= number
+}
+
+// A cue is pending until it's fired, or a later cue's line is current or over.
+pub spec fn CueRun.is_pending(self, now: Show, number: LineNumber) -> Bool {
+  @sheet.cue(number) is not none and @status(number) == :waiting and every later: LineNumber {
+    later <= number or @sheet.cue(later) is none or not is_over(now, later - 1)
+  }
+}
+
+pub fn CueRun.standby(self, now: Show) -> LineNumber? {
+  claim if result is some(number) { @is_pending(now, number) }
+  claim every number: LineNumber {
+    if @is_pending(now, number) { result is some(first) and first <= number }
+  }
+
+  // The cues before the latest that the play has reached have all been passed.
+  reached = min(now.script.lines_over(now.tick) + 1, line_count)
+  latest = @sheet.cues[..reached].find_last_where(cue => cue is not none) else 0
+  for number in latest + 1..=line_count {
+    if @sheet.cue(number) is not none and @status(number) == :waiting { return number }
+  }
+
+  none
+}
+
+// The cue that Go would fire now. If there's none, Go is disabled.
+pub fn CueRun.ready(self, now: Show) -> LineNumber? {
+  claim result == match @standby(now) {
+    some(number) if (number == 1 or has_begun(now, number - 1)) and not is_over(now, 24) => number
+    else => none
+  }
+
+  _ = try current_line(now)
+  number = try @standby(now)
+  if now.script.lines_begun(now.tick) >= number - 1 { number } else { none }
+}
+
+pub fn CueRun.go(edit self, now: Show, edit board: Desk) {
+  // It moves the faders and switches to where the cue has them, and fires no other cue.
+  claim @sheet == old @sheet and board.filters == old board.filters
+  claim match old @ready(now) {
+    some(number) => @sheet.cue(number)?.channels == board.channels
+      and @status(number) == :fired
+      and every other: LineNumber { other == number or @status(other) == old @status(other) }
+    none => board == old board and identical(self, old self)
+  }
+
+  number = @ready(now) else return
+  cue = @sheet.cue(number) else panic("a cue is on standby")
+  board = cue.loaded_on(board)
+  @statuses[number - 1] = :fired
+}
+
+// Saves the desk as the current line's cue, and returns that line's number.
+pub fn CueRun.save(edit self, now: Show, board: Desk) -> LineNumber? {
+  claim (result is none) == is_over(now, 24)
+  claim if result is some(number) { is_over(now, number - 1) and not is_over(now, number) }
+  claim every number: LineNumber {
+    if result == number {
+      @sheet.cue(number)?.channels == board.channels and @status(number) == :saved
+    } else {
+      @sheet.cue(number) == old @sheet.cue(number) and @status(number) == old @status(number)
+    }
+  }
+
+  number = try current_line(now)
+  @sheet.put(number, Cue.of(board))
+  @statuses[number - 1] = :saved
+  number
+}
