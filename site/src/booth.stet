@@ -7,6 +7,7 @@ import ./play/lines { ticks_per_second }
 import ./play/playwright
 import ./play/script { LineNumber, Night }
 import ./records
+import ./rules/cue_run { CueRun }
 import ./rules/cue_sheet { Cue }
 import ./rules/cues
 import ./rules/desk { Desk, Filter, FilterId, fader_bottom, fader_top }
@@ -32,6 +33,7 @@ pub var performance = Show(playwright.write(@play_number, @night))
 // Whether the cue sheet is open. It closes as the curtain rises.
 pub var shows_sheet = false
 pub var sheet = cue_store.sheet_of(@play_number)
+pub var run = CueRun(@sheet)
 
 pub live hall = @performance.hall(@board)
 live other_tabs = storage.watch(cue_store.key_prefix, on.outside_change: read_sheet())
@@ -53,6 +55,7 @@ pub fn another_play() -> Int {
 
 // Raises the curtain, or ends a pause.
 pub fn carry_on() {
+  if @phase == :lobby { @run = CueRun(@sheet) }
   if @phase is :lobby | :paused { @phase = :playing }
   @shows_sheet = false
 }
@@ -142,4 +145,13 @@ pub fn load_cue(number: LineNumber) {
 pub fn delete_cue(number: LineNumber) {
   cue_store.put(@play_number, number, none)
   read_sheet()
+}
+
+pub fn save_current_cue() {
+  if @phase is not :playing | :paused { return }
+  if @run.save(@performance, @board) is some(number) { save_cue(number) }
+}
+
+pub fn go() {
+  if @phase is :playing | :paused { @run.go(@performance, edit @board) }
 }

@@ -5,7 +5,7 @@ import ./play/cast { Actor }
 import ./rules/desk { FilterId, key_step }
 import ./views/front_of_house
 
-type Action = switch(Actor) | raise(Actor) | lower(Actor) | filter(FilterId) | worst_pin | pause
+type Action = switch(Actor) | raise(Actor) | lower(Actor) | filter(FilterId) | worst_pin | go | save_cue | pause
 
 pub data Column { switch: Keys, raise: Keys, lower: Keys }
 
@@ -22,6 +22,8 @@ fn all_commands() -> List<Command<Action>> {
   var all: List<Command<Action>> = [
     Command { id: :pause, label: "Pause", keys: "p" },
     Command { id: :worst_pin, label: "Press the worst ring’s pin", keys: "b" },
+    Command { id: :go, label: "Go", keys: "v" },
+    Command { id: :save_cue, label: "Save a cue", keys: "m" },
   ]
 
   for actor in Actor.all {
@@ -55,6 +57,8 @@ pub fn press(event: KeyEvent) {
       Window.focus("filter-{id.name}")
     }
     :worst_pin => booth.press_worst_pin()
+    :go => booth.go()
+    :save_cue => booth.save_current_cue()
     :pause => if booth.phase == :paused { front_of_house.begin() } else { booth.pause() }
   }
 }

@@ -34,3 +34,8 @@ pub fn levels_on_sheet(tab: BrowserTab) -> List<Text> {
   numbers = tab.texts(css("tr:has(.levels) .line-number"))
   List.filled_by(levels.size, i => "{numbers[i]}: {levels[i]}")
 }
+
+pub fn raise_curtain(tab: BrowserTab) {
+  tab.set_frame_rate(10)
+  tab.click("Raise the curtain")
+}

@@ -10,6 +10,8 @@ ol { flex: 1 1 0; min-height: 0; padding: 0; overflow: hidden; list-style: none;
 .cue { margin: 0 0 5px; padding: 4px 9px 5px; border-left: 4px solid var(--actor); border-radius: 3px 7px 7px 3px; background: var(--well) }
 .who { display: flex; align-items: center; justify-content: space-between; min-height: 20px; font-size: 0.82rem }
 .who b { color: var(--actor) }
+.cue-mark { margin-inline: 8px auto; padding: 0 6px; border: 1px solid; border-radius: 4px; color: var(--gold); font-size: 0.74rem; font-weight: 700; line-height: 16px; white-space: nowrap }
+.cue-mark.fired { color: var(--dim) }
 .who em { padding: 0 8px; border-radius: 10px; color: var(--night); font-style: normal; font-weight: 700 }
 .direction-whisper { background: #bfe3ff }
 .direction-shout { background: #ffb347; text-transform: uppercase }

@@ -3,6 +3,7 @@ import ../booth
 import ../play/lines { Line }
 import ../play/story { Setting }
 import ../rules/cues
+import ./go
 
 const lines_shown = 6
 
@@ -19,18 +20,24 @@ pub view PromptBook() {
     </header>
     <div class="progress"><div style.width="{@percent_done}%"></div></div>
     <ol>
-      for line in @coming key line.start { <Cue line={line}/> }
+      for line in @coming key line.start { <Entry line={line}/> }
     </ol>
     <Clarity/>
+    <go.GoBar/>
   </section>
 }
 
-view Cue(line: Line) {
+view Entry(line: Line) {
   live has_begun = line.start <= booth.performance.tick
+  live number = booth.performance.script.number_of(line)
 
   <li class="cue actor-{line.actor.name}" class.begun={@has_begun}>
     <p class="who">
       <b>"{Int(line.actor) + 1} {line.actor.role}"</b>
+      if @number is some(it) and booth.run.sheet.cue(it) is not none {
+        is_fired = booth.run.status(it) != :waiting
+        <span class="cue-mark" class.fired={is_fired}>"Cue {it}{if is_fired { " ✓" } else { "" }}"</span>
+      }
       if @has_begun and line.delivery != line.direction {
         <em class="surprise">
           if line.delivery == :speech {

@@ -1,0 +1,12 @@
+/* Its size never changes, so the faders stay under the hand. */
+.go-bar { display: grid; grid-template: 48px / 96px minmax(0, 1fr); gap: 6px }
+button { height: 100%; min-height: 0; font-variant-numeric: tabular-nums; white-space: nowrap; touch-action: manipulation }
+.save { padding: 0; font-size: 0.84rem }
+.go { display: flex; align-items: center; justify-content: center; gap: 8px; padding: 0 8px; border-radius: 8px; background: var(--good); color: var(--night); cursor: pointer }
+.go b { font-size: 1.15rem }
+.go:disabled { background: var(--well); color: var(--dim); opacity: 1; cursor: default }
+
+@media (max-width: 860px) {
+  .go-bar { grid-template: 34px / 84px minmax(0, 1fr); gap: 4px }
+  .save { font-size: 0.78rem }
+}

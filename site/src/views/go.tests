@@ -1,0 +1,145 @@
+import test_tabs { BrowserTab, css, open_tab, wait }
+import ../play/cast { Actor }
+import ./cueing { four_cues, levels_on_sheet, raise_curtain, with_cues }
+
+with test_tabs
+
+// In play 116's rehearsal, lines 1 to 4 run from 4.2 to 7.24 seconds, 9.14 to 10.92, 12.82 to 14.82
+// and 16.72 to 18.34. The last ends at 115.94.
+
+fn open_strips(tab: BrowserTab) -> List<Text> {
+  tab.texts(css(".strip:not(.risk-closed) .switch b"))
+}
+
+test "Go fires each cue in turn, waits for the line before, and leaves the filters alone" {
+  tab = four_cues()
+  tab.click("Filter X")
+  raise_curtain(tab)
+  wait(1s)
+  expect open_strips(tab).size == 6 and not tab.is_disabled("Go 1")
+  tab.press("v")
+  expect open_strips(tab) == ["1 Narrator"] and tab.texts(css(".tuner.on .knob")) == ["F♯5"]
+  wait(1s)
+  expect tab.is_disabled("Go 2")
+  tab.press("v")
+  expect open_strips(tab) == ["1 Narrator"]
+  wait(6s)
+  tab.press("v")
+  expect tab.texts(css(".cap")) == ["0", "−3", "0", "0", "0", "0"]
+  wait(4s)
+  tab.press("v")
+  wait(3s)
+  expect tab.texts(css(".count")) == ["20 of 20 heard"]
+}
+
+test "the Go button works in a pause, and the desk and its keys go on working after it" {
+  tab = four_cues()
+  raise_curtain(tab)
+  tab.press("p")
+  tab.click("Go 1")
+  expect tab.is_disabled("Go 2")
+  tab.press("q")
+  tab.press("2")
+  expect open_strips(tab) == ["1 Narrator", "2 Queen"] and tab.value("Narrator’s fader") == "3"
+}
+
+test "a held key fires once, even if the next cue is ready" {
+  key = each("v", "enter")
+  tab = four_cues()
+  raise_curtain(tab)
+  wait(5s)
+  tab.focus("Go 1")
+  tab.key_down(key)
+  tab.key_repeat(key)
+  tab.key_up(key)
+  expect open_strips(tab) == ["1 Narrator"] and not tab.is_disabled("Go 2")
+}
+
+test "V and M do nothing before the curtain" {
+  tab = with_cues([(1, :tree, 3)])
+  tab.click("Cue sheet")
+  before = tab.screen()
+  tab.press("v")
+  tab.press("m")
+  expect tab.screen() == before and levels_on_sheet(tab) == ["1: Tree +3"]
+}
+
+test "the prompt book marks the lines that have cues, and ticks those that are fired" {
+  tab = with_cues([(2, :queen, -3), (5, :knight, 0)])
+  raise_curtain(tab)
+  expect tab.texts(css(".cue-mark")) == ["Cue 2", "Cue 5"]
+  expect tab.texts(css(".cue:has(.cue-mark) .words"))
+    == ["Guards! My sausage has gone!", "Oh. Is it too late to be the Tree?"]
+  tab.click("Save cue 1")
+  expect tab.texts(css(".cue-mark")) == ["Cue 1 ✓", "Cue 2", "Cue 5"]
+}
+
+test "saving replaces the standby cue, and an abandoned show keeps it but starts again unfired" {
+  tab = four_cues()
+  raise_curtain(tab)
+  tab.press("q")
+  tab.click("Save cue 1")
+  expect tab.is_disabled("Go 2")
+  tab.press("p")
+  tab.click("Abandon this show")
+  wait(1s)
+  raise_curtain(tab)
+  tab.click("Go 1")
+  expect tab.texts(css(".cap")) == ["+3", "0", "0", "0", "0", "0"] and open_strips(tab).size == 6
+}
+
+test "a show keeps the cues that it began with, and doesn't undo another tab's changes" {
+  tab = with_cues([(1, :tree, 3), (3, :queen, 0)])
+  raise_curtain(tab)
+  tab.press("p")
+  other = open_tab("/")
+  other.click("Cue sheet")
+  other.click("Delete cue 1")
+  other.click("Delete cue 3")
+  tab.press("v")
+  expect open_strips(tab) == ["6 Tree"]
+  tab.press("y")
+  tab.press("m")
+  expect levels_on_sheet(other) == ["1: Tree +6"]
+}
+
+test "M saves for the current line, in a show or a pause, until the last line ends" {
+  set_time_limit(240s)
+  tab = open_tab("/?play=116")
+  raise_curtain(tab)
+  wait(10s)
+  expect not tab.is_disabled("Save cue 2")
+  tab.press("m")
+  wait(1.5s)
+  tab.press("p")
+  tab.press("m")
+  expect tab.is_disabled("Go")
+  tab.press("p")
+  tab.set_frame_rate(4)
+  wait(105s)
+  expect tab.is_disabled("Save cue") and tab.is_disabled("Go")
+  tab.press("m")
+  wait(3s)
+
+  expect tab.texts(css(".figures dd")) == ["36%", "46.6 s", "10"]
+  expect tab.is_visible("2 under gossip") and not tab.screen().lower_ascii().contains("cue")
+  tab.click("On to opening night")
+  wait(1s)
+  tab.click("Cue sheet")
+  all_on = "Narrator 0, Queen 0, Knight 0, Wizard 0, Dragon 0, Tree 0"
+  expect levels_on_sheet(tab) == ["2: {all_on}", "3: {all_on}"]
+}
+
+test "Go and all six faders are in sight together" {
+  (width, height) = each((390, 844), (1280, 800))
+  tab = four_cues()
+  tab.resize(width, height)
+  tab.click("Cue sheet")
+  wait(1s)
+  raise_curtain(tab)
+  for control in Actor.all.map(actor => "{actor.role}’s fader") + ["Go 1"] {
+    box = tab.bounding_box(control)
+    expect box.x >= 0.0 and box.x + box.width <= F64(width)
+    expect box.y >= 0.0 and box.y + box.height <= F64(height)
+  }
+}
