@@ -1,4 +1,5 @@
 // The cues of one show: which is on standby, when Go may fire it, and what has become of each.
+import ../play/cast { Actor }
 import ../play/script { LineNumber, line_count }
 import ./cue_sheet { Cue, Sheet }
 import ./desk { Desk }
@@ -67,6 +68,10 @@ pub fn CueRun.ready(self, now: Show) -> LineNumber? {
   if now.script.lines_begun(now.tick) >= number - 1 { number } else { none }
 }
 
+fn CueRun.ready_cue(self, number: LineNumber) -> Cue {
+  @sheet.cue(number) else panic("a line that's on standby has a cue")
+}
+
 pub fn CueRun.go(edit self, now: Show, edit board: Desk) {
   // It moves the faders and switches to where the cue has them, and fires no other cue.
   claim @sheet == old @sheet and board.filters == old board.filters
@@ -78,9 +83,32 @@ pub fn CueRun.go(edit self, now: Show, edit board: Desk) {
   }
 
   number = @ready(now) else return
-  cue = @sheet.cue(number) else panic("a cue is on standby")
-  board = cue.loaded_on(board)
+  board = @ready_cue(number).loaded_on(board)
   @statuses[number - 1] = :fired
+}
+
+// The microphones that would be ringing just after Go, in desk order.
+pub fn CueRun.would_ring(self, now: Show, board: Desk) -> List<Actor> {
+  claim if @ready(now) is none { result.is_empty() }
+  claim every i in 1..result.size { Int(result[i - 1]) < Int(result[i]) }
+
+  number = @ready(now) else return []
+  after = @ready_cue(number).loaded_on(board)
+  Actor.all.filter(actor => now.is_ringing(after, actor))
+}
+
+// The warning names a microphone just if pressing Go then leaves its loop's gain over one.
+pub proof fn warning_is_true(run: CueRun, now: Show, board: Desk, actor: Actor) {
+  require run.ready(now) is not none
+
+  claim run.would_ring(now, board).has(actor)
+    == ((now.loop_gain(desk_after_go(run, now, board), actor) else 0) > 0)
+}
+
+spec fn desk_after_go(run: CueRun, now: Show, board: Desk) -> Desk {
+  var (fired, moved) = (run, board)
+  fired.go(now, edit moved)
+  moved
 }
 
 // Saves the desk as the current line's cue, and returns that line's number.

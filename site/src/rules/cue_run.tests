@@ -76,8 +76,10 @@ test "cues follow the model, and Go sounds just as the same moves by hand do" (
           model.fired.add(number)
         }
         else => {
+          warned = run.would_ring(now, board)
           run.go(now, edit board)
           number = model.ready(tick) else continue
+          expect warned == Actor.all.filter(actor => now.is_ringing(board, actor))
           hands.channels = model.cues.get(number) else panic("it's on standby")
           model.fired.add(number)
         }

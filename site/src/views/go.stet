@@ -2,6 +2,7 @@
 import ../booth
 import ../play/script { LineNumber }
 import ../rules/cue_run
+import ../rules/notes
 
 fn with_number(label: Str, number: LineNumber?) -> Text {
   if number is some(it) { "{label} {it}" } else { label }
@@ -9,7 +10,9 @@ fn with_number(label: Str, number: LineNumber?) -> Text {
 
 pub view GoBar() {
   live current = cue_run.current_line(booth.performance)
-  live standby = booth.run.standby(booth.performance)
+  live label = with_number("Go", booth.run.standby(booth.performance))
+  live rings = booth.run.would_ring(booth.performance, booth.board)
+    .map(actor => "{actor.role} at {notes.name(booth.performance.note_of(actor))}")
 
   <div class="go-bar">
     <button class="save" disabled={@current is none} on.click={booth.save_current_cue()}>
@@ -17,10 +20,18 @@ pub view GoBar() {
     </button>
     <button
       class="plain go"
+      class.will-ring={not @rings.is_empty()}
+      aria-label={@label}
+      aria-describedby="go-warning"
       disabled={booth.run.ready(booth.performance) is none}
       on.click={booth.go()}
     >
-      <b>{with_number("Go", @standby)}</b>
+      <b>{@label}</b>
+      if not @rings.is_empty() {
+        <small id="go-warning" class.many={@rings.size > 2}>
+          " Will ring: {@rings.join(", ")}"
+        </small>
+      }
     </button>
   </div>
 }

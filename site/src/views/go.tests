@@ -32,6 +32,63 @@ test "Go fires each cue in turn, waits for the line before, and leaves the filte
   expect tab.texts(css(".count")) == ["20 of 20 heard"]
 }
 
+// Fires the first three of the four cues, and stops at 15 seconds.
+fn fire_three(tab: BrowserTab) {
+  raise_curtain(tab)
+  for gap in [1s, 7s, 4s] {
+    wait(gap)
+    tab.press("v")
+  }
+
+  wait(3s)
+}
+
+test "Go warns of a ring as the Queen nears a loudspeaker, and still fires" {
+  tab = four_cues()
+  tab.click("Filter X")
+  fire_three(tab)
+  expect tab.texts(css(".go")) == ["Go 4"] and tab.count(css(".will-ring")) == 0
+  wait(2s)
+  expect tab.texts(css(".go.will-ring")) == ["Go 4 Will ring: Queen at A♯6"]
+  tab.press("v")
+  expect tab.texts(css(".actor-queen .margin")) == ["A♯6 rings"]
+  expect tab.texts(css(".go")) == ["Go"] and tab.count(css(".will-ring")) == 0
+  tab.press("b")
+  expect tab.value("Filter Z’s note") == "34"
+    and tab.attribute("Filter Z", "aria-pressed") == "true"
+  expect tab.texts(css(".actor-queen .margin")) == ["A♯6 −3.4"]
+}
+
+test "there's no warning if a filter is on that note already" {
+  tab = four_cues()
+  tab.type("Filter Z’s note", "34")
+  fire_three(tab)
+  wait(2s)
+  expect tab.texts(css(".go")) == ["Go 4"] and tab.count(css(".will-ring")) == 0
+}
+
+test "a disabled Go has no warning, and one that names all six fits it and leaves the desk in place" {
+  set_time_limit(120s)
+  (width, height) = each((390, 844), (1280, 800), (320, 568), (900, 700))
+  tab = open_tab("/?play=116")
+  tab.resize(width, height)
+  tab.click("Cue sheet")
+  for actor in Actor.all { tab.type("{actor.role}’s fader", "12") }
+  tab.click("Save cue 2")
+  tab.reload()
+  raise_curtain(tab)
+  wait(4s)
+  expect tab.texts(css(".go")) == ["Go 2"] and tab.count(css(".will-ring")) == 0
+  strips = tab.bounding_box(css(".strips"))
+  wait(1s)
+  expect tab.texts(css(".go small")) == [
+    "Will ring: Narrator at G♯4, Queen at G4, Knight at E4, Wizard at B4, Dragon at E4, Tree at B4",
+  ]
+
+  expect tab.bounding_box(css(".strips")) == strips
+  expect tab.bounding_box(css(".go small")).height <= tab.bounding_box(css(".go")).height
+}
+
 test "the Go button works in a pause, and the desk and its keys go on working after it" {
   tab = four_cues()
   raise_curtain(tab)
