@@ -1,6 +1,8 @@
 // What the stage manager says during the dress rehearsal, which is the most pressing thing to do.
 import ../play/cast { Actor }
 import ../play/lines { Line }
+import ../play/script { LineNumber }
+import ./cue_run { CueRun }
 import ./cues
 import ./desk { Desk, Filter, fader_bottom, key_step }
 import ./hearing { Delivery, Hall }
@@ -13,12 +15,13 @@ pub type Advice =
   | out_of_filters(actor: Actor, note: Note, may_ease: Bool)
   | filter_in_use(actor: Actor, note: Note, holder: Actor)
   | mute_gossip(actor: Actor, is_overheard: Bool)
+  | go(LineNumber)
   | unmute(Actor)
   | push_up(actor: Actor, direction: Delivery)
   | pull_down(Actor)
   | mute_idler(Actor)
 
-pub fn most_pressing(now: Show, board: Desk) -> Advice? {
+pub fn most_pressing(now: Show, board: Desk, run: CueRun) -> Advice? {
   // While there's a line to come, she never ignores a loop whose gain exceeds one.
   claim if cues.has_lines_to_come(now)
       and any actor: Actor { (now.loop_gain(board, actor) else 0) > 0 } {
@@ -30,6 +33,17 @@ pub fn most_pressing(now: Show, board: Desk) -> Advice? {
     :stop_ring(actor, _, _) | :out_of_filters(actor, _, _) | :filter_in_use(actor, _, _)
   ) {
     (now.loop_gain(board, actor) else 0) > 0
+  }
+
+  // She calls just the cue that's due, and only a ring or gossip on an open microphone comes first.
+  spec is_busy = any actor: Actor {
+    (now.loop_gain(board, actor) else 0) > 0
+      or (board.channel(actor).is_open() and cues.duty_of(now, actor) == :gossiping)
+  }
+
+  claim every number: LineNumber {
+    (result == Advice.go(number))
+      == (run.due(now) == number and cues.has_lines_to_come(now) and not is_busy)
   }
 
   line = try cues.lines_to_come(now, 1).first()
@@ -52,6 +66,7 @@ pub fn most_pressing(now: Show, board: Desk) -> Advice? {
     return :mute_gossip(actor, cues.has_got_across(now, actor))
   }
 
+  if run.due(now) is some(number) { return :go(number) }
   if for_line(board, line) is some(advice) { return advice }
   :mute_idler(try open.first_where(actor => cues.duty_of(now, actor) == :offstage))
 }
@@ -87,8 +102,8 @@ fn is_robbed(now: Show, before: Desk, after: Desk, actor: Actor) -> Bool {
 }
 
 // Whenever the stage manager says to press a pin, pressing it lowers that microphone's loop gain.
-pub proof fn advised_pin_helps(now: Show, board: Desk, actor: Actor) {
-  require most_pressing(now, board) is some(:stop_ring(ringing, _, _)) and ringing == actor
+pub proof fn advised_pin_helps(now: Show, board: Desk, run: CueRun, actor: Actor) {
+  require most_pressing(now, board, run) is some(:stop_ring(ringing, _, _)) and ringing == actor
 
   claim if cues.filter_for_pin(now, board, actor) returns id {
     now.loop_gain(board, actor) is some(before)
@@ -99,10 +114,16 @@ pub proof fn advised_pin_helps(now: Show, board: Desk, actor: Actor) {
 
 // A pin that she names never leaves another microphone ringing at a higher gain, unless its own
 // actor has the line at hand and can't be eased.
-pub proof fn advised_pin_robs_nobody(now: Show, board: Desk, actor: Actor, other: Actor) {
-  require most_pressing(now, board) is some(:stop_ring(ringing, _, _)) and ringing == actor
+pub proof fn advised_pin_robs_nobody(
+  now: Show,
+  board: Desk,
+  run: CueRun,
+  actor: Actor,
+  other: Actor,
+) {
+  require most_pressing(now, board, run) is some(:stop_ring(ringing, _, _)) and ringing == actor
 
-  claim if most_pressing(now, board) is some(:stop_ring(_, _, false)) {
+  claim if most_pressing(now, board, run) is some(:stop_ring(_, _, false)) {
     cues.lines_to_come(now, 1).first()?.actor == actor
   } else if cues.filter_for_pin(now, board, actor) returns id {
     after = now.loop_gain(cues.tuned(board, id, now.note_of(actor)), other) else 0
@@ -115,11 +136,12 @@ pub proof fn advised_pin_robs_nobody(now: Show, board: Desk, actor: Actor, other
 pub proof fn overheard_gossip_is_printed(
   now: Show,
   board: Desk,
+  run: CueRun,
   actor: Actor,
   ended: Show,
   written: Review,
 ) {
-  require most_pressing(now, board) is some(:mute_gossip(named, true)) and named == actor
+  require most_pressing(now, board, run) is some(:mute_gossip(named, true)) and named == actor
   require ended.continues(now), written == Review(ended)
 
   claim any i, line in now.script.lines {
@@ -138,6 +160,14 @@ pub proof fn overheard_gossip_is_printed(
   prove written.lines[line_at].words[word_at] is :word(_)
 }
 
+// When she calls a cue, Go is enabled and fires that one.
+pub proof fn called_cue_is_ready(now: Show, board: Desk, run: CueRun, number: LineNumber) {
+  require most_pressing(now, board, run) == Advice.go(number)
+  require every line in now.script.lines { line.start <= line.end }
+
+  claim run.ready(now) == number
+}
+
 // A whisperer's fader would only have to go up again, and so would any that's nearly too low.
 fn can_be_eased(board: Desk, line: Line) -> Bool {
   line.direction != :whisper
@@ -151,14 +181,20 @@ fn eased(board: Desk, actor: Actor, decibels: Size) -> Desk {
 }
 
 // Whoever eases a fader as she suggests, by up to 3 dB, isn't then told to push it back up.
-pub proof fn easing_is_not_taken_back(now: Show, before: Desk, after: Desk, actor: Actor) {
-  require most_pressing(now, before) is some(
+pub proof fn easing_is_not_taken_back(
+  now: Show,
+  before: Desk,
+  after: Desk,
+  run: CueRun,
+  actor: Actor,
+) {
+  require most_pressing(now, before, run) is some(
     :stop_ring(ringing, _, true) | :out_of_filters(ringing, _, true) | :filter_in_use(ringing, _, _)
   ) and ringing == actor
   require after.channel(actor).is_muted == before.channel(actor).is_muted
   require after.channel(actor).fader >= before.channel(actor).fader - 3
 
-  claim if most_pressing(now, after) is some(:push_up(pushed, _)) { pushed != actor }
+  claim if most_pressing(now, after, run) is some(:push_up(pushed, _)) { pushed != actor }
 
   line = cues.lines_to_come(now, 1).first() else return
   if line.actor == actor {
@@ -200,6 +236,7 @@ pub fn Advice.sentence(self) -> Text {
       "We can all hear the {actor.role} gossiping. Mute {Int(actor) + 1}!"
     :mute_gossip(actor, false) =>
       "The {actor.role} is gossiping with the microphone on. Mute {Int(actor) + 1}!"
+    :go(number) => "Cue {number}, go! Press V."
     :unmute(actor) => "This line is the {actor.role}’s, and that microphone is muted."
     :push_up(actor, direction) =>
       "They won’t hear the {actor.role}. Push the fader up. {level_needed(direction)}"

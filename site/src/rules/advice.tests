@@ -2,10 +2,13 @@ import random
 import ../play/blocking { Track, mark_of }
 import ../play/playwright
 import ../play/script { Script }
+import ./cue_sheet { Cue, Sheet }
 import ./desk { Channel, Filter }
 import ./floor { Spot }
 import ./hearing { Delivery }
 import ./operators
+
+const no_cues = CueRun(Sheet {})
 
 // When she offers a choice, a player takes her first suggestion, or her second, or each in turn.
 type Habit = presses_pins | eases_faders | alternates
@@ -23,7 +26,7 @@ fn named_level(advice: Advice) -> Int {
 
 // Does one thing that the stage manager asks.
 fn obey(edit board: Desk, now: Show, prefers_easing: Bool = false) {
-  advice = most_pressing(now, board) else return
+  advice = most_pressing(now, board, no_cues) else return
   match advice {
     :stop_ring(actor, _, true) if prefers_easing => ease(edit board, actor)
     :filter_in_use(actor, _, _) => ease(edit board, actor)
@@ -32,6 +35,7 @@ fn obey(edit board: Desk, now: Show, prefers_easing: Bool = false) {
     ] = Filter { note, is_on: true }
     :out_of_filters(_, _, _) => panic("no actor in these plays gets so near a loudspeaker")
     :mute_gossip(actor, _) | :mute_idler(actor) => board.channels[Int(actor)].is_muted = true
+    :go(_) => panic("there are no cues to call")
     :unmute(actor) => board.channels[Int(actor)].is_muted = false
     :push_up(actor, _) | :pull_down(actor) => board.channels[Int(actor)].fader = named_level(advice)
   }
@@ -81,7 +85,8 @@ fn rehearsal_at(play: Int, tick: Int, board: Desk) -> Show {
 // Does all that she asks during a pause, which must never bring the desk back to where it has been.
 fn expect_no_circle(now: Show, start: Desk, prefers_easing: Bool = false) -> Desk {
   var board = start, tried = List<Desk>()
-  while most_pressing(now, board) is some(advice) and advice is not :out_of_filters(_, _, _) {
+  while most_pressing(now, board, no_cues) is some(advice)
+      and advice is not :out_of_filters(_, _, _) {
     expect not tried.has(board)
     tried.push(board)
     obey(edit board, now, prefers_easing: prefers_easing)
@@ -145,7 +150,7 @@ test "she says that we can all hear just the gossip that has a finished word in 
       for edit channel in board.channels { channel.fader = rng.between(-18, 0) }
     }
 
-    said = most_pressing(now, board)?.sentence() else ""
+    said = most_pressing(now, board, no_cues)?.sentence() else ""
     if said.contains("gossiping") { warnings.push((now.tick, said)) }
     now.advance(board)
   }
@@ -178,11 +183,11 @@ fn queen_alone(fader: Int) -> Desk {
 test "she names a pin only while there's a filter left to put on its note" {
   now = queen_at(2, [Line(:queen, :speech, "Hello", 0)])
   var board = Desk { filters: [Filter { note: 36, is_on: true }; 3] }
-  expect most_pressing(now, board)?.sentence()
+  expect most_pressing(now, board, no_cues)?.sentence()
     == "The Queen is ringing at C7 through all three filters! Mute anyone you can spare, or ease that fader down."
 
   board.filters[2] = each(Filter { note: 36 }, Filter { note: 0, is_on: true })
-  expect most_pressing(now, board)?.sentence()
+  expect most_pressing(now, board, no_cues)?.sentence()
     == "The Queen is ringing at C7! Press pin 2 on the filter chart, or ease that fader down."
 }
 
@@ -199,7 +204,8 @@ test "only a line that needs its level is told to take a filter from another rin
   var board = Desk { filters: [Filter { note: 2, is_on: true }; 3] }
   board.filters[0].note = 36
   board.channels[Int(Actor.knight)].fader = 12
-  expect most_pressing(queen_at(50, [Line(:queen, direction, "Hello", 0)]), board)?.sentence()
+  expect most_pressing(queen_at(50, [Line(:queen, direction, "Hello", 0)]), board, no_cues)
+      ?.sentence()
     == said
 }
 
@@ -209,12 +215,12 @@ test "a howl at a gain of exactly one is left to die away, and its pin takes no 
   board.channels[Int(Actor.queen)].fader = 2
   for _ in 0..60 { now.advance(board) }
   expect now.ring_of(:queen) == 600
-  expect most_pressing(now, board) is some(:stop_ring(:queen, 33, _))
+  expect most_pressing(now, board, no_cues) is some(:stop_ring(:queen, 33, _))
 
   obey(edit board, now)
   expect now.loop_gain(board, :queen) == 0 and board.filter(:z).is_on
   for _ in 0..450 {
-    expect most_pressing(now, board) is not some(:stop_ring(_, _, _))
+    expect most_pressing(now, board, no_cues) is not some(:stop_ring(_, _, _))
     expect cues.filter_for_pin(now, board, :queen) == :z
     now.advance(board)
   }
@@ -225,7 +231,7 @@ test "a howl at a gain of exactly one is left to die away, and its pin takes no 
 test "for a spoken line that's too quiet, she gives the level that speech needs" {
   var board = Desk {}
   board.channels[Int(Actor.narrator)].fader = -7
-  expect most_pressing(rehearsal_at(7, 0, board), board)?.sentence()
+  expect most_pressing(rehearsal_at(7, 0, board), board, no_cues)?.sentence()
     == "They won’t hear the Narrator. Push the fader up. Speech needs −6."
 }
 
@@ -237,7 +243,7 @@ test "the level that she names is the nearest one at which the line gets across"
   })
 
   for fader in -18..=12 {
-    named = most_pressing(start, queen_alone(fader)).map(named_level)
+    named = most_pressing(start, queen_alone(fader), no_cues).map(named_level)
     nearest = working.min_by(other => (other - fader).abs())
     expect named == if nearest == fader { none } else { nearest }
   }
@@ -257,7 +263,7 @@ test "she suggests easing a ringing fader, unless the line at hand is that actor
   while now.tick < 61 {
     (actor, marked) = if now.tick < 21 { (first_actor, first) } else { (second_actor, second) }
     for board in [Desk {}, out_of_filters] {
-      said = most_pressing(now, board)?.sentence() else ""
+      said = most_pressing(now, board, no_cues)?.sentence() else ""
       expect said.starts_with("The Queen is ringing")
       expect said.contains("fader") == not (actor == :queen and marked == :whisper)
     }
@@ -272,6 +278,22 @@ test "she doesn't suggest easing a fader if one press of its key would lose the 
   var board = Desk {}
   for fader in -17..=12 {
     board.channels[Int(Actor.queen)].fader = fader
-    expect most_pressing(now, board) == Advice.stop_ring(:queen, 36, fader >= lowest)
+    expect most_pressing(now, board, no_cues) == Advice.stop_ring(:queen, 36, fader >= lowest)
   }
+}
+
+test "she calls a cue ahead of the line's own needs, but after gossip, and not after the last line" {
+  var sheet = Sheet {}, board = Desk { channels: [Channel { is_muted: true }; 6] }
+  sheet.put(5, Cue.of(Desk {}))
+  run = CueRun(sheet)
+
+  // In play 116, line 4 ends at tick 917, the Dragon gossips from 927, and line 24 ends at 5797.
+  expect most_pressing(rehearsal_at(116, 916, board), board, run) == Advice.unmute(:queen)
+  for tick in [917, 930, 5796] {
+    expect most_pressing(rehearsal_at(116, tick, board), board, run) == Advice.go(5)
+  }
+
+  expect most_pressing(rehearsal_at(116, 5797, board), board, run) is none
+  board.channels[Int(Actor.dragon)].is_muted = false
+  expect most_pressing(rehearsal_at(116, 930, board), board, run) is some(:mute_gossip(:dragon, _))
 }

@@ -68,6 +68,17 @@ pub fn CueRun.ready(self, now: Show) -> LineNumber? {
   if now.script.lines_begun(now.tick) >= number - 1 { number } else { none }
 }
 
+// The standby cue, once its line is current or over and until the last line ends.
+pub fn CueRun.due(self, now: Show) -> LineNumber? {
+  claim result == match @standby(now) {
+    some(number) if is_over(now, number - 1) and not is_over(now, 24) => number
+    else => none
+  }
+
+  (number, current) = (try @standby(now), try current_line(now))
+  if number <= current { number } else { none }
+}
+
 fn CueRun.ready_cue(self, number: LineNumber) -> Cue {
   @sheet.cue(number) else panic("a line that's on standby has a cue")
 }

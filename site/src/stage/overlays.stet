@@ -29,7 +29,7 @@ pub view Bubble(actor: Actor, across: F64, down: F64) {
 
 pub view Captions() {
   live noise = booth.performance.script.noise_at(booth.performance.tick)
-  live tip = advice.most_pressing(booth.performance, booth.board)
+  live tip = advice.most_pressing(booth.performance, booth.board, booth.run)
 
   if booth.phase != :lobby {
     if @noise is some(it) { <p class="caption">"[{it.caption}]"</p> }

@@ -187,6 +187,31 @@ test "M saves for the current line, in a show or a pause, until the last line en
   expect levels_on_sheet(tab) == ["2: {all_on}", "3: {all_on}"]
 }
 
+test "the stage manager calls a cue until it's passed, and no cue fires by itself" {
+  set_time_limit(240s)
+  tab = with_cues([(2, :queen, -3), (7, :knight, 6)])
+  raise_curtain(tab)
+  for gap in [8s, 5s] {
+    wait(gap)
+    expect tab.texts(css(".advice")) == ["Stage manager: Cue 2, go! Press V."]
+  }
+
+  wait(5s)
+  expect tab.has_text(css(".advice"), "The Queen is ringing at A♯6!")
+  wait(8s)
+  expect tab.texts(css(".go b")) == ["Go 2"]
+  wait(2s)
+  expect tab.texts(css(".go b")) == ["Go 7"]
+  tab.set_frame_rate(4)
+  wait(88.5s)
+  expect tab.texts(css(".cap")) == List.filled(6, "0") and open_strips(tab).size == 6
+  expect tab.is_disabled("Go 7") and tab.count(css(".advice span")) == 0
+  wait(1s)
+
+  // These are the figures for a desk that never moves.
+  expect tab.texts(css(".figures dd")) == ["36%", "46.6 s", "10"]
+}
+
 test "Go and all six faders are in sight together" {
   (width, height) = each((390, 844), (1280, 800))
   tab = four_cues()
