@@ -44,7 +44,7 @@ view Page() {
       }
     </header>
     if booth.phase is :reviewed(written) {
-      <paper.Paper written={written}><front_of_house.Encore/></paper.Paper>
+      <paper.Paper written={written} run={booth.run}><front_of_house.Encore/></paper.Paper>
     } else {
       <p class="turn-the-phone">
         "Turn your phone upright, or make the window taller, to reach the desk."

@@ -5,8 +5,15 @@ import ./cue_sheet { Cue, Sheet }
 import ./desk { Desk }
 import ./show { Show }
 
+pub table Timing | label: Str {
+  on_time        | "on time"
+  early          | "early"
+  late           | "late"
+  missed         | "missed"
+}
+
 // A cue that's saved during the show counts as fired.
-pub type Status = waiting | fired | saved
+pub type Status = waiting | fired(Timing) | saved
 
 // Other files can't write these fields, so only `go` fires a cue and only `save` changes one.
 pub type CueRun {
@@ -88,14 +95,23 @@ pub fn CueRun.go(edit self, now: Show, edit board: Desk) {
   claim @sheet == old @sheet and board.filters == old board.filters
   claim match old @ready(now) {
     some(number) => @sheet.cue(number)?.channels == board.channels
-      and @status(number) == :fired
+      and @status(number) == :fired(timing_at(now, number))
       and every other: LineNumber { other == number or @status(other) == old @status(other) }
     none => board == old board and identical(self, old self)
   }
 
   number = @ready(now) else return
   board = @ready_cue(number).loaded_on(board)
-  @statuses[number - 1] = :fired
+  @statuses[number - 1] = :fired(timing_at(now, number))
+}
+
+// How a cue is judged if it's fired now.
+fn timing_at(now: Show, number: LineNumber) -> Timing {
+  claim result != :missed and (result == :late) == has_begun(now, number)
+  claim (result == :early) == (not has_begun(now, number) and not is_over(now, number - 1))
+
+  if now.script.lines_begun(now.tick) >= number { return :late }
+  if now.script.lines_over(now.tick) < number - 1 { :early } else { :on_time }
 }
 
 // The microphones that would be ringing just after Go, in desk order.
@@ -138,4 +154,18 @@ pub fn CueRun.save(edit self, now: Show, board: Desk) -> LineNumber? {
   @sheet.put(number, Cue.of(board))
   @statuses[number - 1] = :saved
   number
+}
+
+// What the review says of a line's cue. One that was saved during the show is left out.
+pub fn CueRun.verdict(self, number: LineNumber) -> Timing? {
+  _ = try @sheet.cue(number)
+  match @status(number) {
+    :waiting => Timing.missed
+    :fired(timing) => timing
+    :saved => none
+  }
+}
+
+pub fn CueRun.verdicts(self) -> List<Timing> {
+  List.filled_by(line_count, i => i + 1).filter_map(number => @verdict(number))
 }

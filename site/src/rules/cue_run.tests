@@ -3,9 +3,15 @@ import ../play/lines { Line }
 import ../play/playwright
 import ../play/script { Night }
 import ./desk { Channel, Filter }
+import ./review { Count, Review }
 
 // A slow, plain model of the rules, which goes by each line's own start and end.
-data Model { dialogue: List<Line>, cues: Map<Int, [Channel; 6]>, fired: Set<Int> = Set() }
+data Model {
+  dialogue: List<Line>,
+  cues: Map<Int, [Channel; 6]>,
+  // The tick in which each cue was fired, or none if it was saved.
+  fired: Map<Int, Int?> = Map(),
+}
 
 fn Model.current(self, tick: Int) -> Int? {
   said = @dialogue.find_where(line => line.start <= tick < line.end)
@@ -27,6 +33,13 @@ fn Model.ready(self, tick: Int) -> Int? {
   number = try @standby(tick)
   if tick >= @dialogue[23].end { return none }
   if number == 1 or @dialogue[number - 2].start <= tick { number } else { none }
+}
+
+fn Model.verdict(self, number: Int) -> Timing? {
+  if not @cues.has(number) { return none }
+  tick = try (@fired.get(number) else return Timing.missed)
+  if number > 1 and @dialogue[number - 2].is_under_way(tick) { return Timing.early }
+  if tick >= @dialogue[number - 1].start { Timing.late } else { Timing.on_time }
 }
 
 fn random_desk(edit rng: Rng) -> Desk {
@@ -73,7 +86,7 @@ test "cues follow the model, and Go sounds just as the same moves by hand do" (
           expect run.save(now, board) == model.current(tick)
           number = model.current(tick) else continue
           model.cues[number] = hands.channels
-          model.fired.add(number)
+          model.fired[number] = none
         }
         else => {
           warned = run.would_ring(now, board)
@@ -81,7 +94,7 @@ test "cues follow the model, and Go sounds just as the same moves by hand do" (
           number = model.ready(tick) else continue
           expect warned == Actor.all.filter(actor => now.is_ringing(board, actor))
           hands.channels = model.cues.get(number) else panic("it's on standby")
-          model.fired.add(number)
+          model.fired[number] = tick
         }
       }
     }
@@ -95,4 +108,25 @@ test "cues follow the model, and Go sounds just as the same moves by hand do" (
   for number in 1..=24 {
     expect run.sheet.cue(number)?.channels == model.cues.get(number)
   }
+}
+
+test "one sheet that's fired on time earns five stars in rehearsal, and three on opening night" {
+  (night, heard, stars) = each((Night.rehearsal, 160, 5), (:opening, 126, 3))
+  var now = Show(playwright.write(116, night)), sheet = Sheet {}, presses: List<Int> = [50]
+  for i, line in now.script.lines.filter(line => not line.is_gossip) {
+    var cue = Cue { channels: [Channel { is_muted: true }; 6] }
+    cue.channels[Int(line.actor)] = Channel { fader: [6, 0, -3][Int(line.direction)] }
+    sheet.put(i + 1, cue)
+    if i < 23 { presses.push(line.end + 20) }
+  }
+
+  var run = CueRun(sheet), board = Desk {}
+  while not now.is_over() {
+    if presses.has(now.tick) { run.go(now, edit board) }
+    now.advance(board)
+  }
+
+  written = Review(now)
+  expect run.verdicts() == List.filled(24, Timing.on_time) and written.overheard() == 0
+  expect written.dialogue() == Count { heard, total: 166 } and written.stars() == stars
 }

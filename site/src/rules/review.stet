@@ -1,7 +1,7 @@
 // The review of a finished show, which prints the script as the audience heard it.
 import ../play/cast { Actor }
 import ../play/lines { Line, Word, ticks_per_second }
-import ../play/script { Night }
+import ../play/script { LineNumber, Night }
 import ../play/story { Setting }
 import ./feedback { resting_ring }
 import ./hearing { Cause, Delivery }
@@ -11,6 +11,7 @@ import ./show { Show, during }
 pub type Printed = word(Text) | blank(letters: Int, cause: Cause)
 
 pub data PrintedLine {
+  number: LineNumber? = none,
   actor: Actor,
   delivery: Delivery,
   setting: Setting,
@@ -28,11 +29,12 @@ fn print_word(word: Word) -> Printed {
   :blank(word.text.char_count(), word.reception.cause())
 }
 
-fn print_line(line: Line, setting: Setting) -> PrintedLine {
+fn print_line(line: Line, number: LineNumber?, setting: Setting) -> PrintedLine {
   claim is_faithful(line, result) and result.setting == setting
 
   words = line.words.map(print_word)
   PrintedLine {
+    number,
     actor: line.actor,
     delivery: line.delivery,
     setting,
@@ -71,7 +73,8 @@ pub fn Review.new(show: Show) -> Review {
   claim result.howl_ticks == show.howl_ticks
 
   play = show.script
-  printed = play.lines.map(line => print_line(line, play.setting_at(line.start)))
+  printed =
+    play.lines.map(line => print_line(line, play.number_of(line), play.setting_at(line.start)))
   Review { title: play.title, night: play.night, lines: printed, howl_ticks: show.howl_ticks }
 }
 

@@ -210,6 +210,44 @@ test "the stage manager calls a cue until it's passed, and no cue fires by itsel
 
   // These are the figures for a desk that never moves.
   expect tab.texts(css(".figures dd")) == ["36%", "46.6 s", "10"]
+  expect tab.texts(css(".cue-count")) == ["Cues: 0 on time, 0 early, 0 late, 2 missed"]
+
+  // Overheard gossip is printed between these two lines, and takes no number.
+  expect tab.texts(css(".line:has(.cue-mark) b")) == ["Queen", "Knight"]
+  expect tab.texts(css(".scenes section:nth-child(2) .line:first-of-type .cue-mark"))
+    == ["cue missed"]
+}
+
+const first_scene = ".scenes section:first-child"
+
+test "the review counts the cues and marks their lines, and the next show starts afresh" {
+  set_time_limit(240s)
+  tab = four_cues()
+  raise_curtain(tab)
+  tab.set_frame_rate(50)
+  for gap in [1s, 5.2s, 7.2s] {
+    wait(gap)
+    tab.press("v")
+  }
+
+  tab.set_frame_rate(4)
+  wait(106s)
+  expect tab.texts(css(".cue-count")) == ["Cues: 1 on time, 1 early, 1 late, 1 missed"]
+  expect tab.count(css(".cue-mark")) == 3
+  for i, mark in ["", "cue early", "cue late", "cue missed"] {
+    expect tab.texts(css("{first_scene} .line:nth-of-type({i + 1}) .cue-mark")).join("") == mark
+  }
+
+  expect tab.texts(css("{first_scene} .line:nth-of-type(1) .word"))
+    == ["Long", "ago,", "in", "Snoring,", "it", "", "", ""]
+  expect tab.texts(css("{first_scene} .line:nth-of-type(3) .word"))
+    == ["", "", "for", "I", "am", "quite", "brave."]
+  expect tab.count(css("{first_scene} .line:nth-of-type(-n + 3) .lost-too_quiet")) == 5
+
+  tab.click("Try it again")
+  wait(1s)
+  raise_curtain(tab)
+  expect not tab.is_disabled("Go 1")
 }
 
 test "Go and all six faders are in sight together" {

@@ -14,6 +14,7 @@ h3 { padding-bottom: 2px; border-bottom: 1px solid #24201733; color: var(--faint
 .figures div { display: flex; flex-direction: column-reverse; justify-content: flex-end }
 .figures dd { font-size: 1.7rem; font-weight: 700; line-height: 1.15; white-space: nowrap }
 .figures dt { color: var(--faint); font: 0.78rem/1.25 var(--font-sans) }
+.cue-count { font: 0.84rem var(--font-sans) }
 .next { display: flex; flex-wrap: wrap; gap: 6px; margin-bottom: 6px; font-family: var(--font-sans) }
 
 ul { padding: 0; list-style: none; font: 0.84rem var(--font-sans) }
@@ -29,6 +30,7 @@ ul { padding: 0; list-style: none; font: 0.84rem var(--font-sans) }
 .line { display: grid; grid-template-columns: 76px 1fr; align-items: baseline; margin-top: 7px; font-size: 1.02rem; line-height: 1.3 }
 .line b { color: color-mix(in srgb, var(--actor) 52%, #000); font: 700 0.72rem var(--font-sans); letter-spacing: 0.04em; text-transform: uppercase }
 .line i { color: var(--faint); font-size: 0.88em }
+.cue-mark { padding: 0 5px; border: 1px solid; border-radius: 3px; color: var(--faint); font: 700 0.72rem var(--font-sans); white-space: nowrap }
 .gossip, .gossip i { color: #9a2d6b; font-style: italic }
 
 /* Each cause has a pattern as well as a color. */

@@ -2,11 +2,12 @@
 import ../play/cast { Actor }
 import ../play/critic
 import ../play/story { Setting }
+import ../rules/cue_run { CueRun, Timing }
 import ../rules/hearing { Cause }
 import ../rules/review { PrintedLine, Review }
 
 // `children` are the buttons for what to do next.
-pub view Paper(written: Review, children: view()) {
+pub view Paper(written: Review, run: CueRun, children: view()) {
   <article class="paper">
     <header>
       <p class="masthead">"The School Bugle"</p>
@@ -17,6 +18,7 @@ pub view Paper(written: Review, children: view()) {
       <StarRow stars={written.stars()}/>
       <p class="remarks">{critic.remarks(written).join(" ")}</p>
       <Figures written={written}/>
+      <CueCount run={run}/>
       <div class="next">children()</div>
       <h3>"Who got across"</h3>
       <ul class="parts">
@@ -30,7 +32,7 @@ pub view Paper(written: Review, children: view()) {
         }
       </ul>
     </section>
-    <Script written={written}/>
+    <Script written={written} run={run}/>
   </article>
 }
 
@@ -51,7 +53,14 @@ view Figures(written: Review) {
   </dl>
 }
 
-view Script(written: Review) {
+view CueCount(run: CueRun) {
+  live verdicts = run.verdicts()
+  live counts = Timing.all.map(timing => "{@verdicts.count(it => it == timing)} {timing.label}")
+
+  if not @verdicts.is_empty() { <p class="cue-count">"Cues: {@counts.join(", ")}"</p> }
+}
+
+view Script(written: Review, run: CueRun) {
   <section class="script" aria-label="The script, as it was heard">
     <h2>{written.title}</h2>
     <ul class="legend">
@@ -65,14 +74,14 @@ view Script(written: Review) {
       for setting in Setting.all {
         <section>
           <h3>"Scene {Int(setting) + 1}: {setting.title}"</h3>
-          for i, line in written.scene(setting) key i { <Speech line={line}/> }
+          for i, line in written.scene(setting) key i { <Speech line={line} run={run}/> }
         </section>
       }
     </div>
   </section>
 }
 
-view Speech(line: PrintedLine) {
+view Speech(line: PrintedLine, run: CueRun) {
   live manner = if line.is_gossip { "overheard" } else { line.delivery.manner }
 
   <p class="line actor-{line.actor.name}" class.gossip={line.is_gossip}>
@@ -90,6 +99,9 @@ view Speech(line: PrintedLine) {
           ></span>
         }
         " "
+      }
+      if line.number is some(number) and run.verdict(number) is some(timing) and timing != :on_time {
+        <span class="cue-mark">"cue {timing.label}"</span>
       }
     </span>
   </p>
