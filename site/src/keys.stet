@@ -5,7 +5,15 @@ import ./play/cast { Actor }
 import ./rules/desk { FilterId, key_step }
 import ./views/front_of_house
 
-type Action = switch(Actor) | raise(Actor) | lower(Actor) | filter(FilterId) | worst_pin | go | save_cue | pause
+type Action =
+  | switch(Actor)
+  | raise(Actor)
+  | lower(Actor)
+  | filter(FilterId)
+  | worst_pin
+  | go
+  | save_cue
+  | pause
 
 pub data Column { switch: Keys, raise: Keys, lower: Keys }
 

@@ -68,3 +68,17 @@ test "B goes by the gain and not the number, and presses once however long it's 
   tab.key_up("b")
   expect notes_being_cut(tab) == ["B4"]
 }
+
+test "the help explains cues, and the keys that go with them" {
+  tab = open_tab("/?play=7")
+  tab.click("How to play")
+  expect tab.has_text(css("dialog"), "A cue holds the faders and switches")
+  expect tab.texts(css("dialog p:last-of-type kbd kbd")) == ["V", "M", "B"]
+  for words in [
+    "is Go.",
+    "saves a cue for the current line.",
+    "presses the pin of the worst ring.",
+  ] {
+    expect tab.has_text(css("dialog p:last-of-type"), words)
+  }
+}

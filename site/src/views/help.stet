@@ -26,6 +26,13 @@ pub view Help(on.close) {
         "Every open microphone costs the others margin, and children in the wings will talk. Six "
         "overheard words of gossip are a scandal, which costs a star."
       </dd>
+      <dt>"Save cues"</dt>
+      <dd>
+        "A cue holds the faders and switches for one line, but no filters. Save cues on the cue sheet "
+        "before the curtain, or with Save cue during a show, and they serve all three nights. Go "
+        "fires the next one. It’s on time in the gap before its line, and Go turns red if it would "
+        "leave a microphone ringing."
+      </dd>
     </dl>
     <div class="keyboard wide-only">
       <div class="column">
@@ -46,6 +53,14 @@ pub view Help(on.close) {
       " switch a filter, and then the arrows tune it. "
       <KeyCaps keys="p"/>
       " pauses."
+    </p>
+    <p class="wide-only">
+      <KeyCaps keys="v"/>
+      " is Go. "
+      <KeyCaps keys="m"/>
+      " saves a cue for the current line. "
+      <KeyCaps keys="b"/>
+      " presses the pin of the worst ring."
     </p>
     <button class="primary" on.click={on.close()}>"Got it"</button>
     <double_click.Shield shows_help={true}/>
