@@ -2,18 +2,28 @@ import icons { Icon }
 import site
 import ./audio/output
 import ./booth
+import ./cue_store
 import ./keys
+import ./records
+import ./rules/cue_run { CueRun }
 import ./stage/stage
 import ./views/channels
 import ./views/double_click
 import ./views/filters
 import ./views/front_of_house
+import ./views/go
 import ./views/help
 import ./views/paper
 import ./views/prompt
 import ./views/sheet
 
 const config = site.Config { base: "./" }
+
+// No cue fires by itself, and none changes unless someone saves or deletes it.
+claim never uses booth.go except [keys.press, go.GoBar]
+claim never uses CueRun.go except [booth.go]
+claim never uses cue_store.put except [keys.press, go.GoBar, sheet.CueSheet]
+claim never uses Storage.set except [cue_store.put, records.enter]
 
 view Page() {
   var shows_help = false

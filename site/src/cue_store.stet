@@ -40,6 +40,9 @@ fn decode(text: Str) -> Cue? {
   cue
 }
 
+// A cue that's kept reads back as it was saved.
+pub proof fn cue_reads_back(cue: Cue) { claim decode(encode(cue)) == cue }
+
 fn cue_under(key: Str) -> Cue? {
   if @refused.get(key) is some(latest) { return latest }
   decode(try Storage.get(:local, key))

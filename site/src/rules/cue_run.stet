@@ -40,6 +40,43 @@ pub spec fn is_over(now: Show, number: Int) -> Bool {
   now.script.lines.count(line => not line.is_gossip and line.end <= now.tick) >= number
 }
 
+// Counting the lines gives the same answer as looking at a line's own start and end, so long as
+// they're in order.
+pub proof fn counts_follow_the_lines(now: Show, number: LineNumber) {
+  spec dialogue = now.script.lines.filter(line => not line.is_gossip)
+
+  require number <= dialogue.size
+  require every later in 0..dialogue.size {
+    every earlier in 0..later {
+      dialogue[earlier].start <= dialogue[later].start
+        and dialogue[earlier].end <= dialogue[later].end
+    }
+  }
+
+  claim has_begun(now, number) == (dialogue[number - 1].start <= now.tick)
+  claim is_over(now, number) == (dialogue[number - 1].end <= now.tick)
+
+  count_in_order(dialogue.map(line => line.start), now.tick, number)
+  count_in_order(dialogue.map(line => line.end), now.tick, number)
+}
+
+proof fn count_in_order(times: [Int], tick: Int, number: Size) {
+  require 1 <= number <= times.size
+  require every later in 0..times.size {
+    every earlier in 0..later { times[earlier] <= times[later] }
+  }
+
+  claim (times.count(time => time <= tick) >= number) == (times[number - 1] <= tick)
+
+  if times[number - 1] <= tick {
+    prove times[..number].count(time => time <= tick) == number
+    prove times == times[..number] + times[number..]
+  } else {
+    prove times[number - 1..].count(time => time <= tick) == 0
+    prove times == times[..number - 1] + times[number - 1..]
+  }
+}
+
 // A cue is pending until it's fired, or a later cue's line is current or over.
 pub spec fn CueRun.is_pending(self, now: Show, number: LineNumber) -> Bool {
   @sheet.cue(number) is not none and @status(number) == :waiting and every later: LineNumber {
@@ -158,6 +195,11 @@ pub fn CueRun.save(edit self, now: Show, board: Desk) -> LineNumber? {
 
 // What the review says of a line's cue. One that was saved during the show is left out.
 pub fn CueRun.verdict(self, number: LineNumber) -> Timing? {
+  claim (result is none) == (@sheet.cue(number) is none or @status(number) == :saved)
+  claim if result is some(timing) {
+    @status(number) == :fired(timing) or (@status(number) == :waiting and timing == :missed)
+  }
+
   _ = try @sheet.cue(number)
   match @status(number) {
     :waiting => Timing.missed

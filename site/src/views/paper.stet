@@ -100,7 +100,9 @@ view Speech(line: PrintedLine, run: CueRun) {
         }
         " "
       }
-      if line.number is some(number) and run.verdict(number) is some(timing) and timing != :on_time {
+      if line.number is some(number)
+          and run.verdict(number) is some(timing)
+          and timing != :on_time {
         <span class="cue-mark">"cue {timing.label}"</span>
       }
     </span>

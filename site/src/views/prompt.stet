@@ -36,7 +36,9 @@ view Entry(line: Line) {
       <b>"{Int(line.actor) + 1} {line.actor.role}"</b>
       if @number is some(it) and booth.run.sheet.cue(it) is not none {
         is_fired = booth.run.status(it) != :waiting
-        <span class="cue-mark" class.fired={is_fired}>"Cue {it}{if is_fired { " ✓" } else { "" }}"</span>
+        <span class="cue-mark" class.fired={is_fired}>
+          "Cue {it}{if is_fired { " ✓" } else { "" }}"
+        </span>
       }
       if @has_begun and line.delivery != line.direction {
         <em class="surprise">
