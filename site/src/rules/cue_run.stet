@@ -67,14 +67,6 @@ proof fn count_in_order(times: [Int], tick: Int, number: Size) {
   }
 
   claim (times.count(time => time <= tick) >= number) == (times[number - 1] <= tick)
-
-  if times[number - 1] <= tick {
-    prove times[..number].count(time => time <= tick) == number
-    prove times == times[..number] + times[number..]
-  } else {
-    prove times[number - 1..].count(time => time <= tick) == 0
-    prove times == times[..number - 1] + times[number - 1..]
-  }
 }
 
 // A cue is pending until it's fired, or a later cue's line is current or over.
