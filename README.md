@@ -171,6 +171,27 @@ they say, is only tested.
   however the desk is worked from then on.
 - The places that are chosen for the pins' heads are at least 22 pixels apart, and on the chart if
   it's wide enough for them all.
+- The pin that's chosen for B is the ringing one with the highest loop gain, and the lowest number on
+  a tie. One is chosen whenever any rings.
+- While a line is still to come, she calls a cue just when it's on standby, its line is current or
+  over, and there's no ring and no gossip on an open microphone. Go then fires that cue.
+
+**Cues.** These take the script's 24 lines to be in order, which is only tested.
+
+- A show starts with nothing fired. On standby is the first cue that's neither fired nor passed. Go
+  is enabled just when there's one, the line before its own has begun or it's cue 1, and the last line
+  hasn't ended.
+- Go puts the faders and switches where that cue has them, and marks it as fired. It changes no
+  filter, no cue, and nothing in the show. When it's disabled it does nothing.
+- While Go is enabled, the warning names exactly the microphones whose loop gain would be over one
+  just after it, in desk order. Otherwise it names none.
+- Saving during a show replaces the current line's cue and no other, and counts it as fired. It's
+  refused just when the last line has ended.
+- A fired cue is late if its line had begun, early if the line before hadn't ended, and otherwise on
+  time. One that's never fired is missed, and one that was saved during the show isn't judged.
+- The text that's written for a cue reads back as that cue. Which key it's kept under is only tested.
+- The compiler lets only the keys' handler and the Go bar fire a cue, and only those and the sheet
+  save or delete one. That they do so only when they're pressed is only tested.
 
 ## What's only tested
 
@@ -195,12 +216,19 @@ they say, is only tested.
   overlap for a tenth of a second, as they slide past each other.
 - The stage manager's words, with the notes and levels that she names. That following her twice a
   second from an untouched desk earns at least four stars, whether you prefer pins, easing faders by
-  3 dB, or both. That's tried in plays 1 to 200, and in others that are drawn at random.
+  3 dB, or both. That's tried with no cues, in plays 1 to 200 and in others that are drawn at random.
 - That she says "We can all hear" whenever she warns of gossip that has been overheard.
 - That her advice never goes in a circle, from desks and moments that are drawn at random.
+- That a show which is run by cues has the same sounds in every tick, and the same words heard, as
+  one in which the same moves are made by hand. That's tried with sheets and presses that are drawn
+  at random, against a plain model of the rules.
+- That cues outlast a reload, another tab's saves, a browser that refuses them and damage to other
+  cues, and which play an address with no number opens.
+- That the sheet gives away no surprises, that a held key fires once, and that Go and the faders are
+  in sight together at 390 by 844 and 1280 by 800.
 - That a double click on a button that changes the screen does just what one click does.
 - Which windows are told to turn, and that the sentence stays in sight as they scroll.
-- The counts for each actor and each cause, the critic's remarks, and what the page draws.
+- The counts for each actor, each cause and the cues, the critic's remarks, and what the page draws.
 
 The ranges of faders, levels and notes, and sums that could overflow, are checked at run time where
 they aren't proved.
@@ -211,13 +239,13 @@ Nobody has judged the sound by ear. It has only been measured.
 
 | In site/src | |
 |-|-|
-| rules/ | The desk, feedback, hearing, the show and the review, with their claims |
+| rules/ | The desk, feedback, hearing, the show and the review, with their claims. Saved cues are in cue_sheet.stet and cue_run.stet, while cues.stet is what the desk tells its operator |
 | play/ | The cast, the story, and the playwright that turns a number into a script |
 | audio/ | The synthesizer and its cap. Only output.stet touches the browser |
-| booth.stet, keys.stet, records.stet | The page's state |
+| booth.stet, keys.stet, records.stet, cue_store.stet | The page's state |
 | stage/, views/ | The picture of the stage, and the rest of the page |
 
-Of Stet's own parts, the page uses the look, icons, the dialog and shortcuts. It leaves the
-shortcuts' help sheet, which would list 22 keys in a column, for a grid that's laid out like the
-keyboard. It leaves extra/data_table, since the review's six bars are a chart with nothing to sort
-or filter. The faders are the browser's own sliders, under a drawing.
+Of Stet's own parts, the page uses the look, icons, the dialog, shortcuts, and extra/data_table for
+the cue sheet. It leaves the shortcuts' help sheet, which would list 25 keys in a column, for a grid
+that's laid out like the keyboard. The review's six bars aren't a data table, since they're a chart
+with nothing to sort or filter. The faders are the browser's own sliders, under a drawing.
