@@ -25,13 +25,14 @@ Start with the dress rehearsal, where the stage manager tells you what to do nex
   filter: one that's off, or else one from another note. Pins that are close together spread their
   heads sideways, so that each can be pressed. A pin's stem counts as the pin.
 - **Cues.** Save the desk for a line, on the cue sheet or during a show, and Go brings it back.
+  The link on the sheet, or in the review, takes your cues to another browser.
 - **Keys.** 1 to 6 mute, Q to Y raise, A to H lower, Z, X and C switch a filter for the arrows to
   tune, and P pauses. V is Go, and M saves a cue. B presses the pin of the ringing microphone with
   the highest loop gain, or the lowest number on a tie.
 
 An address such as `?play=7` always gives the same script. One with no play's number opens the play
-in which you last saved a cue, even if you've since deleted it. Cues, and each night's best review,
-are kept in the browser.
+in which you last saved a cue or got some from a link, even if you've since deleted them. Cues, and
+each night's best review, are kept in the browser.
 
 ## The rules
 
@@ -66,6 +67,18 @@ fires by itself. It turns red and names exactly the microphones that would be ri
 but still fires. A cue that's saved during a show is for the current line, and counts as fired. Once
 the last line ends, nothing can be fired or saved. A show uses the sheet as it was when the curtain
 rose, so what's saved or deleted in another tab waits for the next show.
+
+**Links.** The link on the cue sheet and in the review carries the play's number and every cue that's
+on its sheet, and no filters, night or reviews. After the question mark it has at most 300
+characters, which are only letters, digits, = and &. Opening one that has cues shows the sheet, adds
+them to it, and says how many came, until you change to another play.
+
+- **A link never replaces or deletes a cue.** Where a line has a different cue already, yours stays,
+  and the sheet names that line. To have the link's, delete yours and open the link again.
+- If its cues are cut short or can't be read, or were made for another play's number, none is taken
+  and the sheet says that they're damaged. With no valid play number, they're ignored.
+- The cues stay in the address bar, so it can be copied or reloaded. They leave it once one of those
+  lines' cues is deleted, so that a reload doesn't bring that back, or when you press New script.
 
 **The stage manager.** For a ring, she says to press its pin, or to mute others if all three filters
 are on its note already. She also suggests easing its fader, unless that actor has the line that's
