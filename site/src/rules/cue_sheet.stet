@@ -18,6 +18,8 @@ pub data Sheet { cues: [Cue?; line_count] = [none; line_count] }
 
 pub fn Sheet.cue(self, number: LineNumber) -> Cue? { @cues[number - 1] }
 
+pub fn Sheet.count(self) -> Size { @cues.count(cue => cue is not none) }
+
 // Saves a line's cue, or deletes it if `cue` is none.
 pub fn Sheet.put(edit self, number: LineNumber, cue: Cue?) {
   claim every other: LineNumber {
