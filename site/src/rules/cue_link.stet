@@ -41,7 +41,7 @@ fn channel_of(symbol: Symbol) -> Channel {
   Channel { fader: symbol % fader_positions + fader_bottom, is_muted: symbol >= fader_positions }
 }
 
-pub fn encode(play: Int, sheet: Sheet) -> Text {
+fn encode(play: Int, sheet: Sheet) -> Text {
   var text = ""
   text.push(character_of(sheet.count()))
   for number in 1..=line_count {
@@ -52,6 +52,11 @@ pub fn encode(play: Int, sheet: Sheet) -> Text {
 
   checksum = Int(crc.crc32(crc.crc32(0, "{play}"), text))
   text + checksum.zero_pad(checksum_size)
+}
+
+// Q is how a prompt book writes "cue".
+pub fn address(play: Int, sheet: Sheet) -> Href {
+  if sheet.count() == 0 { "?play={play}" } else { "?play={play}&q={encode(play, sheet)}" }
 }
 
 fn read_entry(entry: [u8]) -> (LineNumber, Cue)? {

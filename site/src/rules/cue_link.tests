@@ -25,6 +25,13 @@ test "a text that's been sent goes on meaning the same cues" {
   expect decode(116, "22N0NNNNoNNNNNu1419066997") == sheet
 }
 
+test "an address is short, and has nothing that a chat message would break at" (sheet: Sheet) {
+  for query in [address(99_999, sheet), address(99_999, full_sheet())].map(it => "{it}") {
+    expect query.starts_with("?play=99999") and query.size - 1 <= 300
+    expect query.bytes[1..].all(c => c is 'a'..='z' | 'A'..='Z' | '0'..='9' | '=' | '&')
+  }
+}
+
 test "a text that's cut short, added to or meant for another play is refused" {
   text = encode(116, full_sheet())
   for at in 0..text.size {

@@ -15,4 +15,4 @@ small, .fine-print { color: var(--dim); font-size: 0.76rem; font-weight: 400 }
 .notice b { color: var(--gold) }
 .premise { inset: auto 0 1.5%; max-width: 98%; padding: 0.3em 0.9em; font-size: max(1.7cqw, 10px) }
 .paused { display: grid; justify-items: center; gap: 8px }
-.permalink { flex-basis: 100%; color: #6b4a0d; font-size: 0.84rem; text-decoration: underline }
+.share { display: flex; flex-basis: 100%; color: #6b4a0d }

@@ -4,6 +4,7 @@ import ../audio/output
 import ../booth
 import ../play/script { Night }
 import ../records
+import ./link
 import ./paper { StarRow }
 
 table blurb_of(night: Night) -> Str {
@@ -96,7 +97,5 @@ pub view Encore() {
   <button disabled={@is_settling} on.click={booth.set_up(booth.another_play(), booth.night)}>
     "New script"
   </button>
-  <a class="permalink" href="?play={booth.play_number}" target="_blank">
-    "A link to this script, for a friend"
-  </a>
+  <p class="share"><link.Permalink/></p>
 }

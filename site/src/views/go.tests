@@ -179,7 +179,9 @@ test "M saves for the current line, in a show or a pause, until the last line en
   wait(3s)
 
   expect tab.texts(css(".figures dd")) == ["36%", "46.6 s", "10"]
-  expect tab.is_visible("2 under gossip") and not tab.screen().lower_ascii().contains("cue")
+  expect tab.is_visible("2 under gossip")
+  (before, after) = tab.screen().cut_text("A link to this script and its 2 cues, for a friend")
+  expect after is some(rest) and not (before + rest).lower_ascii().contains("cue")
   tab.click("On to opening night")
   wait(1s)
   tab.click("Cue sheet")

@@ -2,6 +2,7 @@
 .sheet { container-type: inline-size; min-height: 100%; aspect-ratio: 1380 / 580; width: 100% }
 h2 { white-space: nowrap }
 .refused { color: var(--close) }
+.share { display: flex; color: var(--gold) }
 .lines { flex: 1 1 0; min-height: 0; margin: 0; padding: 0; border-radius: 7px; background: var(--well) }
 
 /* The columns don't follow what's in them, so saving a cue moves no button sideways. */

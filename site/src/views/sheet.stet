@@ -8,6 +8,7 @@ import ../play/script { LineNumber, Script }
 import ../rules/cue_sheet { Cue }
 import ../rules/hearing { Delivery }
 import ./channels { fader_text }
+import ./link
 
 // A row has only what's written in the script, so it can't give away a surprise.
 data Row { number: LineNumber, speaker: Actor, direction: Delivery, words: Text }
@@ -59,6 +60,7 @@ pub view CueSheet() {
         }
       }
     </data_table.Table>
+    <p class="share"><link.Permalink/></p>
   </section>
 }
 

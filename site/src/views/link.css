@@ -1,0 +1,1 @@
+.permalink { color: inherit; font-size: 0.84rem; text-decoration: underline }
