@@ -19,11 +19,13 @@ import ./views/sheet
 
 const config = site.Config { base: "./" }
 
-// No cue fires by itself, and none changes unless someone saves or deletes it.
+// No cue fires by itself, and none changes unless someone saves or deletes it. A link only adds
+// cues.
 claim never uses booth.go except [keys.press, go.GoBar]
 claim never uses CueRun.go except [booth.go]
-claim never uses cue_store.put except [keys.press, go.GoBar, sheet.CueSheet]
-claim never uses Storage.set except [cue_store.put, records.enter]
+claim never uses cue_store.put except [keys.press, go.GoBar, sheet.CueSheet, cue_store.add]
+claim never uses cue_store.add except [booth.open_link]
+claim never uses Storage.set except [cue_store.put, cue_store.add, records.enter]
 
 view Page() {
   var shows_help = false

@@ -7,8 +7,9 @@ import ./play/lines { ticks_per_second }
 import ./play/playwright
 import ./play/script { LineNumber, Night }
 import ./records
+import ./rules/cue_link
 import ./rules/cue_run { CueRun }
-import ./rules/cue_sheet { Cue }
+import ./rules/cue_sheet { Cue, Sheet }
 import ./rules/cues
 import ./rules/desk { Desk, Filter, FilterId, fader_bottom, fader_top }
 import ./rules/notes { highest_note }
@@ -24,6 +25,9 @@ const last_play_number = 99_999
 
 pub type Phase = lobby | playing | paused | reviewed(Review)
 
+// What came with a link, and the lines for which the sheet kept a different cue of its own.
+pub type Received = damaged | cues(sent: Sheet, clashes: List<LineNumber>)
+
 pub var phase = Phase.lobby
 pub var play_number = requested_play() else last_cued_play() else random_play()
 pub var night = Night.rehearsal
@@ -34,6 +38,7 @@ pub var performance = Show(playwright.write(@play_number, @night))
 pub var shows_sheet = false
 pub var sheet = cue_store.sheet_of(@play_number)
 pub var run = CueRun(@sheet)
+pub var received: Received? = none
 
 pub live hall = @performance.hall(@board)
 live other_tabs = storage.watch(cue_store.key_prefix, on.outside_change: read_sheet())
@@ -51,6 +56,22 @@ fn random_play() -> Int { 1 + Random.below(last_play_number) }
 
 pub fn another_play() -> Int {
   (@play_number + Random.below(last_play_number - 1)) % last_play_number + 1
+}
+
+task start { open_link() }
+
+pub fn open_link() {
+  if requested_play() is none { return }
+  text = router.query("q") else return
+  @shows_sheet = true
+  sent = cue_link.decode(@play_number, text) else {
+    @received = :damaged
+    return
+  }
+
+  cue_store.add(@play_number, sent)
+  read_sheet()
+  @received = :cues(sent, @sheet.clashes(sent))
 }
 
 // Raises the curtain, or ends a pause.
@@ -74,6 +95,7 @@ task pause_when_hidden {
 
 // Goes back to before the curtain, with the desk as the last person left it: everything on.
 pub fn set_up(number: Int, chosen: Night) {
+  if number != @play_number { @received = none }
   @phase = :lobby
   @play_number = number
   @board = Desk {}

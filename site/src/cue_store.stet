@@ -64,10 +64,22 @@ pub fn put(play: Int, number: LineNumber, cue: Cue?) {
   }
 
   _ = @refused.swap_remove(key)
-  if cue is not none { _ = Storage.set(:local, last_play_key, "{play}") }
+  if cue is not none { set_last_play(play) }
 }
 
-// The play in which a cue was last saved.
+// Saves the cues that came with a link, but only for lines that have none.
+pub fn add(play: Int, sent: Sheet) {
+  own = sheet_of(play)
+  for number in 1..=line_count {
+    if sent.cue(number) is some(cue) and own.cue(number) is none { put(play, number, cue) }
+  }
+
+  set_last_play(play)
+}
+
+fn set_last_play(play: Int) { _ = Storage.set(:local, last_play_key, "{play}") }
+
+// The play in which a cue was last saved, or for which some last came with a link.
 pub fn last_play() -> Int? { Storage.get(:local, last_play_key)?.to_int() }
 
 test "a cue reads back as it was written" (cue: Cue) { expect decode(encode(cue)) == cue }

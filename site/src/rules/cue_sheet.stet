@@ -20,6 +20,18 @@ pub fn Sheet.cue(self, number: LineNumber) -> Cue? { @cues[number - 1] }
 
 pub fn Sheet.count(self) -> Size { @cues.count(cue => cue is not none) }
 
+// The lines for which both sheets have a cue, but not the same one.
+pub fn Sheet.clashes(self, other: Sheet) -> List<LineNumber> {
+  var numbers = List<LineNumber>()
+  for number in 1..=line_count {
+    if @cue(number) is some(ours) and other.cue(number) is some(theirs) and ours != theirs {
+      numbers.push(number)
+    }
+  }
+
+  numbers
+}
+
 // Saves a line's cue, or deletes it if `cue` is none.
 pub fn Sheet.put(edit self, number: LineNumber, cue: Cue?) {
   claim every other: LineNumber {

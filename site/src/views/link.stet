@@ -1,5 +1,6 @@
 // The link that takes this play, and the cues on its sheet, to another browser.
 import ../booth
+import ../play/script { LineNumber }
 import ../rules/cue_link
 
 pub view Permalink() {
@@ -9,4 +10,25 @@ pub view Permalink() {
   <a class="permalink" href={cue_link.address(booth.play_number, booth.sheet)} target="_blank">
     "A link to this script{@cues}, for a friend"
   </a>
+}
+
+// Says what became of the cues in the link that opened this play.
+pub view Receipt() {
+  received = booth.received else return
+
+  <div class="receipt" role="status">
+    match received {
+      :damaged => <p class="warning">"The cues in this link are damaged"</p>
+      :cues(sent, clashes) => {
+        <p>"{sent.count().with_noun("cue", "cues")} came with this link"</p>
+        if not clashes.is_empty() { <p class="warning">{clash_notice(clashes)}</p> }
+      }
+    }
+  </div>
+}
+
+fn clash_notice(clashes: [LineNumber]) -> Text {
+  numbers = clashes.map(number => "{number}").join(", ")
+  kept = if clashes.size == 1 { "cue {numbers} was" } else { "cues {numbers} were" }
+  "Your own {kept} kept. To use the link’s, delete yours and open it again."
 }

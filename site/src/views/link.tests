@@ -1,6 +1,6 @@
 import test_tabs { BrowserTab, css, open_tab, wait }
 import ../play/cast { Actor }
-import ./cueing { four_cues, set_only }
+import ./cueing { four_cues, levels_on_sheet, raise_curtain, set_only, the_four, with_cues }
 
 with test_tabs
 
@@ -8,10 +8,28 @@ fn link_of(tab: BrowserTab) -> Text {
   "/" + (tab.attribute(css(".permalink"), "href") else panic("a link has an address"))
 }
 
+fn four_cues_link() -> Text {
+  tab = four_cues()
+  tab.click("Cue sheet")
+  link_of(tab)
+}
+
+// Opens an address in a second browser, which starts with nothing in it.
+fn open_on_phone(address: Str) -> BrowserTab { open_tab(address, browser: "phone") }
+
+fn receipt(tab: BrowserTab) -> List<Text> { tab.texts(css(".receipt p")) }
+
+const play_116 = "The Enormous Sausage of Snoring"
+
 test "the sheet's link follows each save and deletion" {
   tab = open_tab("/?play=116")
   tab.click("Cue sheet")
   expect tab.is_visible("A link to this script, for a friend") and link_of(tab) == "/?play=116"
+  plain = open_on_phone(link_of(tab))
+  expect plain.is_visible("You’re on sound tonight.") and plain.count(css(".sheet")) == 0
+  plain.click("Cue sheet")
+  expect receipt(plain).is_empty()
+
   tab.click("Save cue 1")
   expect tab.is_visible("A link to this script and its 1 cue, for a friend")
   first = link_of(tab)
@@ -19,10 +37,16 @@ test "the sheet's link follows each save and deletion" {
   tab.click("Save cue 1")
   expect link_of(tab) != first and link_of(tab).starts_with("/?play=116&")
 
-  for number in 2..=4 { tab.click("Save cue {number}") }
+  for (number, actor, fader) in [(2, Actor.queen, -3), (3, :knight, 0), (4, :queen, 6)] {
+    set_only(tab, actor, fader)
+    tab.click("Save cue {number}")
+  }
+
   expect tab.is_visible("A link to this script and its 4 cues, for a friend")
   tab.click("Delete cue 3")
   expect tab.is_visible("A link to this script and its 3 cues, for a friend")
+  expect levels_on_sheet(open_on_phone(link_of(tab)))
+    == ["1: Narrator 0", "2: Queen −3", "4: Queen +6"]
 }
 
 test "the link is the same whatever the night, the desk and the filters are" {
@@ -50,4 +74,93 @@ test "the sheet's link and all six faders are in sight together" {
   tab.click("Cue sheet")
   wait(1s)
   expect_in_sight(tab, width, height)
+
+  // This sheet has everything to say at once.
+  phone = open_on_phone("/?play=116")
+  phone.resize(width, height)
+  phone.click("Cue sheet")
+  for number in 1..=3 { phone.click("Save cue {number}") }
+  phone.set_storage_full(true)
+  phone.visit(link_of(tab))
+  expect receipt(phone).size == 2 and phone.count(css(".refused")) == 1
+  expect_in_sight(phone, width, height)
+}
+
+test "a link opens its play with its cues, which are kept and serve all three nights" {
+  set_time_limit(240s)
+  tab = open_on_phone(four_cues_link())
+  expect tab.is_visible(play_116) and tab.is_checked("Dress rehearsal")
+  expect tab.texts(css(".cap")) == List.filled(6, "0")
+    and tab.texts(css(".strip small")) == List.filled(6, "On")
+  expect tab.count(css(".tuner")) == 3 and tab.count(css(".tuner.on")) == 0
+  for night in ["Opening night", "Closing night", "Dress rehearsal"] {
+    expect levels_on_sheet(tab) == the_four and receipt(tab) == ["4 cues came with this link"]
+    tab.click(night)
+  }
+
+  raise_curtain(tab)
+  tab.set_frame_rate(50)
+  for gap in [1s, 5.2s, 7.2s] {
+    wait(gap)
+    tab.press("v")
+  }
+
+  tab.set_frame_rate(4)
+  wait(106s)
+  expect tab.texts(css(".cue-count")) == ["Cues: 1 on time, 1 early, 1 late, 1 missed"]
+  tab.visit("/")
+  tab.click("Cue sheet")
+  expect tab.is_visible(play_116) and levels_on_sheet(tab) == the_four and receipt(tab).is_empty()
+}
+
+test "a link carries the faders and switches of closed microphones too" {
+  tab = open_tab("/?play=116")
+  tab.click("Cue sheet")
+  for i, fader in [12, 7, -18, -17, -18, 0] { tab.type("{Actor.all[i].role}’s fader", "{fader}") }
+  for key in ["2", "5"] { tab.press(key) }
+  tab.click("Save cue 24")
+
+  phone = open_on_phone(link_of(tab))
+  expect receipt(phone) == ["1 cue came with this link"]
+  expect levels_on_sheet(phone) == ["24: Narrator +12, Wizard −17, Tree 0"]
+  phone.click("Load cue 24")
+  expect phone.texts(css(".cap")) == ["+12", "+7", "off", "−17", "off", "0"]
+  expect phone.texts(css(".strip small")) == ["On", "Muted", "On", "On", "Muted", "On"]
+}
+
+test "a link's cues never replace or delete one that's saved, and the sheet says which stayed" {
+  tab = open_on_phone(four_cues_link())
+  laptop = with_cues([(2, :tree, 5), (3, :tree, 6), (9, :wizard, 1)])
+  laptop.click("Cue sheet")
+  laptop.click("Delete cue 4")
+  link = link_of(laptop)
+  tab.visit(link)
+  expect levels_on_sheet(tab) == the_four + ["9: Wizard +1"]
+  expect receipt(tab) == [
+    "4 cues came with this link",
+    "Your own cues 2, 3 were kept. To use the link’s, delete yours and open it again.",
+  ]
+
+  tab.click("Delete cue 3")
+  tab.visit(link)
+  expect levels_on_sheet(tab)[1..3] == ["2: Queen −3", "3: Tree +6"]
+  expect receipt(tab)[1].starts_with("Your own cue 2 was kept.")
+}
+
+test "an address with no number follows a link, even one that brings nothing new" {
+  link = four_cues_link()
+  tab = open_tab("/?play=7")
+  tab.click("Cue sheet")
+  tab.click("Save cue 1")
+  tab.visit(link)
+  expect receipt(tab) == ["4 cues came with this link"]
+  expect open_tab("/").is_visible(play_116)
+}
+
+test "New script takes neither the cues nor the message along" {
+  tab = open_on_phone(four_cues_link() + each("", "x"))
+  expect receipt(tab).size == 1
+  tab.click("New script")
+  expect tab.is_visible("A link to this script, for a friend") and not link_of(tab).has('&')
+  expect levels_on_sheet(tab).is_empty() and receipt(tab).is_empty()
 }

@@ -44,6 +44,7 @@ pub view CueSheet() {
         }
       </p>
     </header>
+    <link.Receipt/>
     <data_table.Table table={@table} label="Lines and their cues" cards={false} class="lines">
       view cell(row, field) {
         match field {

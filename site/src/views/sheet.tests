@@ -1,5 +1,5 @@
 import test_tabs { BrowserTab, css, open_blank_tab, open_tab, wait }
-import ./cueing { four_cues, levels_on_sheet, set_only }
+import ./cueing { four_cues, levels_on_sheet, set_only, the_four }
 
 with test_tabs
 
@@ -8,8 +8,6 @@ fn open_sheet(address: Str) -> BrowserTab {
   tab.click("Cue sheet")
   tab
 }
-
-const the_four: List<Text> = ["1: Narrator 0", "2: Queen −3", "3: Knight 0", "4: Queen +6"]
 
 test "the sheet lists the 24 lines as they're written, and gives away no surprise" {
   tab = open_sheet("/?play=116")
