@@ -95,7 +95,11 @@ task pause_when_hidden {
 
 // Goes back to before the curtain, with the desk as the last person left it: everything on.
 pub fn set_up(number: Int, chosen: Night) {
-  if number != @play_number { @received = none }
+  if number != @play_number and @received is not none {
+    @received = none
+    drop_cues_from_address()
+  }
+
   @phase = :lobby
   @play_number = number
   @board = Desk {}
@@ -153,7 +157,16 @@ pub fn press_worst_pin() {
 
 pub fn toggle_sheet() { @shows_sheet = not @shows_sheet }
 
-fn read_sheet() { @sheet = cue_store.sheet_of(@play_number) }
+fn read_sheet() {
+  @sheet = cue_store.sheet_of(@play_number)
+
+  // Otherwise a reload would bring back a cue that was deleted, here or in another tab.
+  if @received is some(:cues(sent, _)) and not @sheet.covers(sent) { drop_cues_from_address() }
+}
+
+fn drop_cues_from_address() {
+  if router.query("q") is not none { router.replace("?play={@play_number}") }
+}
 
 pub fn save_cue(number: LineNumber) {
   cue_store.put(@play_number, number, Cue.of(@board))

@@ -20,6 +20,15 @@ pub fn Sheet.cue(self, number: LineNumber) -> Cue? { @cues[number - 1] }
 
 pub fn Sheet.count(self) -> Size { @cues.count(cue => cue is not none) }
 
+// Whether this has a cue for every line that the other has one for.
+pub fn Sheet.covers(self, other: Sheet) -> Bool {
+  for number in 1..=line_count {
+    if @cue(number) is none and other.cue(number) is not none { return false }
+  }
+
+  true
+}
+
 // The lines for which both sheets have a cue, but not the same one.
 pub fn Sheet.clashes(self, other: Sheet) -> List<LineNumber> {
   var numbers = List<LineNumber>()

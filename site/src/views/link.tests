@@ -163,4 +163,23 @@ test "New script takes neither the cues nor the message along" {
   tab.click("New script")
   expect tab.is_visible("A link to this script, for a friend") and not link_of(tab).has('&')
   expect levels_on_sheet(tab).is_empty() and receipt(tab).is_empty()
+  tab.reload()
+  expect tab.is_visible(play_116) and tab.count(css(".sheet")) == 0
+}
+
+test "the address keeps its cues, but a reload undoes no save and no deletion" {
+  link = four_cues_link()
+  (tab, other) = (open_on_phone(link), open_on_phone(link))
+  set_only(tab, :tree, 2)
+  tab.click("Save cue 2")
+  tab.reload()
+  expect tab.address() == link and levels_on_sheet(tab)[1] == "2: Tree +2"
+
+  tab.click("Delete cue 3")
+  for it in [tab, other] {
+    expect it.address() == "/?play=116"
+    it.reload()
+    it.click("Cue sheet")
+    expect levels_on_sheet(it) == ["1: Narrator 0", "2: Tree +2", "4: Queen +6"]
+  }
 }
