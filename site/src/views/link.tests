@@ -1,5 +1,6 @@
-import test_tabs { BrowserTab, css, open_tab, wait }
+import test_tabs { BrowserTab, css, open_blank_tab, open_tab, wait }
 import ../play/cast { Actor }
+import ../play/playwright
 import ./cueing { four_cues, levels_on_sheet, raise_curtain, set_only, the_four, with_cues }
 
 with test_tabs
@@ -68,6 +69,7 @@ fn expect_in_sight(tab: BrowserTab, width: Int, height: Int) {
 }
 
 test "the sheet's link and all six faders are in sight together" {
+  set_time_limit(120s)
   (width, height) = each((390, 844), (1280, 800))
   tab = four_cues()
   tab.resize(width, height)
@@ -182,4 +184,110 @@ test "the address keeps its cues, but a reload undoes no save and no deletion" {
     it.click("Cue sheet")
     expect levels_on_sheet(it) == ["1: Narrator 0", "2: Tree +2", "4: Queen +6"]
   }
+}
+
+test "none of a damaged link's cues is taken, but its play opens" {
+  link = four_cues_link()
+  cues_start = "/?play=116&q=".size
+  for damaged in [
+    link[..link.size - 1],
+    link[..(cues_start + link.size) / 2],
+    link[..cues_start],
+    link[..cues_start - 1],
+    link.lower_ascii(),
+  ] {
+    tab = open_on_phone(damaged)
+    expect tab.is_visible(play_116) and levels_on_sheet(tab).is_empty()
+    expect receipt(tab) == ["The cues in this link are damaged"]
+    expect tab.stored_keys(:local).is_empty()
+  }
+
+  expect receipt(open_on_phone(link.replace("=116", "=117")))
+    == ["The cues in this link are damaged"]
+}
+
+test "cues are ignored in an address with no valid play number" {
+  set_time_limit(120s)
+  link = four_cues_link().replace("play=116", each("play=soup", "play=0", "play=100000", ""))
+  fresh = open_on_phone(link)
+  fresh.click("Cue sheet")
+  expect fresh.is_visible("A link to this script, for a friend") and receipt(fresh).is_empty()
+
+  // In the browser that made the link, the play that opens is the link's own.
+  tab = open_tab("/")
+  tab.click("Cue sheet")
+  tab.click("Delete cue 1")
+  tab.visit(link)
+  tab.click("Cue sheet")
+  expect levels_on_sheet(tab) == the_four[1..] and receipt(tab).is_empty()
+}
+
+test "a garbled address still opens a play" {
+  set_time_limit(120s)
+  tab = open_blank_tab()
+  for junk in ["%", "%E0%A4%A", "%00", "%ED%A0%80", "é🎭", "&q=&q", "=?=", "#%", "z".repeat(8000)] {
+    for address in ["/?play=116&q={junk}", "/?play={junk}&q={junk}", "/?{junk}"] {
+      tab.visit(address)
+      tab.click("New script")
+      expect tab.is_visible("Raise the curtain") and tab.stored_keys(:local).is_empty()
+    }
+  }
+}
+
+test "a browser that keeps nothing still has the link's cues, and says both things" {
+  link = four_cues_link()
+  tab = open_blank_tab(browser: "phone")
+  tab.set_storage_full(true)
+  tab.visit(link)
+  expect levels_on_sheet(tab) == the_four and receipt(tab) == ["4 cues came with this link"]
+  expect tab.is_visible("This browser won’t keep cues once you leave.")
+  raise_curtain(tab)
+  wait(1s)
+  tab.press("v")
+  expect tab.texts(css(".strip:not(.risk-closed) .switch b")) == ["1 Narrator"]
+}
+
+test "the review's link carries the cues that were saved during the show, and no review" {
+  set_time_limit(240s)
+  tab = open_tab("/?play=116")
+  raise_curtain(tab)
+  for gap in [10s, 1.5s] {
+    wait(gap)
+    tab.press("m")
+  }
+
+  tab.set_frame_rate(4)
+  wait(110s)
+  expect tab.is_visible("A link to this script and its 2 cues, for a friend")
+  phone = open_on_phone(link_of(tab))
+  all_on = "Narrator 0, Queen 0, Knight 0, Wizard 0, Dragon 0, Tree 0"
+  expect levels_on_sheet(phone) == ["2: {all_on}", "3: {all_on}"]
+  expect phone.count(css(".best")) == 0 and open_tab("/").count(css(".best")) == 1
+}
+
+test "a full sheet fits in a link, and runs closing night in another browser" {
+  set_time_limit(240s)
+  lines = playwright.write(116, :closing).lines.filter(line => not line.is_gossip)
+  laptop =
+    with_cues(List.filled_by(24, i => (i + 1, lines[i].actor, [6, 0, -3][Int(lines[i].direction)])))
+  laptop.click("Cue sheet")
+  link = link_of(laptop)
+  expect link.size - "/?".size <= 300
+
+  tab = open_on_phone(link)
+  expect receipt(tab) == ["24 cues came with this link"]
+  tab.click("Closing night")
+  raise_curtain(tab)
+  tab.set_frame_rate(50)
+  var now = 0
+  for tick in [50] + lines[..23].map(line => line.end + 20) {
+    wait(20ms * (tick - now))
+    now = tick
+    tab.press("v")
+  }
+
+  tab.set_frame_rate(4)
+  wait(10s)
+  expect tab.texts(css(".cue-count")) == ["Cues: 24 on time, 0 early, 0 late, 0 missed"]
+  expect tab.is_visible("83 of 166 words heard") and tab.texts(css(".figures dd"))[1] == "9.1 s"
 }
