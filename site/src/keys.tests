@@ -73,6 +73,7 @@ test "the help explains cues, and the keys that go with them" {
   tab = open_tab("/?play=7")
   tab.click("How to play")
   expect tab.has_text(css("dialog"), "A cue holds the faders and switches")
+  expect tab.has_text(css("dialog"), "The link on the cue sheet, or in the review")
   expect tab.texts(css("dialog p:last-of-type kbd kbd")) == ["V", "M", "B"]
   for words in [
     "is Go.",

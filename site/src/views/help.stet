@@ -33,6 +33,11 @@ pub view Help(on.close) {
         "fires the next one. It’s on time in the gap before its line, and Go turns red if it would "
         "leave a microphone ringing."
       </dd>
+      <dt>"Send your cues"</dt>
+      <dd>
+        "The link on the cue sheet, or in the review, takes this script and its cues to your phone or "
+        "to a friend. Opening it adds them to the sheet there, and replaces none that’s already saved."
+      </dd>
     </dl>
     <div class="keyboard wide-only">
       <div class="column">
