@@ -69,6 +69,14 @@ pub fn put(play: Int, number: LineNumber, cue: Cue?) {
 
 // Saves the cues that came with a link, but only for lines that have none.
 pub fn add(play: Int, sent: Sheet) {
+  claim before put(target, number, cue) {
+    target == play
+      and cue is not none
+      and cue == sent.cue(number)
+      and last sheet_of(play) returned own
+      and own.cue(number) is none
+  }
+
   own = sheet_of(play)
   for number in 1..=line_count {
     if sent.cue(number) is some(cue) and own.cue(number) is none { put(play, number, cue) }

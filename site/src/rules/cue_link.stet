@@ -41,17 +41,48 @@ fn channel_of(symbol: Symbol) -> Channel {
   Channel { fader: symbol % fader_positions + fader_bottom, is_muted: symbol >= fader_positions }
 }
 
+fn write_entry(number: LineNumber, cue: Cue) -> [u8; entry_size] {
+  claim every character in result { is_plain(character) }
+  claim read_entry(result) == (number, cue)
+
+  var entry = [character_of(number); entry_size]
+  for i, channel in cue.channels { entry[1 + i] = character_of(channel_symbol(channel)) }
+  entry
+}
+
+fn checksum(play: Int, body: [u8]) -> Text {
+  Int(crc.crc32(crc.crc32(0, "{play}"), body)).zero_pad(checksum_size)
+}
+
+spec fn is_plain(character: u8) -> Bool { character is '0'..='9' | 'a'..='z' | 'A'..='Z' }
+
+// The entries for the lines up to `last`.
+spec fn entries(sheet: Sheet, last: Int) -> [u8] {
+  require 0 <= last <= line_count
+  claim result.size == entry_size * sheet.cues[..last].count(cue => cue is not none)
+  claim every character in result { is_plain(character) }
+
+  if last == 0 { return [] }
+  cue = sheet.cue(last) else return entries(sheet, last - 1)
+  entries(sheet, last - 1) + write_entry(last, cue)
+}
+
+spec fn body_of(sheet: Sheet) -> [u8] { [character_of(sheet.count())] + entries(sheet, line_count) }
+
 fn encode(play: Int, sheet: Sheet) -> Text {
+  claim result.bytes == body_of(sheet) + checksum(play, body_of(sheet)).bytes
+  claim result.size == 1 + entry_size * sheet.count() + checksum_size
+
   var text = ""
   text.push(character_of(sheet.count()))
   for number in 1..=line_count {
+    invariant text.bytes == [character_of(sheet.count())] + entries(sheet, number - 1)
+
     cue = sheet.cue(number) else continue
-    text.push(character_of(number))
-    for channel in cue.channels { text.push(character_of(channel_symbol(channel))) }
+    for character in write_entry(number, cue) { text.push(character) }
   }
 
-  checksum = Int(crc.crc32(crc.crc32(0, "{play}"), text))
-  text + checksum.zero_pad(checksum_size)
+  text + checksum(play, text)
 }
 
 // Q is how a prompt book writes "cue".
@@ -65,13 +96,93 @@ fn read_entry(entry: [u8]) -> (LineNumber, Cue)? {
   (try LineNumber.of(try symbol_of(entry[0])), cue)
 }
 
+// The cues in the first `count` entries of a text.
+spec fn cues_in(text: [u8], count: Int) -> Sheet {
+  require 0 <= count and (count == 0 or 1 + count * entry_size <= text.size)
+
+  if count == 0 { return Sheet {} }
+  var sheet = cues_in(text, count - 1)
+  if read_entry(text[1 + (count - 1) * entry_size..][..entry_size]) is some((number, cue)) {
+    sheet.put(number, cue)
+  }
+
+  sheet
+}
+
 // Gives none unless the text is just what would be written for the cues that it seems to hold.
 pub fn decode(play: Int, text: [u8]) -> Sheet? {
+  spec seen = cues_in(text, max(0, (text.size - 1 - checksum_size) / entry_size))
+  claim result == if encode(play, seen).bytes == text { some(seen) } else { none }
+  claim never panics
+  claim terminates
+
   var sheet = Sheet {}
   for i in 0..(text.size - 1 - checksum_size) / entry_size {
-    (number, cue) = try read_entry(text[1 + i * entry_size..][..entry_size])
+    invariant sheet == cues_in(text, i)
+
+    (number, cue) = read_entry(text[1 + i * entry_size..][..entry_size]) else continue
     sheet.put(number, cue)
   }
 
   if encode(play, sheet).bytes == text { sheet } else { none }
+}
+
+proof fn entries_read_back(text: [u8], sheet: Sheet, last: Int) {
+  require 0 <= last <= line_count and appears_at(text, entries(sheet, last), 1)
+
+  claim every number: LineNumber {
+    cues_in(text, entries(sheet, last).size / entry_size).cue(number)
+      == if number <= last { sheet.cue(number) } else { none }
+  }
+
+  if last == 0 { return }
+  entries_read_back(text, sheet, last - 1)
+  cue = sheet.cue(last) else return
+  prove text[1 + entries(sheet, last - 1).size..][..entry_size] == write_entry(last, cue)
+}
+
+// The cues that are taken from a link are exactly those that were sent.
+pub proof fn link_reads_back(play: Int, sheet: Sheet) {
+  claim decode(play, encode(play, sheet)) == sheet
+
+  text = encode(play, sheet).bytes
+  entries_read_back(text, sheet, line_count)
+  prove every i in 0..line_count { cues_in(text, sheet.count()).cue(i + 1) == sheet.cue(i + 1) }
+  prove cues_in(text, sheet.count()) == sheet
+}
+
+pub proof fn cut_link_is_refused(play: Int, sheet: Sheet, size: Size) {
+  require size < encode(play, sheet).size
+
+  claim decode(play, encode(play, sheet).bytes[..size]) is none
+}
+
+pub proof fn wrong_character_is_refused(play: Int, sheet: Sheet, at: Size, wrong: u8) {
+  spec sent = encode(play, sheet).bytes
+
+  require at < sent.size and wrong != sent[at]
+
+  claim decode(play, sent.with_item_at(at, wrong)) is none
+
+  text = sent.with_item_at(at, wrong)
+  taken = decode(play, text) else return
+  body = body_of(sheet)
+  prove body_of(taken).size == body.size
+  if at < body.size {
+    prove body_of(taken) == body.with_item_at(at, wrong)
+    prove checksum(play, body_of(taken)).bytes == text[body.size..]
+    prove checksum(play, body_of(taken)).bytes == checksum(play, body).bytes
+    start = crc.crc32(0, "{play}")
+    crc.crc32_shows_change(start, body, at, wrong)
+    int_reads_back(crc.crc32(start, body), checksum_size)
+    int_reads_back(crc.crc32(start, body_of(taken)), checksum_size)
+  } else {
+    prove body_of(taken) == body
+  }
+}
+
+// The highest play number is 99999.
+pub proof fn link_is_short_and_plain(play: Int, sheet: Sheet) {
+  claim "play=99999&q=".size + encode(play, sheet).size <= 300
+  claim every character in encode(play, sheet).bytes { is_plain(character) }
 }

@@ -22,6 +22,8 @@ pub fn Sheet.count(self) -> Size { @cues.count(cue => cue is not none) }
 
 // Whether this has a cue for every line that the other has one for.
 pub fn Sheet.covers(self, other: Sheet) -> Bool {
+  claim result == every number: LineNumber { other.cue(number) is none or @cue(number) is not none }
+
   for number in 1..=line_count {
     if @cue(number) is none and other.cue(number) is not none { return false }
   }
@@ -31,6 +33,13 @@ pub fn Sheet.covers(self, other: Sheet) -> Bool {
 
 // The lines for which both sheets have a cue, but not the same one.
 pub fn Sheet.clashes(self, other: Sheet) -> List<LineNumber> {
+  claim every number: LineNumber {
+    result.has(number)
+      == (@cue(number) is not none
+        and other.cue(number) is not none
+        and @cue(number) != other.cue(number))
+  }
+
   var numbers = List<LineNumber>()
   for number in 1..=line_count {
     if @cue(number) is some(ours) and other.cue(number) is some(theirs) and ours != theirs {
