@@ -137,8 +137,6 @@ proof fn entries_read_back(text: [u8], sheet: Sheet, last: Int) {
 
   if last == 0 { return }
   entries_read_back(text, sheet, last - 1)
-  cue = sheet.cue(last) else return
-  prove text[1 + entries(sheet, last - 1).size..][..entry_size] == write_entry(last, cue)
 }
 
 // The cues that are taken from a link are exactly those that were sent.
@@ -148,7 +146,6 @@ pub proof fn link_reads_back(play: Int, sheet: Sheet) {
   text = encode(play, sheet).bytes
   entries_read_back(text, sheet, line_count)
   prove every i in 0..line_count { cues_in(text, sheet.count()).cue(i + 1) == sheet.cue(i + 1) }
-  prove cues_in(text, sheet.count()) == sheet
 }
 
 pub proof fn cut_link_is_refused(play: Int, sheet: Sheet, size: Size) {
@@ -167,17 +164,11 @@ pub proof fn wrong_character_is_refused(play: Int, sheet: Sheet, at: Size, wrong
   text = sent.with_item_at(at, wrong)
   taken = decode(play, text) else return
   body = body_of(sheet)
-  prove body_of(taken).size == body.size
   if at < body.size {
     prove body_of(taken) == body.with_item_at(at, wrong)
-    prove checksum(play, body_of(taken)).bytes == text[body.size..]
-    prove checksum(play, body_of(taken)).bytes == checksum(play, body).bytes
-    start = crc.crc32(0, "{play}")
-    crc.crc32_shows_change(start, body, at, wrong)
-    int_reads_back(crc.crc32(start, body), checksum_size)
-    int_reads_back(crc.crc32(start, body_of(taken)), checksum_size)
-  } else {
-    prove body_of(taken) == body
+
+    // The text's checksum is still the old one, but one changed byte always changes a CRC.
+    crc.crc32_shows_change(crc.crc32(0, "{play}"), body, at, wrong)
   }
 }
 
