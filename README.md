@@ -110,6 +110,8 @@ nothing, so it can't land on a fader that has appeared there. Pause keeps its pl
   judged level, and a word 8 dB, so the paper can print a word that was hard to hear.
 - **Resting rings do count against a word,** though they aren't played. So speech at −7, which is
   exactly 6 dB over a quiet hall, is lost.
+- **A link is a copy.** A cue that you change afterward needs a new link, and the other browser's old
+  cue has to be deleted first.
 - **The keys go by their letters,** so their columns only line up on QWERTY.
 
 ## What's proved
@@ -204,7 +206,18 @@ they say, is only tested.
   time. One that's never fired is missed, and one that was saved during the show isn't judged.
 - The text that's written for a cue reads back as that cue. Which key it's kept under is only tested.
 - The compiler lets only the keys' handler and the Go bar fire a cue, and only those and the sheet
-  save or delete one. That they do so only when they're pressed is only tested.
+  replace or delete one. That they do so only when they're pressed is only tested.
+
+**Links.** Putting the cues' text into the address, and finding it there, are only tested.
+
+- The text that's written for any sheet reads back as just that sheet: each cue's line, and all six
+  faders and switches. It has only letters and digits, and leaves the address within 300 characters.
+- That text is refused if it's cut short anywhere, or if any one character is wrong. Other damage,
+  and a wrong play number, are left to a 32-bit checksum, and are only tested.
+- Reading any text at all comes to an end, without a panic.
+- Opening a link saves only cues that were read from it, each for its own line, and only where the
+  sheet that was just read from the browser has none. That it saves all of those is only tested.
+- The lines that are found to clash are just those where the sheet and the link have different cues.
 
 ## What's only tested
 
@@ -237,6 +250,9 @@ they say, is only tested.
   at random, against a plain model of the rules.
 - That cues outlast a reload, another tab's saves, a browser that refuses them and damage to other
   cues, and which play an address with no number opens.
+- That a link which is made in one browser brings its cues to another, and what the link and the
+  sheet then say. That garbled addresses still open a play, that a reload undoes no save or deletion,
+  and that the sheet's link and the faders are in sight together at 390 by 844 and 1280 by 800.
 - That the sheet gives away no surprises, that a held key fires once, and that Go and the faders are
   in sight together at 390 by 844 and 1280 by 800.
 - That a double click on a button that changes the screen does just what one click does.
@@ -252,7 +268,7 @@ Nobody has judged the sound by ear. It has only been measured.
 
 | In site/src | |
 |-|-|
-| rules/ | The desk, feedback, hearing, the show and the review, with their claims. Saved cues are in cue_sheet.stet and cue_run.stet, while cues.stet is what the desk tells its operator |
+| rules/ | The desk, feedback, hearing, the show and the review, with their claims. Saved cues are in cue_sheet.stet, cue_run.stet and cue_link.stet, while cues.stet is what the desk tells its operator |
 | play/ | The cast, the story, and the playwright that turns a number into a script |
 | audio/ | The synthesizer and its cap. Only output.stet touches the browser |
 | booth.stet, keys.stet, records.stet, cue_store.stet | The page's state |
