@@ -117,8 +117,8 @@ nothing, so it can't land on a fader that has appeared there. Pause keeps its pl
 ## What's proved
 
 `stet prove --thorough` proves these for every input on which the code returns. They're about the
-rules, the mix and the limiter. That the page calls those with the desk on the screen, and draws what
-they say, is only tested.
+rules, the mix and the limiter. That the page gives those the right desk, cues and show, and then
+draws and keeps what they say, is only tested.
 
 **Feedback**
 
@@ -171,7 +171,8 @@ they say, is only tested.
   depends on your device's volume. The compiler lets no file but audio/output.stet use Web Audio,
   lets no view load a file, as an `<audio>` or a `<video>` would, and refuses `Audio()`.
 
-**The stage manager and the pins**
+**The stage manager and the pins.** Two things that she relies on are only tested: spotting who's
+gossiping, and finding the line that's being said or is next.
 
 - The filter that's chosen for a ringing pin deepens the cut at its note, unless all three are there
   already, and it's one that's off if any is. Whenever her advice is to press a pin, putting that
@@ -191,32 +192,36 @@ they say, is only tested.
 - While a line is still to come, she calls a cue just when it's on standby, its line is current or
   over, and there's no ring and no gossip on an open microphone. Go then fires that cue.
 
-**Cues.** These take the script's 24 lines to be in order, which is only tested.
+**Cues.** Three things that these rely on are only tested: that the script's 24 lines are in order, that
+cues are kept in the browser and found there again, and that each show starts afresh from the sheet.
 
-- A show starts with nothing fired. On standby is the first cue that's neither fired nor passed. Go
-  is enabled just when there's one, the line before its own has begun or it's cue 1, and the last line
-  hasn't ended.
+- On standby is the first cue that's neither fired nor passed, and a fresh show has none fired.
+- Go is enabled just when a cue is on standby, the line before that cue's has begun, and the last line
+  hasn't ended. Cue 1 waits for no line.
 - Go puts the faders and switches where that cue has them, and marks it as fired. It changes no
   filter, no cue, and nothing in the show. When it's disabled it does nothing.
 - While Go is enabled, the warning names exactly the microphones whose loop gain would be over one
   just after it, in desk order. Otherwise it names none.
-- Saving during a show replaces the current line's cue and no other, and counts it as fired. It's
-  refused just when the last line has ended.
+- Saving during a show gives that show a new cue for the current line, changes no other, and counts
+  it as fired. It's refused just when the last line has ended.
 - A fired cue is late if its line had begun, early if the line before hadn't ended, and otherwise on
   time. One that's never fired is missed, and one that was saved during the show isn't judged.
-- The text that's written for a cue reads back as that cue. Which key it's kept under is only tested.
-- The compiler lets only the keys' handler and the Go bar fire a cue, and only those and the sheet
-  replace or delete one. That they do so only when they're pressed is only tested.
+- The text that a cue is saved as reads back as that cue.
+- The compiler lets only the code for the keys and the Go bar fire a cue. It lets only that code, the
+  sheet and the opening of a link write to the saved cues. That the keys and buttons do nothing until
+  they're pressed is only tested.
 
-**Links.** Putting the cues' text into the address, and finding it there, are only tested.
+**Links.** A link carries its cues as a piece of text. Putting that into the address, finding it there,
+and passing its cues on to be saved are only tested.
 
-- The text that's written for any sheet reads back as just that sheet: each cue's line, and all six
-  faders and switches. It has only letters and digits, and leaves the address within 300 characters.
+- Any sheet's text reads back as just that sheet: each cue's line, and all six faders and switches.
+  It has only letters and digits, and keeps the part after the question mark within 300 characters.
 - That text is refused if it's cut short anywhere, or if any one character is wrong. Other damage,
   and a wrong play number, are left to a 32-bit checksum, and are only tested.
 - Reading any text at all comes to an end, without a panic.
-- Opening a link saves only cues that were read from it, each for its own line, and only where the
-  sheet that was just read from the browser has none. That it saves all of those is only tested.
+- A link's cue is added only to its own line, and only if no saved cue was found there. The rest of
+  "a link never replaces or deletes a cue" is only tested: that your saved cues are all found, and
+  that nothing else touches them. So is that every empty line gets the link's cue.
 - The lines that are found to clash are just those where the sheet and the link have different cues.
 
 ## What's only tested
