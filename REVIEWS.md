@@ -48,3 +48,59 @@ Each of these was seen, and follows from a choice that README.md or the ticket g
 6. **The paper can print a word that the filters made faint.** With all three on F5 in play 116's
    rehearsal, the shouted "school" is played 7.3 dB under its judged level, and counts as heard.
    That's within the limit that README.md gives.
+
+## 2027-01-09, a second review, of 84fa037
+
+**Two bugs found,** both in the page and not in its rules. Each was seen in the built page in
+Chromium, with the touch screen or the color setting emulated, and not on a real device.
+
+### Bugs
+
+1. **On a touch screen, Go and the switches ignore a tap while another finger is on the desk.**
+   - *Input.* At 390 by 844, open the ticket's four cues,
+     `?play=116&q=41iNNNNN2NfNNNN3NNiNNN4NoNNNN1712757816`, and raise the curtain. Drag the Narrator's
+     fader down and keep that finger on it. With another finger, tap the Dragon's switch, and then
+     Go 1, which is enabled.
+   - *Right answer.* The Dragon is muted, and then cue 1 fires. The ticket has the show run on a
+     phone, and riding a fader while muting gossip is the game. A second finger does work on another
+     fader and on a pin.
+   - *What it did.* Nothing, then or after both fingers were lifted, and with no warning. The Dragon
+     stayed on, and Go still read "Go 1". The same tap by itself fires the cue. A filter's switch and
+     Pause are ignored in the same way, and tapping two actors' switches together mutes neither.
+2. **With a high-contrast theme, a review shows five stars whatever it earned.**
+   - *Input.* Turn on forced colors, as a Windows contrast theme does. In DevTools that's Rendering,
+     `forced-colors: active`. Open `?play=116`, raise the curtain and touch nothing.
+   - *Right answer.* No stars: 36% of the words earns one, and the scandal costs it. That's what the
+     page shows in its own colors.
+   - *What it did.* It showed five identical solid stars, in the paper and then beside "Best 36%" on
+     the playbill. In the same setting the paper's blanks and the legend's swatches can't be seen, so
+     a lost line is just its speaker's name. Nor can the faders' tracks, red zones and meters, which
+     leaves each fader a bare number.
+
+### What was tried
+
+- Nine whole shows, three on each night, with random faders, switches, filters and B. A separate
+  model followed the page tick by tick. Every loop gain, note and ring, the time spent howling, and
+  all 1,792 words and blanks agreed with it.
+- The real sound: hiding the tab in a howl, leaving and coming Back in one, the applause, and a
+  whole show on a slowed processor with all three filters jumping. No sample that was read passed 0.49.
+- In tests that weren't committed, two closing nights at each of five sample rates from 8 to 192 kHz
+  played every line within 2 dB of how it's judged. With all three filters on each note up to E6, over
+  every version of every line, the worst line lost 4.2 dB and the worst word 7.3, as README.md says.
+- The site in a subfolder. A cached or frozen tab whose cues were changed meanwhile. Two tabs' best
+  reviews. Saving during a show with storage full.
+- The keys with Caps Lock, modifiers and other layouts, from each kind of control, and under the help.
+- Whether the faders stay put through a show, at nine window sizes, and a link with 24 clashes at six.
+
+### For the owner to decide
+
+1. **A finger doesn't grip a fader as a mouse does.** At 390 by 844, a tap near the top or bottom of
+   the cap moves the fader 3 dB, where a click near its top leaves it alone. A drag that starts more
+   sideways than down (18 pixels across and 14 down) is ignored, however far down it then goes.
+2. **New script can put your own cue sheet out of reach too,** as a link can in the first review. Open
+   the page with no number, save a cue, press New script and save another. The address with no number
+   now opens the second play, and the first one's number was never in the address bar.
+3. **At 320 pixels wide the faders shift during a show,** by up to 47 pixels, as the labels above
+   them wrap. At the sizes from 360 up they stay put.
+4. **A Cyrillic layout has no letter keys.** README.md says that the keys go by their letters, and
+   Й, in Q's place, does nothing.
