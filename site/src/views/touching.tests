@@ -1,0 +1,17 @@
+// Steps that the tests of a touch screen share.
+import test_tabs { BrowserTab, open_blank_tab }
+
+pub fn open_on_touch_screen(address: Str) -> BrowserTab {
+  tab = open_blank_tab()
+  tab.add_touch_screen()
+  tab.resize(390, 844)
+  tab.visit(address)
+  tab.set_frame_rate(10)
+  tab
+}
+
+// Where the middle of a slider's handle is, from the slider's own top left corner.
+pub fn middle_of(tab: BrowserTab, handle: Str, slider: Str) -> (F64, F64) {
+  (inner, outer) = (tab.bounding_box(handle), tab.bounding_box(slider))
+  (inner.x + inner.width / 2.0 - outer.x, inner.y + inner.height / 2.0 - outer.y)
+}
