@@ -98,6 +98,11 @@ A cue was early if it was fired while the line before was being said, late if it
 and missed if it was never fired. Cues that were saved during that show are left out, and cues earn
 and cost no stars.
 
+**A finger on a slider.** Touching a fader's cap or a filter's knob anywhere leaves it where it is, and
+touching the bare track brings it there. It then follows the finger, whichever way the drag began. Go,
+or a key, sets a held fader too. That lasts until the finger has moved 3 pixels up or down, when the
+cap goes back to it.
+
 **Short windows.** One that's wider than it's tall, and under 500 pixels tall, says to turn the phone
 upright or make the window taller, on every screen but the review. That blocks and pauses nothing.
 
@@ -260,6 +265,8 @@ and passing its cues on to be saved are only tested.
   and that the sheet's link and the faders are in sight together at 390 by 844 and 1280 by 800.
 - That the sheet gives away no surprises, that a held key fires once, and that Go and the faders are
   in sight together at 390 by 844 and 1280 by 800.
+- That each fader and filter stays put when its handle is touched and then follows the finger, with
+  touches and drags that are drawn at random.
 - That a double click on a button that changes the screen does just what one click does.
 - Which windows are told to turn, and that the sentence stays in sight as they scroll.
 - The counts for each actor, each cause and the cues, the critic's remarks, and what the page draws.
@@ -282,4 +289,5 @@ Nobody has judged the sound by ear. It has only been measured.
 Of Stet's own parts, the page uses the look, icons, the dialog, shortcuts, and extra/data_table for
 the cue sheet. It leaves the shortcuts' help sheet, which would list 25 keys in a column, for a grid
 that's laid out like the keyboard. The review's six bars aren't a data table, since they're a chart
-with nothing to sort or filter. The faders are the browser's own sliders, under a drawing.
+with nothing to sort or filter. The faders are the browser's own sliders, under a drawing, and
+views/slider.stet follows the fingers on them.

@@ -10,9 +10,9 @@
 
 /* The browser's own slider lies unseen over the drawing, and takes the pointer and the keys. */
 .fader { position: relative }
-.fader input { position: absolute; inset: 0; width: 100%; height: 100%; margin: 0; padding: 0; writing-mode: vertical-lr; direction: rtl; appearance: none; opacity: 0; cursor: ns-resize; touch-action: none }
-.fader input::-webkit-slider-thumb { appearance: none; width: 64px; height: 26px }
-.fader input::-moz-range-thumb { width: 64px; height: 26px }
+.slider { position: absolute; inset: 0; width: 100%; height: 100%; margin: 0; padding: 0; border-radius: 0; writing-mode: vertical-lr; direction: rtl; appearance: none; opacity: 0; cursor: ns-resize; touch-action: none }
+.slider::-webkit-slider-thumb { appearance: none; width: 64px; height: 26px }
+.slider::-moz-range-thumb { width: 64px; height: 26px }
 .travel { position: absolute; inset: 13px 0 }
 .travel > * { position: absolute; left: 50%; translate: -50% }
 .travel::before { content: ""; position: absolute; inset: 0 calc(50% - 3px); border-radius: 3px; background: var(--edge) }

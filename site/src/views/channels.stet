@@ -6,6 +6,10 @@ import ../rules/desk { fader_bottom, fader_top }
 import ../rules/feedback
 import ../rules/levels { decibel, signed_decibels }
 import ../rules/notes
+import ./slider { Slider, Track }
+
+// The handle is the cap, whose height is in channels.css too.
+const fader_track = Track { low: fader_bottom, high: fader_top, is_upright: true, handle: 26.0 }
 
 pub view Channels() {
   live open_count = booth.board.open_count()
@@ -95,14 +99,13 @@ view Fader(actor: Actor) {
       </div>
       <div class="cap" style.bottom="{travel(F64(@fader))}%">{fader_text(@fader)}</div>
     </div>
-    <input
-      type="range"
+    <Slider
+      class="slider"
+      track={fader_track}
+      setting={@fader}
       aria-label="{actor.role}’s fader"
       aria-valuetext={if @fader == fader_bottom { "off" } else { "{fader_text(@fader)} dB" }}
-      min={fader_bottom}
-      max={fader_top}
-      value={Int(@fader)}
-      on.input={booth.set_fader(actor, value)}
+      on.slide={booth.set_fader(actor, value)}
     />
   </div>
 }

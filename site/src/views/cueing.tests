@@ -28,6 +28,8 @@ pub fn four_cues() -> BrowserTab {
   with_cues([(1, :narrator, 0), (2, :queen, -3), (3, :knight, 0), (4, :queen, 6)])
 }
 
+pub const four_cues_address = "/?play=116&q=41iNNNNN2NfNNNN3NNiNNN4NoNNNN1712757816"
+
 pub const the_four: List<Text> = ["1: Narrator 0", "2: Queen −3", "3: Knight 0", "4: Queen +6"]
 
 // Each cue on the open sheet, as in "2: Queen −3".

@@ -25,9 +25,9 @@
 
 /* As with the faders, the browser's own slider lies unseen over the drawing. */
 .tuner { position: relative; background: linear-gradient(var(--edge) 0 0) center / 100% 3px no-repeat }
-.tuner input { position: absolute; inset: 0 calc(100% / 74 - 18px); width: calc(100% * 36 / 37 + 36px); max-width: none; height: 100%; margin: 0; padding: 0; appearance: none; opacity: 0; cursor: ew-resize; touch-action: none }
-.tuner input::-webkit-slider-thumb { appearance: none; width: 36px; height: 26px }
-.tuner input::-moz-range-thumb { width: 36px; height: 26px }
+.slider { position: absolute; inset: 0 calc(100% / 74 - 18px); width: calc(100% * 36 / 37 + 36px); max-width: none; height: 100%; margin: 0; padding: 0; border-radius: 0; appearance: none; opacity: 0; cursor: ew-resize; touch-action: none }
+.slider::-webkit-slider-thumb { appearance: none; width: 36px; height: 26px }
+.slider::-moz-range-thumb { width: 36px; height: 26px }
 .knob { position: absolute; top: 2px; width: 36px; translate: -50%; border-radius: 11px; background: #4a445c; color: #e4dff0; font-size: 0.76rem; font-weight: 700; line-height: 22px; text-align: center }
 .on .knob { background: var(--filter); color: var(--night) }
 .tuner:has(:focus-visible) .knob { outline: 2px solid #fff; outline-offset: 1px }

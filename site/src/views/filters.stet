@@ -6,9 +6,13 @@ import ../rules/cues
 import ../rules/desk { FilterId }
 import ../rules/levels { decibel }
 import ../rules/notes { Note, highest_note }
+import ./slider { Slider, Track }
 import ./spacing
 
 const note_count = highest_note + 1
+
+// The handle is the knob, whose width is in filters.css too.
+const tuner_track = Track { low: 0, high: highest_note, is_upright: false, handle: 36.0 }
 
 // The gains at the top and the bottom of the chart.
 const top_gain = 10 * decibel
@@ -167,15 +171,14 @@ view FilterRow(id: FilterId) {
     <span class="knob" aria-hidden="true" style.left="{percent_across(@filter.note)}%">
       {notes.name(@filter.note)}
     </span>
-    <input
-      type="range"
+    <Slider
+      class="slider"
+      track={tuner_track}
+      setting={@filter.note}
       id="filter-{id.name}"
       aria-label="Filter {id.letter}’s note"
       aria-valuetext={notes.name(@filter.note)}
-      min="0"
-      max={highest_note}
-      value={Int(@filter.note)}
-      on.input={booth.tune_filter(id, value)}
+      on.slide={booth.tune_filter(id, value)}
     />
   </div>
 }
