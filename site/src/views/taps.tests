@@ -1,0 +1,68 @@
+import test_tabs { BrowserTab, css, wait }
+import ./cueing { four_cues_address }
+import ./touching { middle_of, open_on_touch_screen }
+
+with test_tabs
+
+const narrator = "Narrator’s fader"
+
+fn switches(tab: BrowserTab) -> List<Text> { tab.texts(css(".strip small")).map(text => text[2..]) }
+
+fn started(address: Str) -> BrowserTab {
+  tab = open_on_touch_screen(address)
+  tab.tap("Raise the curtain")
+  wait(600ms)
+  tab
+}
+
+fn tap_with(tab: BrowserTab, finger: Int, target: Str) {
+  tab.finger_down(target, 12.0, 10.0, finger: finger)
+  tab.finger_up(finger: finger)
+}
+
+test "a second finger works the switches, Go and Pause while the first rides a fader" {
+  tab = started(four_cues_address)
+  (x, y) = middle_of(tab, css(".actor-narrator .cap"), narrator)
+  tab.finger_down(narrator, x, y)
+  tab.finger_move(narrator, x, y + 19.0)
+  expect tab.value(narrator) == "-6"
+
+  tap_with(tab, 2, "Dragon’s microphone")
+  expect switches(tab) == ["On", "On", "On", "On", "Muted", "On"]
+  tap_with(tab, 2, "Filter Z")
+  expect tab.attribute("Filter Z", "aria-pressed") == "true"
+  tap_with(tab, 2, "Go 1")
+  expect switches(tab) == ["On", "Muted", "Muted", "Muted", "Muted", "Muted"]
+  expect tab.texts(css(".cap")) == List.filled(6, "0") and tab.texts(css(".go")) == ["Go 2"]
+  tap_with(tab, 2, "Pause")
+  expect tab.is_visible("Carry on")
+
+  held = tab.screen()
+  tab.finger_up()
+  expect tab.screen() == held and tab.value(narrator) == "0"
+}
+
+test "two switches that are tapped together both flip, and one tap, click or key flips one once" {
+  tab = started("/?play=116")
+  tab.finger_down("Wizard’s microphone", 20.0, 10.0, finger: 1)
+  tab.finger_down("Tree’s microphone", 20.0, 10.0, finger: 2)
+  tab.finger_up(finger: 1)
+  tab.finger_up(finger: 2)
+  expect switches(tab)[3..] == ["Muted", "On", "Muted"]
+  tab.tap("Tree’s microphone")
+  expect switches(tab)[3..] == ["Muted", "On", "On"]
+  tab.click("Tree’s microphone")
+  expect switches(tab)[3..] == ["Muted", "On", "Muted"]
+  tab.press_in("Tree’s microphone", "enter")
+  expect switches(tab)[3..] == ["Muted", "On", "On"]
+  tab.press_in("Tree’s microphone", "space")
+  expect switches(tab)[3..] == ["Muted", "On", "Muted"]
+}
+
+test "a swipe that starts on a switch and scrolls the page flips nothing" {
+  tab = started("/?play=116")
+  tab.finger_down("Tree’s microphone", 20.0, 10.0)
+  tab.finger_move("Tree’s microphone", 20.0, -30.0)
+  tab.finger_up()
+  expect tab.bounding_box(css("main")).y < 0.0 and switches(tab) == List.filled(6, "On")
+}
