@@ -66,3 +66,49 @@ test "a swipe that starts on a switch and scrolls the page flips nothing" {
   tab.finger_up()
   expect tab.bounding_box(css("main")).y < 0.0 and switches(tab) == List.filled(6, "On")
 }
+
+// What the rest of the hand does during a tap.
+type Company = nothing | rests | two_rest | comes_and_goes | leaves | wanders | has_scrolled
+
+fn tap_in_company(tab: BrowserTab, target: Str, company: Company) {
+  bare = if tab.count(css("dialog")) == 0 {
+    css(".crowding")
+  } else {
+    css("dialog dt:nth-of-type(4)")
+  }
+
+  if company is not :nothing | :comes_and_goes { tab.finger_down(bare, 5.0, 5.0, finger: 2) }
+  if company == :two_rest { tab.finger_down(bare, 30.0, 5.0, finger: 3) }
+  if company == :has_scrolled { tab.finger_move(bare, 5.0, -15.0, finger: 2) }
+
+  tab.finger_down(target, 8.0, 8.0)
+  if company == :comes_and_goes { tab.finger_down(bare, 5.0, 5.0, finger: 2) }
+  if company == :wanders { tab.finger_move(bare, 60.0, -60.0, finger: 2) }
+  if company is :comes_and_goes | :leaves { tab.finger_up(finger: 2) }
+  tab.finger_move(target, 10.0, 11.0)
+  tab.finger_up()
+
+  if company is :rests | :two_rest | :wanders | :has_scrolled { tab.finger_up(finger: 2) }
+  if company == :two_rest { tab.finger_up(finger: 3) }
+}
+
+fn state_of(tab: BrowserTab) -> (Text, List<Text>) {
+  (tab.screen(), tab.texts(css("label:has(:checked)")))
+}
+
+test "a tap does just what a click does, whatever the other fingers are doing" {
+  set_time_limit(240s)
+  company = each(Company.all)
+  touched = open_on_touch_screen(four_cues_address)
+  clicked = open_on_touch_screen(four_cues_address, browser: "twin")
+  for target in [
+    "Load cue 1", "Delete cue 2", "Opening night", "Raise the curtain", "Queen’s microphone",
+    "Filter Z", "Go 1", "Save cue 1", "Pause", "Carry on", "How to play", "Got it",
+    "Abandon this show",
+  ] {
+    tap_in_company(touched, target, company)
+    clicked.click(target)
+    expect state_of(touched) == state_of(clicked)
+    wait(600ms)
+  }
+}

@@ -1,8 +1,8 @@
 // Steps that the tests of a touch screen share.
 import test_tabs { BrowserTab, open_blank_tab }
 
-pub fn open_on_touch_screen(address: Str) -> BrowserTab {
-  tab = open_blank_tab()
+pub fn open_on_touch_screen(address: Str, browser: Str = "tab") -> BrowserTab {
+  tab = open_blank_tab(browser: browser)
   tab.add_touch_screen()
   tab.resize(390, 844)
   tab.visit(address)
