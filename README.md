@@ -98,6 +98,10 @@ A cue was early if it was fired while the line before was being said, late if it
 and missed if it was never fired. Cues that were saved during that show are left out, and cues earn
 and cost no stars.
 
+**Taps.** Every button takes each tap once, however many fingers are down. A finger that strays more
+than 15 pixels is swiping, and presses nothing. Nor does either finger of a pinch that zooms. During a
+show, a finger on a button keeps a pinch from starting.
+
 **A finger on a slider.** Touching a fader's cap or a filter's knob anywhere leaves it where it is, and
 touching the bare track brings it there. It then follows the finger, whichever way the drag began. Go,
 or a key, sets a held fader too. That lasts until the finger has moved 3 pixels up or down, when the
@@ -117,6 +121,8 @@ nothing, so it can't land on a fader that has appeared there. Pause keeps its pl
   exactly 6 dB over a quiet hall, is lost.
 - **A link is a copy.** A cue that you change afterward needs a new link, and the other browser's old
   cue has to be deleted first.
+- **A browser won't start the sound for a tap that's made while another finger is scrolling.** If
+  that's the page's first tap and it raises the curtain, the show is silent until you pause and carry on.
 - **The keys go by their letters,** so their columns only line up on QWERTY.
 
 ## What's proved
@@ -265,6 +271,8 @@ and passing its cues on to be saved are only tested.
   and that the sheet's link and the faders are in sight together at 390 by 844 and 1280 by 800.
 - That the sheet gives away no surprises, that a held key fires once, and that Go and the faders are
   in sight together at 390 by 844 and 1280 by 800.
+- That a tap does just what a click does while other fingers rest, come, go, wander or scroll, and
+  that a swipe or a pinch presses nothing. The touch screen is Chromium's emulated one.
 - That each fader and filter stays put when its handle is touched and then follows the finger, with
   touches and drags that are drawn at random.
 - That a double click on a button that changes the screen does just what one click does.

@@ -10,4 +10,7 @@ limits site
   // Nor may anything load a recording, as an <audio> or Audio() would, and play it around the cap.
   nobody may use Dom.load, Network
 
+  // No cue fires or changes by itself, so only the code for a finger's tap may click a button.
+  only site/src/views/taps may use Navigation
+
 ui site/

@@ -5,6 +5,9 @@ h1 { margin-inline-end: auto; color: var(--gold); font-size: 1.35rem }
 .volume input { width: clamp(56px, 10vw, 110px) }
 .no-sound { color: var(--close); font-size: 0.8rem }
 
+/* A finger on a show's button is tapping it, so another finger can't make that into a pinch. */
+main.in-show :global(button) { touch-action: pan-x pan-y }
+
 /* It stays in sight as the page scrolls, and lets presses through to whatever passes under it. */
 .turn-the-phone { display: none; position: sticky; top: 0; z-index: 4; padding: 2px 8px; border-bottom: 1px solid var(--gold); background: var(--night); color: var(--gold); font-size: 0.82rem; font-weight: 600; text-align: center; pointer-events: none }
 @media (orientation: landscape) and (height < 500px) { .turn-the-phone { display: block } }

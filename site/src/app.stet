@@ -16,6 +16,7 @@ import ./views/help
 import ./views/paper
 import ./views/prompt
 import ./views/sheet
+import ./views/taps
 
 const config = site.Config { base: "./" }
 
@@ -37,6 +38,7 @@ view Page() {
 
   <main
     class="dark"
+    class.in-show={booth.phase is :playing | :paused}
     on.keydown={keys.press(event)}
     on.pointerup={double_click.remember(event, @shows_help)}
   >

@@ -1,5 +1,5 @@
 import test_tabs { BrowserTab, css, wait }
-import ./cueing { four_cues_address }
+import ./cueing { four_cues_address, levels_on_sheet, the_four }
 import ./touching { middle_of, open_on_touch_screen }
 
 with test_tabs
@@ -83,7 +83,7 @@ fn tap_in_company(tab: BrowserTab, target: Str, company: Company) {
 
   tab.finger_down(target, 8.0, 8.0)
   if company == :comes_and_goes { tab.finger_down(bare, 5.0, 5.0, finger: 2) }
-  if company == :wanders { tab.finger_move(bare, 60.0, -60.0, finger: 2) }
+  if company == :wanders { tab.finger_move(bare, -4.0, -60.0, finger: 2) }
   if company is :comes_and_goes | :leaves { tab.finger_up(finger: 2) }
   tab.finger_move(target, 10.0, 11.0)
   tab.finger_up()
@@ -101,14 +101,71 @@ test "a tap does just what a click does, whatever the other fingers are doing" {
   company = each(Company.all)
   touched = open_on_touch_screen(four_cues_address)
   clicked = open_on_touch_screen(four_cues_address, browser: "twin")
-  for target in [
+  for i, target in [
     "Load cue 1", "Delete cue 2", "Opening night", "Raise the curtain", "Queen’s microphone",
     "Filter Z", "Go 1", "Save cue 1", "Pause", "Carry on", "How to play", "Got it",
     "Abandon this show",
   ] {
-    tap_in_company(touched, target, company)
+    // Before the curtain, a finger that wanders is pinching, which has a test of its own.
+    tap_in_company(touched, target, if company == :wanders and i < 4 { :rests } else { company })
     clicked.click(target)
     expect state_of(touched) == state_of(clicked)
     wait(600ms)
   }
+}
+
+test "a pinch that holds one finger still on Delete deletes nothing" {
+  tab = open_on_touch_screen(four_cues_address)
+  tab.finger_down("Delete cue 1", 20.0, 10.0)
+  tab.finger_down(css(".crowding"), 5.0, 5.0, finger: 2)
+  tab.finger_move(css(".crowding"), 5.0, 120.0, finger: 2)
+  tab.finger_up(finger: 2)
+  tab.finger_up()
+  expect levels_on_sheet(tab) == the_four
+}
+
+test "a second finger presses nothing if it swipes, comes back from a swipe, or is interrupted" {
+  tab = started("/?play=116")
+  tab.finger_down(css(".crowding"), 5.0, 5.0, finger: 2)
+  for path in [[-10.0, -30.0], [-30.0, 10.0]] {
+    tab.finger_down("Tree’s microphone", 20.0, 10.0)
+    for y in path { tab.finger_move("Tree’s microphone", 20.0, y) }
+    tab.finger_up()
+    expect switches(tab) == List.filled(6, "On")
+  }
+
+  tab.finger_down("Tree’s microphone", 20.0, 10.0)
+  tab.cancel_touch()
+  tab.tap("Queen’s microphone")
+  expect switches(tab) == ["On", "Muted", "On", "On", "On", "On"]
+}
+
+test "Go takes a second finger's tap on a warning that goes before the finger lifts" {
+  tab = open_on_touch_screen("/?play=116")
+  tab.click("Cue sheet")
+  tab.type("Tree’s fader", "4")
+  tab.click("Save cue 1")
+  tab.click("Raise the curtain")
+  wait(600ms)
+  (x, y) = middle_of(tab, css(".go small"), "Go 1")
+  tab.finger_down(css(".crowding"), 5.0, 5.0, finger: 2)
+  tab.finger_down("Go 1", x, y)
+  tab.press("b")
+  expect tab.texts(css(".go")) == ["Go 1"]
+  tab.finger_up()
+  expect tab.texts(css(".cue-mark")) == ["Cue 1 ✓"]
+}
+
+test "a second finger's double tap on a button that changes the screen does what one tap does" {
+  tab = open_on_touch_screen(four_cues_address)
+  tab.finger_down(css("h1"), 5.0, 5.0, finger: 2)
+  (x, y) = middle_of(tab, "Raise the curtain", css("main"))
+  for _ in 0..2 {
+    tab.finger_down(css("main"), x, y)
+    tab.finger_up()
+    wait(150ms)
+  }
+
+  expect tab.texts(css(".go")) == ["Go 1"] and tab.texts(css(".cap")) == List.filled(6, "0")
+  expect (tab.bounding_box(css(".shield")).y + 20.0 - y).abs() < 1.0
 }

@@ -10,8 +10,8 @@ pub fn open_on_touch_screen(address: Str, browser: Str = "tab") -> BrowserTab {
   tab
 }
 
-// Where the middle of a slider's handle is, from the slider's own top left corner.
-pub fn middle_of(tab: BrowserTab, handle: Str, slider: Str) -> (F64, F64) {
-  (inner, outer) = (tab.bounding_box(handle), tab.bounding_box(slider))
+// Where the middle of one element is, from another's top left corner.
+pub fn middle_of(tab: BrowserTab, part: Str, whole: Str) -> (F64, F64) {
+  (inner, outer) = (tab.bounding_box(part), tab.bounding_box(whole))
   (inner.x + inner.width / 2.0 - outer.x, inner.y + inner.height / 2.0 - outer.y)
 }
