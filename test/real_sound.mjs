@@ -2,12 +2,7 @@
 // Plays the built page in Chromium, and listens to what really reaches its speakers. A page test
 // can't hear the audio thread, so this is a script.
 import assert from "node:assert/strict"
-import { spawn } from "node:child_process"
-import { once } from "node:events"
-import { mkdtempSync, readFileSync, rmSync } from "node:fs"
-import { createServer } from "node:http"
-import { tmpdir } from "node:os"
-import { join } from "node:path"
+import { close, openTab, until } from "./support/chromium.mjs"
 
 const roles = ["Narrator", "Queen", "Knight", "Wizard", "Dragon", "Tree"]
 
@@ -41,70 +36,16 @@ function tapSpeakers() {
   window.button = text => [...document.querySelectorAll("button")].find(it => it.textContent.trim() === text)
 }
 
-const server = createServer((request, response) => {
-  const { pathname } = new URL(request.url, "http://127.0.0.1")
-  try {
-    const body = readFileSync(join(process.env.SITE, pathname === "/" ? "index.html" : pathname))
-    response.writeHead(200, { "content-type": pathname.endsWith(".js") ? "text/javascript" : "text/html" }).end(body)
-  } catch {
-    response.writeHead(404).end()
-  }
-}).listen(0, "127.0.0.1")
-await once(server, "listening")
-
-const profile = mkdtempSync(join(tmpdir(), "school-play-"))
-const chromium = spawn(
-  process.env.CHROME_PATH ?? "chromium",
-  ["--headless", "--no-sandbox", "--mute-audio", "--remote-debugging-pipe", `--user-data-dir=${profile}`],
-  { stdio: ["ignore", "ignore", "pipe", "pipe", "pipe"] },
-)
-
-// Chromium's helpers share its standard error, so that closes only once they've all ended, and
-// have stopped writing to the profile.
-chromium.stderr.resume()
-const allEnded = once(chromium, "close")
-
-// The DevTools protocol is JSON messages, each of which ends in a zero byte.
-const waiting = new Map()
-let unread = ""
-chromium.stdio[4].on("data", chunk => {
-  const messages = (unread + chunk).split("\0")
-  unread = messages.pop()
-  for (const message of messages.map(it => JSON.parse(it))) waiting.get(message.id)?.(message)
-})
-
-async function send(method, params, sessionId) {
-  const id = waiting.size + 1
-  const reply = new Promise(resolve => waiting.set(id, resolve))
-  chromium.stdio[3].write(JSON.stringify({ id, method, params, sessionId }) + "\0")
-  const { result, error } = await reply
-  assert.ifError(error ?? result.exceptionDetails?.exception)
-  return result
-}
-
-async function until(what, condition) {
-  const deadline = Date.now() + 30_000
-  while (!(await condition())) {
-    assert(Date.now() < deadline, `gave up waiting for ${what}`)
-    await new Promise(resolve => setTimeout(resolve, 100))
-  }
-}
-
 try {
-  const { targetId } = await send("Target.createTarget", { url: "about:blank" })
-  const { sessionId } = await send("Target.attachToTarget", { targetId, flatten: true })
-  const run = async expression =>
-    (await send("Runtime.evaluate", { expression, returnByValue: true, userGesture: true }, sessionId)).result.value
+  const { run, visit } = await openTab(tapSpeakers)
   const listen = async () => {
     const heard = await run("listen()")
     assert(heard.peak < 0.5, `a sample of ${heard.peak} reached the speakers`)
     return heard
   }
 
-  await send("Page.enable", {}, sessionId)
-  await send("Page.addScriptToEvaluateOnNewDocument", { source: `(${tapSpeakers})()` }, sessionId)
   const raiseCurtain = async () => {
-    await send("Page.navigate", { url: `http://127.0.0.1:${server.address().port}/?play=7` }, sessionId)
+    await visit("?play=7")
     await until("the page", () => run(`Boolean(window.button?.("Raise the curtain"))`))
     await run(`button("Raise the curtain").click(); slide("Your volume", 100)`)
   }
@@ -151,8 +92,5 @@ try {
   await until("the show to carry on", async () => (await listen()).peak > 0.1)
   assert.equal(await run("taps.length"), 1, "only the synthesizer is connected to the speakers")
 } finally {
-  chromium.kill()
-  await allEnded
-  server.close()
-  rmSync(profile, { recursive: true })
+  await close()
 }
