@@ -48,8 +48,8 @@ async function send(method, params, sessionId) {
   return result
 }
 
-export async function until(what, condition) {
-  const deadline = Date.now() + 30_000
+export async function until(what, condition, seconds = 30) {
+  const deadline = Date.now() + seconds * 1000
   while (!(await condition())) {
     assert(Date.now() < deadline, `gave up waiting for ${what}`)
     await new Promise(resolve => setTimeout(resolve, 100))
