@@ -21,6 +21,19 @@ function helpers() {
     document.adoptedStyleSheets = [sheet]
   }
 
+  // A selector for each kind of thing that has a background and no words, and so is just a drawing.
+  window.drawings = () => {
+    const nameOf = it => it.localName + [...it.classList].filter(name => !name.startsWith("actor-")).map(name => `.${name}`).join("")
+    const kinds = all("main :not(input, button, svg, svg *)").flatMap(it => ["", "::before", "::after"].flatMap(pseudo => {
+      const style = getComputedStyle(it, pseudo)
+      const isWordless = pseudo ? style.content === '""' : it.textContent === ""
+      const isPainted = style.backgroundImage !== "none" || style.backgroundColor !== "rgba(0, 0, 0, 0)"
+      const { width, height } = it.getBoundingClientRect()
+      return isWordless && isPainted && width * height >= 20 ? [`${nameOf(it.parentElement)} > ${nameOf(it)}${pseudo}`] : []
+    }))
+    return [...new Set(kinds)]
+  }
+
   // Each pixel's relative luminance, plus the 0.05 that a contrast ratio adds.
   window.brightness = async base64 => {
     const bitmap = await createImageBitmap(new Blob([Uint8Array.from(atob(base64), it => it.charCodeAt(0))]))
@@ -53,19 +66,35 @@ async function photograph(css = "") {
   await run(`brightness("${data}")`)
 }
 
+const hidden = "visibility: hidden !important"
+
+// This leaves an element's words and children, so that they don't pass for its shape.
+const shapeless = "background: none !important; outline: none !important; box-shadow: none !important"
+
 // For each element that matches, which of its pixels stand out from what's there without it.
-async function inkOf(selector, pseudo = "") {
-  await photograph(`${selector}${pseudo} { visibility: hidden !important }`)
+async function inkOf(selector, without = hidden) {
+  await photograph(`${selector} { ${without} }`)
   await run("void (window.without = picture)")
   await photograph()
-  return run(`all(${JSON.stringify(selector)}).map(it => inked(it.getBoundingClientRect(), without))`)
+  return run(`all("${selector.split("::")[0]}").map(it => inked(it.getBoundingClientRect(), without))`)
 }
 
 const amount = ink => ink.flat().filter(Boolean).length
+const countSeen = async (selector, without) => (await inkOf(selector, without)).filter(ink => amount(ink) >= 10).length
 
-async function expectSeen(count, selector, pseudo) {
-  const inks = await inkOf(selector, pseudo)
-  assert.equal(inks.filter(ink => amount(ink) >= 20).length, count, `how many of ${selector}${pseudo ?? ""} can be seen`)
+async function expectSeen(count, selector, without) {
+  assert.equal(await countSeen(selector, without), count, `how many of ${selector} can be seen`)
+}
+
+// Whatever this screen draws in its ordinary colors can be seen in both themes.
+async function expectDrawingsSeen(oneOfThem) {
+  const kinds = await run("drawings()")
+  assert(kinds.some(kind => kind.endsWith(oneOfThem)), `${oneOfThem} is among ${kinds}`)
+  await inEachTheme(async () => {
+    const unseen = []
+    for (const kind of kinds) if ((await countSeen(kind)) === 0) unseen.push(kind)
+    assert.deepEqual(unseen, [], `these can't be seen: ${unseen.join(", ")}`)
+  })
 }
 
 // A star that's earned is solid, so the middle of its fifth of the row is inked.
@@ -85,8 +114,10 @@ function patternOf(ink) {
   const inside = ink.slice(2, -2).map(row => row.slice(2, -2))
   const changes = (right, down) =>
     inside.some((row, y) => row.some((pixel, x) => (inside[y + down]?.[x + right] ?? pixel) !== pixel))
-  if (!changes(1, 0)) return inside[0][0] ? (changes(0, 1) ? "level stripes" : "solid") : changes(0, 1) ? "level stripes" : amount(ink) ? "hollow" : "unseen"
-  return changes(0, 1) ? "checks" : "upright stripes"
+  if (changes(1, 0)) return changes(0, 1) ? "slanting stripes" : "upright stripes"
+  if (changes(0, 1)) return "level stripes"
+  if (inside[0][0]) return "solid"
+  return amount(ink) > 0 ? "hollow" : "unseen"
 }
 
 async function inEachTheme(check) {
@@ -112,14 +143,17 @@ try {
   await until("the page", () => run(`Boolean(!window.isStale && window.button?.("Raise the curtain"))`))
   await run(`button("Raise the curtain").click()`)
 
-  await playUntil(`all(".cue .heard").length >= 2`)
+  // The Narrator is speaking, so his meter is up.
+  await playUntil(`all(".cue .heard").length >= 2 && all(".meter div")[0].style.height !== "0%"`)
+  await expectDrawingsSeen("div.meter > div")
   await inEachTheme(async () => {
-    await expectSeen(6, ".travel", "::before")
-    await expectSeen(6, ".red-zone")
-    await expectSeen(6, ".cap")
+    for (const part of [".travel::before", ".red-zone", ".meter"]) await expectSeen(6, part)
+    for (const part of [".cap", ".pin", ".pin b"]) await expectSeen(6, part, shapeless)
+    for (const part of [".tuner", ".knob"]) await expectSeen(3, part, shapeless)
   })
 
   await playUntil(`all(".paper").length`)
+  await expectDrawingsSeen("span.bar > span")
   await inEachTheme(async () => {
     assert.deepEqual(await starsShown(".stars"), ["☆☆☆☆☆"])
     const legend = (await inkOf(".swatch")).map(patternOf)
