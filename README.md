@@ -107,6 +107,10 @@ touching the bare track brings it there. It then follows the finger, whichever w
 or a key, sets a held fader too. That lasts until the finger has moved 3 pixels up or down, when the
 cap goes back to it.
 
+**High contrast.** Under forced colors, the desk and the paper are drawn in the theme's own colors,
+with red for what rings or distorts. A star that's earned is solid, and the others are hollow. Each
+cause of a blank has its own pattern, and blanks in gossip are hollow. The stage keeps its colors.
+
 **Short windows.** One that's wider than it's tall, and under 500 pixels tall, says to turn the phone
 upright or make the window taller, on every screen but the review. That blocks and pauses nothing.
 
@@ -276,6 +280,9 @@ and passing its cues on to be saved are only tested.
 - That each fader and filter stays put when its handle is touched and then follows the finger, with
   touches and drags that are drawn at random.
 - That a double click on a button that changes the screen does just what one click does.
+- That the stars, each blank and its cause, and the drawings on the desk can be seen under forced
+  colors. test/forced_colors.mjs reads the pixels of play 116's rehearsal, in Chromium's emulated dark
+  and light themes.
 - Which windows are told to turn, and that the sentence stays in sight as they scroll.
 - The counts for each actor, each cause and the cues, the critic's remarks, and what the page draws.
 

@@ -32,3 +32,7 @@ body { background: var(--night) }
 .panel h2 { color: #e9e4f5; font: 700 0.74rem var(--font-sans); letter-spacing: 0.09em; text-transform: uppercase }
 
 @media (max-width: 860px) { .panel { gap: 3px; padding: 5px 6px 6px } }
+
+/* A high-contrast theme takes away every background, so each drawing opts out and is redrawn in the
+   theme's own colors. This red shows on both black and white. */
+@media (forced-colors: active) { :root { --forced-red: #ee1c1c } }

@@ -23,8 +23,8 @@ function helpers() {
 
   // A selector for each kind of thing that has a background and no words, and so is just a drawing.
   window.drawings = () => {
-    const nameOf = it => it.localName + [...it.classList].filter(name => !name.startsWith("actor-")).map(name => `.${name}`).join("")
-    const kinds = all("main :not(input, button, svg, svg *)").flatMap(it => ["", "::before", "::after"].flatMap(pseudo => {
+    const nameOf = it => it.localName + [...it.classList].filter(name => !/^(actor|risk)-/.test(name)).map(name => `.${name}`).join("")
+    const kinds = all("main :not(input, button, svg, svg *, .arm)").flatMap(it => ["", "::before", "::after"].flatMap(pseudo => {
       const style = getComputedStyle(it, pseudo)
       const isWordless = pseudo ? style.content === '""' : it.textContent === ""
       const isPainted = style.backgroundImage !== "none" || style.backgroundColor !== "rgba(0, 0, 0, 0)"
@@ -46,6 +46,13 @@ function helpers() {
       pixels: Float32Array.from({ length: data.length / 4 }, (_, i) =>
         0.05 + 0.2126 * linear(4 * i) + 0.7152 * linear(4 * i + 1) + 0.0722 * linear(4 * i + 2)),
     }
+  }
+
+  // A row of stars can be wider than its stars.
+  window.boxOf = element => {
+    const contents = new Range()
+    contents.selectNodeContents(element)
+    return (element.matches(".stars") ? contents : element).getBoundingClientRect()
   }
 
   // The rows of pixels in a box, each true if it has a contrast of 3 to 1 with the same one of `other`.
@@ -76,7 +83,7 @@ async function inkOf(selector, without = hidden) {
   await photograph(`${selector} { ${without} }`)
   await run("void (window.without = picture)")
   await photograph()
-  return run(`all("${selector.split("::")[0]}").map(it => inked(it.getBoundingClientRect(), without))`)
+  return run(`all("${selector.split("::")[0]}").map(it => inked(boxOf(it), without))`)
 }
 
 const amount = ink => ink.flat().filter(Boolean).length
@@ -150,6 +157,9 @@ try {
     for (const part of [".travel::before", ".red-zone", ".meter"]) await expectSeen(6, part)
     for (const part of [".cap", ".pin", ".pin b"]) await expectSeen(6, part, shapeless)
     for (const part of [".tuner", ".knob"]) await expectSeen(3, part, shapeless)
+
+    // The heads cover the pins' arms just now, in any colors. So this compares them with the stems.
+    assert.equal(await run(`new Set(all(".pin, .arm").map(it => getComputedStyle(it).backgroundColor)).size`), 1)
   })
 
   await playUntil(`all(".paper").length`)

@@ -19,3 +19,6 @@
 .advice { bottom: 1.5%; z-index: 2 }
 .caption, .advice span { display: block; padding: 0.25em 0.8em; border-radius: 0.4em; background: #0e0c15e8 }
 .advice b { color: var(--gold) }
+
+/* A bubble is part of the picture, and blanks its lost words with a background. */
+@media (forced-colors: active) { .anchor { forced-color-adjust: none } }

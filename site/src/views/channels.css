@@ -42,3 +42,15 @@
   .switch { padding: 2px 0 }
   .duty, .margin, .switch b { font-size: 0.66rem }
 }
+
+@media (forced-colors: active) {
+  .travel { forced-color-adjust: none }
+  .travel::before, .meter div { background: CanvasText }
+  .red-zone { outline: 1px solid var(--forced-red); background: repeating-linear-gradient(135deg, var(--forced-red) 0 4px, transparent 4px 8px) }
+  .unity { border-color: CanvasText }
+  .meter { outline: 1px solid CanvasText; background: none }
+  .meter.distorting div { background: var(--forced-red) }
+  .cap { background: CanvasText; box-shadow: 0 0 0 1px Canvas; color: Canvas }
+  .risk-closed .cap { background: Canvas; box-shadow: inset 0 0 0 2px CanvasText; color: CanvasText }
+  .fader:has(:focus-visible) .cap { outline-color: Highlight }
+}

@@ -34,3 +34,18 @@
 
 /* On a phone the chart has to be in reach without scrolling, so the heading gives up its room. */
 @media (max-width: 640px) { .panel > header { display: none } }
+
+@media (forced-colors: active) {
+  .chart, .tuner { forced-color-adjust: none }
+  .plot { outline: 1px solid CanvasText; background: none }
+  .danger-zone { border-bottom: 2px solid var(--forced-red) }
+  .cut { fill: color-mix(in srgb, Highlight 25%, transparent); stroke: Highlight }
+  .pin, .arm { background: CanvasText }
+  .pin b { background: CanvasText; box-shadow: 0 0 0 1.5px Canvas; color: Canvas }
+  .pin.risk-ringing b { box-shadow: 0 0 0 1.5px Canvas, 0 0 0 5px var(--forced-red) }
+  .keys { outline: 1px solid CanvasText }
+  .tuner { background-image: linear-gradient(CanvasText 0 0) }
+  .knob { background: Canvas; box-shadow: inset 0 0 0 2px CanvasText; color: CanvasText }
+  .on .knob { background: CanvasText; color: Canvas }
+  .tuner:has(:focus-visible) .knob { outline-color: Highlight }
+}

@@ -49,3 +49,15 @@ ul { padding: 0; list-style: none; font: 0.84rem var(--font-sans) }
   .notice { padding: 0; border: 0 }
 }
 @media (prefers-reduced-motion: reduce) { .paper { animation: none } }
+
+/* In a high-contrast theme, only shapes tell the stars and the causes apart. */
+@media (forced-colors: active) {
+  .stars, .bar, .blank, .swatch { forced-color-adjust: none }
+  .stars { color: CanvasText }
+  .unearned { color: transparent; -webkit-text-stroke: 1px CanvasText }
+  .bar, .blank, .swatch { outline: 1px solid CanvasText; outline-offset: -1px; background: none }
+  .bar span, .lost-too_quiet { background: CanvasText }
+  .lost-chatter { background: repeating-linear-gradient(CanvasText 0 2px, Canvas 2px 4px) }
+  .lost-howl { background: repeating-linear-gradient(135deg, CanvasText 0 3px, Canvas 3px 6px) }
+  .lost-distortion { background: repeating-linear-gradient(90deg, CanvasText 0 2px, Canvas 2px 5px) }
+}

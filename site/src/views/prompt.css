@@ -37,3 +37,11 @@ ol { flex: 1 1 0; min-height: 0; padding: 0; overflow: hidden; list-style: none;
   .cue { min-height: 42px; margin-bottom: 3px; padding-block: 1px 2px }
   .words, .cue:first-child .words { font-size: 0.92rem }
 }
+
+@media (forced-colors: active) {
+  .progress, .gauge { forced-color-adjust: none; outline: 1px solid CanvasText; background: none }
+  .clarity { --tone: var(--forced-red) }
+  .clear { --tone: Highlight }
+  .progress div { background: CanvasText }
+  .gauge::after { border-color: CanvasText }
+}
