@@ -1,7 +1,9 @@
 import test_tabs { BrowserTab, css, open_blank_tab, open_tab, wait }
 import ../play/cast { Actor }
 import ../play/playwright
-import ./cueing { four_cues, levels_on_sheet, raise_curtain, set_only, the_four, with_cues }
+import ./cueing {
+  four_cues, four_cues_address, levels_on_sheet, raise_curtain, set_only, the_four, with_cues,
+}
 
 with test_tabs
 
@@ -149,6 +151,51 @@ test "a link's cues never replace or delete one that's saved, and the sheet says
   expect receipt(tab)[1].starts_with("Your own cue 2 was kept.")
 }
 
+const all_on = "Narrator 0, Queen 0, Knight 0, Wizard 0, Dragon 0, Tree 0"
+const use_links = "Use the link’s cues"
+
+// Saves these cues from the untouched desk, and then opens the four cues' link.
+fn clashing(numbers: [Int]) -> BrowserTab {
+  tab = open_tab("/?play=116")
+  tab.click("Cue sheet")
+  for number in numbers { tab.click("Save cue {number}") }
+  tab.visit(four_cues_address)
+  tab
+}
+
+test "the sheet stops saying that it kept a cue once that's deleted" {
+  tab = clashing([2])
+  expect receipt(tab)[1].starts_with("Your own cue 2 was kept.")
+  tab.click("Delete cue 2")
+  expect receipt(tab) == ["4 cues came with this link"] and not tab.is_visible(use_links)
+}
+
+test "a button takes the link's cue in place of the one that was kept" {
+  tab = clashing([2])
+  expect receipt(tab) == ["4 cues came with this link", "Your own cue 2 was kept."]
+  tab.click(use_links)
+  expect levels_on_sheet(tab) == the_four
+  expect receipt(tab) == ["4 cues came with this link"] and not tab.is_visible(use_links)
+  tab.reload()
+  expect levels_on_sheet(tab) == the_four and receipt(tab) == ["4 cues came with this link"]
+}
+
+test "the button takes the link's cues for just the lines that are still named" {
+  tab = clashing([2, 4, 9])
+  expect receipt(tab)[1] == "Your own cues 2, 4 were kept."
+  for button in ["Delete cue 2", "Save cue 1"] {
+    tab.click(button)
+    expect receipt(tab)[1] == "Your own cue 4 was kept."
+  }
+
+  tab.click(use_links)
+  wanted = ["1: {all_on}", "3: Knight 0", "4: Queen +6", "9: {all_on}"]
+  expect levels_on_sheet(tab) == wanted
+  tab.reload()
+  tab.click("Cue sheet")
+  expect levels_on_sheet(tab) == wanted
+}
+
 test "an address with no number follows a link, even one that brings nothing new" {
   link = four_cues_link()
   tab = open_tab("/?play=7")
@@ -260,7 +307,6 @@ test "the review's link carries the cues that were saved during the show, and no
   wait(110s)
   expect tab.is_visible("A link to this script and its 2 cues, for a friend")
   phone = open_on_phone(link_of(tab))
-  all_on = "Narrator 0, Queen 0, Knight 0, Wizard 0, Dragon 0, Tree 0"
   expect levels_on_sheet(phone) == ["2: {all_on}", "3: {all_on}"]
   expect phone.count(css(".best")) == 0 and open_tab("/").count(css(".best")) == 1
 }
