@@ -1,3 +1,4 @@
+import random
 import test_tabs { BrowserTab, css, open_blank_tab, open_tab, wait }
 import ../play/cast { Actor }
 import ../play/playwright
@@ -194,6 +195,49 @@ test "the button takes the link's cues for just the lines that are still named" 
   tab.reload()
   tab.click("Cue sheet")
   expect levels_on_sheet(tab) == wanted
+}
+
+// What a line has, in a plain model of the sheet.
+type Held = nothing | own | links
+
+fn levels_in(model: [Held]) -> List<Text> {
+  var levels = List<Text>()
+  for i, held in model {
+    if held == :own { levels.push("{i + 1}: {all_on}") }
+    if held == :links { levels.push(the_four[i]) }
+  }
+
+  levels
+}
+
+test "whatever two tabs do to the sheet, it names the lines that clashed and still differ" {
+  set_time_limit(240s)
+  var rng = random.new(each(2..=5))
+  var model = List.filled_by(4, _ => if rng.below(3) == 0 { Held.links } else { :own }) + [:own]
+  clashed = [1, 2, 3, 4].filter(number => model[number - 1] == :own)
+  tabs = [clashing(clashed + [5]), open_tab("/?play=116")]
+  tabs[1].click("Cue sheet")
+
+  for _ in 0..16 {
+    named = clashed.filter(number => model[number - 1] == :own)
+    said = receipt(tabs[0])[1..]
+      .flat_map(text => text.replace(",", "").words().list().filter_map(word => word.to_int()))
+    expect said == named and levels_on_sheet(tabs[0]) == levels_in(model)
+
+    (tab, number) = (tabs[rng.below(2)], 1 + rng.below(5))
+    if not named.is_empty() and rng.below(5) == 0 {
+      tabs[0].click(use_links)
+      for it in named { model[it - 1] = :links }
+    } else if model[number - 1] != :nothing and rng.below(2) == 0 {
+      tab.click("Delete cue {number}")
+      model[number - 1] = :nothing
+    } else {
+      tab.click("Save cue {number}")
+      model[number - 1] = :own
+    }
+
+    wait(1s)
+  }
 }
 
 test "an address with no number follows a link, even one that brings nothing new" {
