@@ -73,8 +73,9 @@ on its sheet, and no filters, night or reviews. After the question mark it has a
 characters, which are only letters, digits, = and &. Opening one that has cues shows the sheet, adds
 them to it, and says how many came, until you change to another play.
 
-- **A link never replaces or deletes a cue.** Where a line has a different cue already, yours stays,
-  and the sheet names that line. To have the link's, delete yours and open the link again.
+- **Opening a link replaces and deletes no cue.** Where a line has a different cue already, yours stays,
+  and the sheet names that line for as long as it has a cue that differs from the link's. "Use the
+  link's cues" replaces the cues of just the lines that are named.
 - If its cues are cut short or can't be read, or were made for another play's number, none is taken
   and the sheet says that they're damaged. With no valid play number, they're ignored.
 - The cues stay in the address bar, so it can be copied or reloaded. They leave it once one of those
@@ -123,8 +124,8 @@ nothing, so it can't land on a fader that has appeared there. Pause keeps its pl
   judged level, and a word 8 dB, so the paper can print a word that was hard to hear.
 - **Resting rings do count against a word,** though they aren't played. So speech at −7, which is
   exactly 6 dB over a quiet hall, is lost.
-- **A link is a copy.** A cue that you change afterward needs a new link, and the other browser's old
-  cue has to be deleted first.
+- **A link is a copy.** A cue that you change afterward needs a new link, and the other browser keeps
+  its old cue until "Use the link's cues" is pressed there.
 - **A browser won't start the sound for a tap that's made while another finger is scrolling.** If
   that's the page's first tap and it raises the curtain, the show is silent until you pause and carry on.
 - **The keys go by their letters,** so their columns only line up on QWERTY.

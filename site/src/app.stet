@@ -13,6 +13,7 @@ import ./views/filters
 import ./views/front_of_house
 import ./views/go
 import ./views/help
+import ./views/link
 import ./views/paper
 import ./views/prompt
 import ./views/sheet
@@ -20,12 +21,13 @@ import ./views/taps
 
 const config = site.Config { base: "./" }
 
-// No cue fires by itself, and none changes unless someone saves or deletes it. A link only adds
-// cues.
+// No cue fires by itself, and none changes unless someone saves or deletes it. Opening a link
+// only adds cues.
 claim never uses booth.go except [keys.press, go.GoBar]
 claim never uses CueRun.go except [booth.go]
 claim never uses cue_store.put except [keys.press, go.GoBar, sheet.CueSheet, cue_store.add]
 claim never uses cue_store.add except [booth.open_link]
+claim never uses cue_store.replace_with except [link.Receipt]
 claim never uses Storage.set except [cue_store.put, cue_store.add, records.enter]
 
 view Page() {

@@ -25,8 +25,8 @@ const last_play_number = 99_999
 
 pub type Phase = lobby | playing | paused | reviewed(Review)
 
-// What came with a link, and the lines for which the sheet kept a different cue of its own.
-pub type Received = damaged | cues(sent: Sheet, clashes: List<LineNumber>)
+// What came with a link, and the lines for which the sheet had a different cue when it was opened.
+pub type Received = damaged | cues(sent: Sheet, clashed: List<LineNumber>)
 
 pub var phase = Phase.lobby
 pub var play_number = requested_play() else last_cued_play() else random_play()
@@ -39,6 +39,10 @@ pub var shows_sheet = false
 pub var sheet = cue_store.sheet_of(@play_number)
 pub var run = CueRun(@sheet)
 pub var received: Received? = none
+
+// The lines that the sheet names, where it's still keeping its own cue in place of the link's.
+pub live kept_lines: List<LineNumber> =
+  if @received is some(:cues(sent, clashed)) { @sheet.still_clashing(sent, clashed) } else { [] }
 
 pub live hall = @performance.hall(@board)
 live other_tabs = storage.watch(cue_store.key_prefix, on.outside_change: read_sheet())
@@ -72,6 +76,12 @@ pub fn open_link() {
   cue_store.add(@play_number, sent)
   read_sheet()
   @received = :cues(sent, @sheet.clashes(sent))
+}
+
+pub fn use_links_cues() {
+  some(:cues(sent, _)) = @received else return
+  cue_store.replace_with(@play_number, sent, @kept_lines)
+  read_sheet()
 }
 
 // Raises the curtain, or ends a pause.

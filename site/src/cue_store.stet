@@ -85,6 +85,17 @@ pub fn add(play: Int, sent: Sheet) {
   set_last_play(play)
 }
 
+// Saves a link's cues for just these lines, in place of those that they have.
+pub fn replace_with(play: Int, sent: Sheet, numbers: [LineNumber]) {
+  claim before put(target, number, cue) {
+    target == play and numbers.has(number) and cue is not none and cue == sent.cue(number)
+  }
+
+  for number in numbers {
+    if sent.cue(number) is some(cue) { put(play, number, cue) }
+  }
+}
+
 fn set_last_play(play: Int) { _ = Storage.set(:local, last_play_key, "{play}") }
 
 // The play in which a cue was last saved, or for which some last came with a link.

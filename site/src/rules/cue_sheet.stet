@@ -50,6 +50,19 @@ pub fn Sheet.clashes(self, other: Sheet) -> List<LineNumber> {
   numbers
 }
 
+// Those of the lines that once clashed which still do.
+pub fn Sheet.still_clashing(self, other: Sheet, clashed: [LineNumber]) -> List<LineNumber> {
+  claim every number: LineNumber {
+    result.has(number)
+      == (clashed.has(number)
+        and @cue(number) is not none
+        and other.cue(number) is not none
+        and @cue(number) != other.cue(number))
+  }
+
+  @clashes(other).filter(number => clashed.has(number))
+}
+
 // Saves a line's cue, or deletes it if `cue` is none.
 pub fn Sheet.put(edit self, number: LineNumber, cue: Cue?) {
   claim every other: LineNumber {

@@ -2,7 +2,7 @@
 // second half of a double click from landing on it.
 import ../booth { Phase }
 
-const double_click_time = 500ms
+pub const double_click_time = 500ms
 
 data Screen { phase: Phase, shows_sheet: Bool, shows_help: Bool }
 

@@ -19,9 +19,14 @@ pub view Receipt() {
   <div class="receipt" role="status">
     match received {
       :damaged => <p class="warning">"The cues in this link are damaged"</p>
-      :cues(sent, clashes) => {
+      :cues(sent, _) => {
         <p>"{sent.count().with_noun("cue", "cues")} came with this link"</p>
-        if not clashes.is_empty() { <p class="warning">{clash_notice(clashes)}</p> }
+        if not booth.kept_lines.is_empty() {
+          <div class="clash">
+            <p class="warning">{clash_notice(booth.kept_lines)}</p>
+            <button class="small" on.click={booth.use_links_cues()}>"Use the link’s cues"</button>
+          </div>
+        }
       }
     }
   </div>
@@ -30,5 +35,5 @@ pub view Receipt() {
 fn clash_notice(clashes: [LineNumber]) -> Text {
   numbers = clashes.map(number => "{number}").join(", ")
   kept = if clashes.size == 1 { "cue {numbers} was" } else { "cues {numbers} were" }
-  "Your own {kept} kept. To use the link’s, delete yours and open it again."
+  "Your own {kept} kept."
 }

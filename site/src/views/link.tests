@@ -143,7 +143,7 @@ test "a link's cues never replace or delete one that's saved, and the sheet says
   expect levels_on_sheet(tab) == the_four + ["9: Wizard +1"]
   expect receipt(tab) == [
     "4 cues came with this link",
-    "Your own cues 2, 3 were kept. To use the link’s, delete yours and open it again.",
+    "Your own cues 2, 3 were kept.",
   ]
 
   tab.click("Delete cue 3")
@@ -195,6 +195,14 @@ test "the button takes the link's cues for just the lines that are still named" 
   tab.reload()
   tab.click("Cue sheet")
   expect levels_on_sheet(tab) == wanted
+}
+
+test "the button works in a browser that has stopped keeping cues" {
+  tab = clashing([2])
+  tab.set_storage_full(true)
+  tab.click(use_links)
+  expect levels_on_sheet(tab) == the_four and receipt(tab).size == 1
+  expect tab.is_visible("This browser won’t keep cues once you leave.")
 }
 
 // What a line has, in a plain model of the sheet.

@@ -2,6 +2,7 @@
 // every button on the page. It goes by touch events, since there are no pointer events for a finger
 // that lands while another is scrolling.
 import browser
+import ./double_click { double_click_time }
 
 // A finger that strays further than this many pixels is swiping.
 const longest_stray = 15.0
@@ -10,6 +11,9 @@ const longest_stray = 15.0
 data Tap { control: HTMLElement, x: F64, y: F64, zoom: F64, is_alone: Bool = true }
 
 var taps = Map<Int, Tap>()
+
+// The tap that has just been made, and where its control was at the time.
+var latest: (Tap, DOMRect)? = none
 
 task listen {
   document.on_touchstart(event => land(event), passive: true)
@@ -52,12 +56,41 @@ fn lift(event: TouchEvent) {
     tap = @taps.swap_remove(touch.identifier) else continue
 
     // The still finger of a pinch isn't tapping.
-    if tap.is_alone or tap.zoom != zoom() { continue }
+    if tap.zoom != zoom() { continue }
+    if is_second_half(tap) {
+      make_no_click(event)
+      continue
+    }
 
-    // This keeps any browser from making a click of its own as well.
-    if event.cancelable { event.prevent_default() }
-    press(tap.control)
+    remember(tap)
+    if not tap.is_alone {
+      make_no_click(event)
+      press(tap.control)
+    }
   }
+}
+
+// Keeps the browser from making a click of its own.
+fn make_no_click(event: TouchEvent) {
+  if event.cancelable { event.prevent_default() }
+}
+
+action remember(tap: Tap) {
+  restart if running
+
+  @latest = (tap, tap.control.get_bounding_client_rect())
+  await sleep(double_click_time)
+  @latest = none
+}
+
+// Whether the first half of a double tap has put another control under the second. Stet drops such
+// a click by itself, but not one that the page has made.
+fn is_second_half(tap: Tap) -> Bool {
+  (first, box) = @latest else return false
+  not tap.control.is_same_node(first.control)
+    and (tap.x - first.x).hypot(tap.y - first.y) <= 2.0 * longest_stray
+    and box.left < tap.x < box.right
+    and box.top < tap.y < box.bottom
 }
 
 action press(control: HTMLElement) {

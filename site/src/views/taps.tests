@@ -59,6 +59,18 @@ test "two switches that are tapped together both flip, and one tap, click or key
   expect switches(tab)[3..] == ["Muted", "On", "Muted"]
 }
 
+test "quick taps all count, on one switch or just either side of the gap between two" {
+  tab = started("/?play=116")
+  tab.finger_down(css(".crowding"), 5.0, 5.0, finger: 2)
+  width = tab.bounding_box("Dragon’s microphone").width
+  for (role, x) in [("Dragon", width - 3.0), ("Tree", 3.0), ("Tree", 3.0), ("Tree", 3.0)] {
+    tab.finger_down("{role}’s microphone", x, 15.0)
+    tab.finger_up()
+  }
+
+  expect switches(tab)[3..] == ["On", "Muted", "Muted"]
+}
+
 test "a swipe that starts on a switch and scrolls the page flips nothing" {
   tab = started("/?play=116")
   tab.finger_down("Tree’s microphone", 20.0, 10.0)
@@ -168,4 +180,26 @@ test "a second finger's double tap on a button that changes the screen does what
 
   expect tab.texts(css(".go")) == ["Go 1"] and tab.texts(css(".cap")) == List.filled(6, "0")
   expect (tab.bounding_box(css(".shield")).y + 20.0 - y).abs() < 1.0
+}
+
+test "a double tap on the link's button spares the cue whose Save slides under it" {
+  tab = open_on_touch_screen("/?play=116")
+  for button in ["Cue sheet", "Save cue 1"] {
+    tab.click(button)
+    wait(1s)
+  }
+
+  tab.visit(four_cues_address)
+  if each(false, true) { tab.finger_down(css("h1"), 5.0, 5.0, finger: 2) }
+  (sheet, button) = (tab.bounding_box(css(".sheet")), tab.bounding_box("Use the link’s cues"))
+  (x, y) = (button.x + 8.0, button.y + 20.0)
+  for _ in 0..2 {
+    tab.finger_down(css(".sheet"), x - sheet.x, y - sheet.y)
+    tab.finger_up()
+    wait(150ms)
+  }
+
+  save = tab.bounding_box("Save cue 1")
+  expect save.x < x < save.x + save.width and save.y < y < save.y + save.height
+  expect levels_on_sheet(tab) == the_four
 }
