@@ -25,7 +25,8 @@ Start with the dress rehearsal, where the stage manager tells you what to do nex
   filter: one that's off, or else one from another note. Pins that are close together spread their
   heads sideways, so that each can be pressed. A pin's stem counts as the pin.
 - **Cues.** Save the desk for a line, on the cue sheet or during a show, and Go brings it back.
-  The link on the sheet, or in the review, takes your cues to another browser.
+  The link on the sheet, or in the review, takes your cues to another browser. My plays, on the
+  playbill, takes you back to any play that has cues.
 - **Keys.** 1 to 6 mute, Q to Y raise, A to H lower, Z, X and C switch a filter for the arrows to
   tune, and P pauses. V is Go, and M saves a cue. B presses the pin of the ringing microphone with
   the highest loop gain, or the lowest number on a tie.
@@ -79,7 +80,13 @@ them to it, and says how many came, until you change to another play.
 - If its cues are cut short or can't be read, or were made for another play's number, none is taken
   and the sheet says that they're damaged. With no valid play number, they're ignored.
 - The cues stay in the address bar, so it can be copied or reloaded. They leave it once one of those
-  lines' cues is deleted, so that a reload doesn't bring that back, or when you press New script.
+  lines' cues is deleted, so that a reload doesn't bring that back, or when you press New script or
+  choose from My plays.
+
+**My plays.** The playbill offers it whenever some play has a cue, even one that the browser refused
+to keep. It lists each such play by title, number and count of cues, lowest number first, and damaged
+cues don't count. Choosing one opens it before the curtain, on the same night, with the desk untouched,
+its sheet showing, and just its number in the address.
 
 **The stage manager.** For a ring, she says to press its pin, or to mute others if all three filters
 are on its note already. She also suggests easing its fader, unless that actor has the line that's
@@ -274,6 +281,8 @@ and passing its cues on to be saved are only tested.
 - That a link which is made in one browser brings its cues to another, and what the link and the
   sheet then say. That garbled addresses still open a play, that a reload undoes no save or deletion,
   and that the sheet's link and the faders are in sight together at 390 by 844 and 1280 by 800.
+- That My plays lists just the plays that have cues, and that each can be opened by finger or keyboard.
+  That's tried with saves, deletions, links and changes of play that are drawn at random, in two tabs.
 - That the sheet gives away no surprises, that a held key fires once, and that Go and the faders are
   in sight together at 390 by 844 and 1280 by 800.
 - That a tap does just what a click does while other fingers rest, come, go, wander or scroll, and
@@ -305,5 +314,6 @@ Nobody has judged the sound by ear. It has only been measured.
 Of Stet's own parts, the page uses the look, icons, the dialog, shortcuts, and extra/data_table for
 the cue sheet. It leaves the shortcuts' help sheet, which would list 25 keys in a column, for a grid
 that's laid out like the keyboard. The review's six bars aren't a data table, since they're a chart
-with nothing to sort or filter. The faders are the browser's own sliders, under a drawing, and
-views/slider.stet follows the fingers on them.
+with nothing to sort or filter. My plays is a list of buttons in a dialog. It isn't a data table, since
+each row is one choice in a fixed order, nor a menu, since it can be long on a phone. The faders are
+the browser's own sliders, under a drawing, and views/slider.stet follows the fingers on them.

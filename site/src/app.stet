@@ -14,6 +14,7 @@ import ./views/front_of_house
 import ./views/go
 import ./views/help
 import ./views/link
+import ./views/my_plays
 import ./views/paper
 import ./views/prompt
 import ./views/sheet
@@ -77,6 +78,8 @@ view Page() {
     }
     if @shows_help {
       <help.Help on.close={@shows_help = false}/>
+    } else if booth.my_plays is some(plays) {
+      <my_plays.MyPlays plays={plays}/>
     } else {
       <double_click.Shield shows_help={false}/>
     }

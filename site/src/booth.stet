@@ -28,6 +28,8 @@ pub type Phase = lobby | playing | paused | reviewed(Review)
 // What came with a link, and the lines for which the sheet had a different cue when it was opened.
 pub type Received = damaged | cues(sent: Sheet, clashed: List<LineNumber>)
 
+pub data CuedPlay { key number: Int, cue_count: Size }
+
 pub var phase = Phase.lobby
 pub var play_number = requested_play() else last_cued_play() else random_play()
 pub var night = Night.rehearsal
@@ -39,6 +41,11 @@ pub var shows_sheet = false
 pub var sheet = cue_store.sheet_of(@play_number)
 pub var run = CueRun(@sheet)
 pub var received: Received? = none
+
+pub var has_any_cue = is_any_play_cued()
+
+// What "My plays" lists, while it's open.
+pub var my_plays: List<CuedPlay>? = none
 
 // The lines that the sheet names, where it's still keeping its own cue in place of the link's.
 pub live kept_lines: List<LineNumber> =
@@ -167,8 +174,28 @@ pub fn press_worst_pin() {
 
 pub fn toggle_sheet() { @shows_sheet = not @shows_sheet }
 
+fn as_cued_play(number: Int) -> CuedPlay? {
+  cue_count = cue_store.sheet_of(try as_play(number)).count()
+  if cue_count > 0 { CuedPlay { number, cue_count } } else { none }
+}
+
+fn is_any_play_cued() -> Bool { cue_store.plays().any(number => as_cued_play(number) is not none) }
+
+pub fn list_my_plays() { @my_plays = cue_store.plays().filter_map(number => as_cued_play(number)) }
+
+pub fn close_my_plays() { @my_plays = none }
+
+pub fn open_play(number: Int) {
+  close_my_plays()
+  set_up(number, @night)
+  @shows_sheet = true
+  router.replace("?play={number}")
+}
+
 fn read_sheet() {
   @sheet = cue_store.sheet_of(@play_number)
+  @has_any_cue = @sheet.count() > 0 or is_any_play_cued()
+  if @my_plays is not none { list_my_plays() }
 
   // Otherwise a reload would bring back a cue that was deleted, here or in another tab.
   if @received is some(:cues(sent, _)) and not @sheet.covers(sent) { drop_cues_from_address() }

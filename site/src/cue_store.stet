@@ -54,6 +54,13 @@ pub fn sheet_of(play: Int) -> Sheet {
   sheet
 }
 
+fn play_in(key: Str) -> Int? { (try key.strip_prefix(key_prefix)).cut('/').0.to_int() }
+
+// The plays that may have cues, lowest first. Some may have only damaged or deleted ones.
+pub fn plays() -> List<Int> {
+  Set.of((Storage.keys(:local) + @refused.keys()).filter_map(key => play_in(key))).keys().sorted()
+}
+
 // Saves a line's cue, or deletes it if `cue` is none.
 pub fn put(play: Int, number: LineNumber, cue: Cue?) {
   key = key_of(play, number)

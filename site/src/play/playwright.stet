@@ -21,6 +21,15 @@ fn pick<T: Copy>(edit rng: Rng, choices: [T]) -> T {
   rng.choice(choices) else panic("there's always something to pick from")
 }
 
+fn Plot.new(edit muse: Rng) -> Plot {
+  Plot {
+    adjective: pick(edit muse, story.adjectives),
+    treasure: pick(edit muse, story.treasures),
+    kingdom: pick(edit muse, story.kingdoms),
+    snack: pick(edit muse, story.snacks),
+  }
+}
+
 fn Plot.fill_in(self, text: Str) -> Text {
   text.replace("TREASURE", @treasure).replace("KINGDOM", @kingdom).replace("SNACK", @snack)
 }
@@ -33,13 +42,7 @@ type Playwright { script: Script, plot: Plot, muse: Rng, luck: Rng, unsaid_gossi
 
 pub fn write(seed: Int, night: Night) -> Script {
   var muse = random.stream(seed, 0), luck = random.stream(seed, 1 + Int(night))
-  plot = Plot {
-    adjective: pick(edit muse, story.adjectives),
-    treasure: pick(edit muse, story.treasures),
-    kingdom: pick(edit muse, story.kingdoms),
-    snack: pick(edit muse, story.snacks),
-  }
-
+  plot = Plot(edit muse)
   var tracks = [Track(wing_of(:narrator)); cast_size]
   for actor in Actor.all { tracks[Int(actor)] = Track(place_in(:palace, actor)) }
   unsaid_gossip = luck.sample(story.gossip, story.gossip.size)
@@ -48,6 +51,11 @@ pub fn write(seed: Int, night: Night) -> Script {
   for setting in Setting.all { playwright.add_scene(setting) }
   playwright.script.lines.sort_by(line => line.start)
   playwright.script
+}
+
+pub fn title_of(seed: Int) -> Text {
+  var muse = random.stream(seed, 0)
+  Plot(edit muse).title()
 }
 
 fn place_in(setting: Setting, actor: Actor) -> Spot {

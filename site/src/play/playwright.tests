@@ -55,3 +55,7 @@ test "the lines are numbered from 1 to 24, and gossip has no number" (seed: u32,
   for i, line in dialogue_of(play) { expect play.number_of(line) == i + 1 }
   expect play.lines.all(line => not line.is_gossip or play.number_of(line) is none)
 }
+
+test "a title that's found by itself is the script's" (seed: u16, night: Night) {
+  expect title_of(seed) == write(seed, night).title
+}

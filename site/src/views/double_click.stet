@@ -4,7 +4,7 @@ import ../booth { Phase }
 
 pub const double_click_time = 500ms
 
-data Screen { phase: Phase, shows_sheet: Bool, shows_help: Bool }
+data Screen { phase: Phase, shows_sheet: Bool, shows_plays: Bool, shows_help: Bool }
 
 // A press that has just ended, with its place in the window and the screen that it was made on.
 data Press { x: F64, y: F64, screen: Screen }
@@ -12,7 +12,7 @@ data Press { x: F64, y: F64, screen: Screen }
 var latest: Press? = none
 
 fn current_screen(shows_help: Bool) -> Screen {
-  Screen { phase: booth.phase, shows_sheet: booth.shows_sheet, shows_help }
+  Screen { phase: booth.phase, shows_sheet: booth.shows_sheet, shows_plays: booth.my_plays is not none, shows_help }
 }
 
 pub action remember(event: PointerEvent, shows_help: Bool) {

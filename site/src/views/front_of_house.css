@@ -1,5 +1,7 @@
 .playbill { justify-content: space-between; gap: 5px }
-.playbill > header { align-items: center }
+.playbill > header { align-items: center; gap: 2px }
+.playbill h2 { margin-inline-end: auto; line-height: 1.1 }
+.playbill > header button { flex: none; padding-inline: 6px }
 .title { color: var(--gold); font: italic 700 1.45rem/1.1 var(--font-heading); text-align: center; text-wrap: balance }
 fieldset { display: grid; gap: 4px; margin: 0; padding: 0; border: 0 }
 label { display: flex; align-items: center; gap: 9px; margin: 0; padding: 5px 10px; border: 1px solid transparent; border-radius: 8px; background: var(--well); cursor: pointer }

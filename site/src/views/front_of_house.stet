@@ -22,6 +22,9 @@ pub view Playbill() {
   <section class="panel playbill" aria-label="Playbill">
     <header>
       <h2>"Class 4 presents"</h2>
+      if booth.has_any_cue {
+        <button class="ghost small" on.click={booth.list_my_plays()}>"My plays"</button>
+      }
       <button class="ghost small" on.click={booth.set_up(booth.another_play(), booth.night)}>
         <Icon name={icons.shuffle}/>
         "New script"

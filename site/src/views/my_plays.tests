@@ -1,7 +1,8 @@
 import random
 import test_tabs { BrowserTab, css, open_blank_tab, open_tab, wait }
 import ../play/playwright
-import ./cueing { four_cues_address, levels_on_sheet }
+import ./cueing { four_cues_address, levels_on_sheet, the_four }
+import ./touching { open_on_touch_screen }
 
 with test_tabs
 
@@ -47,6 +48,123 @@ test "cues that were saved with no number in the address can be found again afte
   tab.click("Cue sheet")
   tab.click("Delete cue 1")
   expect open_list(tab) == [friends]
+}
+
+// A cue as the page saved it before there was a list.
+const kept_cue = `{"faders":[0,4,0,0,0,0],"muted":[true,false,true,true,true,true]}`
+
+fn with_keys(tab: BrowserTab, keys: [Text]) -> BrowserTab {
+  for key in keys { tab.store(:local, key, kept_cue) }
+  tab.visit("/?play=5")
+  tab
+}
+
+test "plays are listed by number, and not if their only cue is damaged or is for no play or line" {
+  tab = open_blank_tab()
+  tab.store(:local, "cue/9/1", kept_cue[..30])
+  tab.store(:local, "cue/12/3", "null")
+  strays: List<Text> = [
+    "cue/0/1", "cue/100000/1", "cue/8/25", "cue/08/1", "cue/soup/1", "cue/", "cue/10",
+  ]
+  expect not with_keys(tab, strays).is_visible("My plays")
+
+  expect open_list(with_keys(tab, ["cue/116/1", "cue/12/2", "cue/12/24", "cue/7/1"])) == [
+    "The Enormous Teapot of Snoring Play 7 · 1 cue",
+    "{playwright.write(12, :rehearsal).title} Play 12 · 2 cues",
+    "{play_116} Play 116 · 1 cue",
+  ]
+}
+
+test "a play that's chosen opens with the desk untouched, and without another play's link" {
+  tab = with_keys(open_blank_tab(), ["cue/7/2"])
+  tab.visit(four_cues_address)
+  for button in ["Load cue 2", "Filter X", "Opening night", "Cue sheet"] { tab.click(button) }
+  _ = open_list(tab)
+  choose(tab, 7)
+  expect tab.is_visible("Raise the curtain") and tab.is_checked("Opening night")
+  expect tab.texts(css(".cap")) == List.filled(6, "0")
+    and tab.texts(css(".strip small")) == List.filled(6, "On")
+    and tab.count(css(".tuner.on")) == 0
+  expect levels_on_sheet(tab) == ["2: Queen +4"] and tab.count(css(".receipt")) == 0
+  expect tab.address() == "/?play=7" and tab.count(css("dialog")) == 0
+}
+
+test "each of 30 plays can be reached by finger on a phone, and by keyboard" {
+  set_time_limit(240s)
+  tab = with_keys(open_on_touch_screen("/"), List.filled_by(30, i => "cue/{i + 101}/1"))
+  tab.tap("My plays")
+  wait(1s)
+  expect tab.count(css(".plays li")) == 30 and not tab.overflows_horizontally(css("dialog"))
+  for _ in 0..3 {
+    tab.finger_down(css("dialog"), 150.0, 700.0)
+    tab.finger_move(css("dialog"), 150.0, 100.0)
+    tab.finger_up()
+  }
+
+  last = tab.bounding_box(css(".plays li:last-child"))
+  expect last.y + last.height <= 844.0 and tab.address() == "/?play=5"
+  tab.tap(css(".plays li:last-child button"))
+  expect tab.address() == "/?play=130"
+
+  wait(1s)
+  tab.press_in("My plays", "enter")
+  tab.press("tab")
+  expect tab.is_focused("Close")
+  for row in 1..=30 {
+    tab.press("tab")
+    expect tab.is_focused(css(".plays li:nth-child({row}) button"))
+  }
+
+  tab.press("shift+tab")
+  tab.press("enter")
+  expect tab.address() == "/?play=129" and levels_on_sheet(tab) == ["1: Queen +4"]
+}
+
+test "a play is listed even if the browser refused to keep its cue" {
+  tab = open_blank_tab()
+  tab.set_storage_full(true)
+  tab.visit("/?play=116")
+  for button in ["Cue sheet", "Save cue 3", "New script"] { tab.click(button) }
+  expect open_list(tab) == ["{play_116} Play 116 · 1 cue"]
+  choose(tab, 116)
+  expect levels_on_sheet(tab) == ["3: {all_on}"]
+  tab.click("Delete cue 3")
+  expect not tab.is_visible("My plays")
+}
+
+test "the open list follows another tab, and closing it changes nothing" {
+  (tab, other) = (open_tab("/?play=7"), open_tab("/?play=116"))
+  for button in ["Cue sheet", "Save cue 1"] { other.click(button) }
+  tab.type("Tree’s fader", "5")
+  expect open_list(tab) == ["{play_116} Play 116 · 1 cue"]
+  other.click("Delete cue 1")
+  expect tab.is_visible("No play has a cue now.")
+  if each(true, false) { tab.click("Close") } else { tab.press("escape") }
+  expect tab.count(css("dialog")) == 0 and not tab.is_visible("My plays")
+  expect tab.address() == "/?play=7" and tab.value("Tree’s fader") == "5"
+}
+
+test "a double click on My plays, or on a play, does what one click does" {
+  (width, height) = each((1280, 800), (390, 844))
+  tab = open_tab(four_cues_address)
+  tab.resize(width, height)
+  tab.double_click("My plays")
+  wait(1s)
+  tab.double_click(css(".plays li button"))
+  expect tab.count(css("dialog")) == 0 and levels_on_sheet(tab) == the_four
+  expect tab.texts(css(".cap")) == List.filled(6, "0") and tab.count(css(".tuner.on")) == 0
+}
+
+test "the offer fits the playbill, and moves nothing as it appears" {
+  (width, height) = each((1280, 800), (900, 700), (390, 844), (320, 568))
+  tab = open_tab("/?play=116")
+  tab.resize(width, height)
+  tab.click("Cue sheet")
+  wait(1s)
+  before = tab.bounding_box(css(".playbill")).height
+  tab.click("Save cue 1")
+  expect tab.is_visible("My plays") and tab.bounding_box(css(".playbill")).height == before
+  expect not tab.overflows_horizontally(css(".playbill"))
 }
 
 type Step = save | delete | new_script | friends_link | no_number | save_in_other_tab
