@@ -135,7 +135,13 @@ nothing, so it can't land on a fader that has appeared there. Pause keeps its pl
   its old cue until "Use the link's cues" is pressed there.
 - **A browser won't start the sound for a tap that's made while another finger is scrolling.** If
   that's the page's first tap and it raises the curtain, the show is silent until you pause and carry on.
-- **The keys go by their letters,** so their columns only line up on QWERTY.
+- **The address bar isn't kept up to date,** except as Links and My plays say above. It doesn't follow
+  a save or New script, so send the sheet's own link.
+- **Back can open a link again,** and so bring back one of its cues that you've since deleted.
+- **A link that has lost all its cues says nothing.** With no `&q` left, it just opens its play.
+- **At 320 pixels wide the faders can shift** during a show, as the labels above them wrap.
+- **The letter keys need Latin letters.** They go by their letters, so their columns only line up on
+  QWERTY.
 
 ## What's proved
 
