@@ -237,8 +237,8 @@ cues are kept in the browser and found there again, and that each show starts af
   time. One that's never fired is missed, and one that was saved during the show isn't judged.
 - The text that a cue is saved as reads back as that cue.
 - The compiler lets only the code for the keys and the Go bar fire a cue. It lets only that code, the
-  sheet and the opening of a link write to the saved cues. That the keys and buttons do nothing until
-  they're pressed is only tested.
+  sheet and the opening of a link write to the saved cues, and only the code for taps click a button.
+  That the keys and buttons do nothing until they're pressed is only tested.
 
 **Links.** A link carries its cues as a piece of text. Putting that into the address, finding it there,
 and passing its cues on to be saved are only tested.
@@ -248,10 +248,13 @@ and passing its cues on to be saved are only tested.
 - That text is refused if it's cut short anywhere, or if any one character is wrong. Other damage,
   and a wrong play number, are left to a 32-bit checksum, and are only tested.
 - Reading any text at all comes to an end, without a panic.
-- A link's cue is added only to its own line, and only if no saved cue was found there. The rest of
-  "a link never replaces or deletes a cue" is only tested: that your saved cues are all found, and
-  that nothing else touches them. So is that every empty line gets the link's cue.
+- Opening a link adds a cue only to its own line, and only if no saved cue was found there. The rest
+  of "opening a link replaces and deletes no cue" is only tested: that your saved cues are all found,
+  and that nothing else touches them. So is that every empty line gets the link's cue.
 - The lines that are found to clash are just those where the sheet and the link have different cues.
+  Those that are later found to clash still are just the ones among them that still differ.
+- "Use the link's cues" deletes no cue, and saves only the link's cue for each line that it's given.
+  That it's given just the lines that the sheet names, and saves them all, is only tested.
 
 ## What's only tested
 
@@ -287,6 +290,7 @@ and passing its cues on to be saved are only tested.
 - That a link which is made in one browser brings its cues to another, and what the link and the
   sheet then say. That garbled addresses still open a play, that a reload undoes no save or deletion,
   and that the sheet's link and the faders are in sight together at 390 by 844 and 1280 by 800.
+- That the sheet names just the lines that clashed and still differ, as two tabs save and delete.
 - That My plays lists just the plays that have cues, and that each can be opened by finger or keyboard.
   That's tried with saves, deletions, links and changes of play that are drawn at random, in two tabs.
 - That the sheet gives away no surprises, that a held key fires once, and that Go and the faders are
