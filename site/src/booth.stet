@@ -48,8 +48,11 @@ pub var has_any_cue = is_any_play_cued()
 pub var my_plays: List<CuedPlay>? = none
 
 // The lines that the sheet names, where it's still keeping its own cue in place of the link's.
-pub live kept_lines: List<LineNumber> =
-  if @received is some(:cues(sent, clashed)) { @sheet.still_clashing(sent, clashed) } else { [] }
+pub live kept_lines: List<LineNumber> = if @received is some(:cues(sent, clashed)) {
+  @sheet.still_clashing(sent, clashed)
+} else {
+  []
+}
 
 pub live hall = @performance.hall(@board)
 live other_tabs = storage.watch(cue_store.key_prefix, on.outside_change: read_sheet())
@@ -179,9 +182,13 @@ fn as_cued_play(number: Int) -> CuedPlay? {
   if cue_count > 0 { CuedPlay { number, cue_count } } else { none }
 }
 
-fn is_any_play_cued() -> Bool { cue_store.plays().any(number => as_cued_play(number) is not none) }
+fn is_any_play_cued() -> Bool {
+  cue_store.plays().any(number => as_cued_play(number) is not none)
+}
 
-pub fn list_my_plays() { @my_plays = cue_store.plays().filter_map(number => as_cued_play(number)) }
+pub fn list_my_plays() {
+  @my_plays = cue_store.plays().filter_map(number => as_cued_play(number))
+}
 
 pub fn close_my_plays() { @my_plays = none }
 

@@ -12,7 +12,12 @@ data Press { x: F64, y: F64, screen: Screen }
 var latest: Press? = none
 
 fn current_screen(shows_help: Bool) -> Screen {
-  Screen { phase: booth.phase, shows_sheet: booth.shows_sheet, shows_plays: booth.my_plays is not none, shows_help }
+  Screen {
+    phase: booth.phase,
+    shows_sheet: booth.shows_sheet,
+    shows_plays: booth.my_plays is not none,
+    shows_help,
+  }
 }
 
 pub action remember(event: PointerEvent, shows_help: Bool) {

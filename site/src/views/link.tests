@@ -141,10 +141,7 @@ test "a link's cues never replace or delete one that's saved, and the sheet says
   link = link_of(laptop)
   tab.visit(link)
   expect levels_on_sheet(tab) == the_four + ["9: Wizard +1"]
-  expect receipt(tab) == [
-    "4 cues came with this link",
-    "Your own cues 2, 3 were kept.",
-  ]
+  expect receipt(tab) == ["4 cues came with this link", "Your own cues 2, 3 were kept."]
 
   tab.click("Delete cue 3")
   tab.visit(link)
