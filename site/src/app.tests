@@ -85,6 +85,16 @@ test "hiding the tab pauses the show" {
   expect tab.is_visible("Carry on") and tab.texts(css(".count")) == ["8 of 8 heard"]
 }
 
+test "at two frames a second, a show runs at half speed and skips nothing" {
+  tab = open_tab("/?play=116")
+  tab.set_frame_rate(2)
+  tab.click("Raise the curtain")
+  wait(16s)
+  expect tab.texts(css(".count")) == ["8 of 8 heard"] and tab.is_visible("Save cue 2")
+  wait(8s)
+  expect tab.texts(css(".count")) == ["8 of 13 heard"] and tab.is_visible("Save cue 3")
+}
+
 test "an abandoned show starts again from the top, and isn't recorded" {
   tab = started()
   tab.type("Filter Z’s note", "12")

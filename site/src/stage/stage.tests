@@ -64,3 +64,21 @@ test "she says that we can all hear the gossip only once a word of it has been o
   wait(600ms)
   expect tab.texts(css(".advice")) == ["Stage manager: {later}"]
 }
+
+test "she asks for what the line at hand needs, and otherwise for an idle microphone to be muted" {
+  idle = "Stage manager: The Wizard is offstage. Mute 4 to give everyone more margin."
+  tab = open_tab("/?play=116")
+  tab.set_frame_rate(10)
+  tab.click("Raise the curtain")
+  wait(1s)
+  expect tab.texts(css(".advice")) == [idle]
+  tab.press("1")
+  expect tab.texts(css(".advice"))
+    == ["Stage manager: This line is the Narrator’s, and that microphone is muted."]
+  tab.press("1")
+  wait(7s)
+  expect tab.texts(css(".advice"))
+    == ["Stage manager: The Queen’s shout will distort. Pull the fader down to −3."]
+  tab.press("s")
+  expect tab.texts(css(".advice")) == [idle]
+}

@@ -202,6 +202,37 @@ test "the button works in a browser that has stopped keeping cues" {
   expect tab.is_visible("This browser won’t keep cues once you leave.")
 }
 
+test "the message outlasts an abandoned show, and choosing its own play from My plays" {
+  said: List<Text> = ["4 cues came with this link", "Your own cue 2 was kept."]
+  tab = clashing([2])
+  for button in ["Raise the curtain", "Pause", "Abandon this show", "Cue sheet"] {
+    tab.click(button)
+    wait(1s)
+  }
+
+  expect tab.address() == four_cues_address and receipt(tab) == said
+  tab.type("Tree’s fader", "5")
+  tab.click("My plays")
+  wait(1s)
+  tab.click(css(".plays .number", text: "Play 116"))
+  expect tab.address() == "/?play=116" and tab.value("Tree’s fader") == "0"
+  expect receipt(tab) == said
+}
+
+test "a line is named again once its cue differs again, even if only in a muted fader" {
+  tab = clashing([2])
+  tab.click("Load cue 1")
+  for key in ["1", "2", "s"] { tab.press(key) }
+  tab.click("Save cue 2")
+  expect receipt(tab) == ["4 cues came with this link"] and not tab.is_visible(use_links)
+
+  wait(1s)
+  tab.press("h")
+  tab.click("Save cue 2")
+  expect levels_on_sheet(tab)[1] == "2: Queen −3"
+  expect receipt(tab)[1..] == ["Your own cue 2 was kept."] and tab.is_visible(use_links)
+}
+
 // What a line has, in a plain model of the sheet.
 type Held = nothing | own | links
 
@@ -316,6 +347,22 @@ test "cues are ignored in an address with no valid play number" {
   tab.visit(link)
   tab.click("Cue sheet")
   expect levels_on_sheet(tab) == the_four[1..] and receipt(tab).is_empty()
+}
+
+test "play numbers end at 99999, and may be written with zeros in front" {
+  tab = open_tab("/?play=99999")
+  tab.click("Cue sheet")
+  tab.click("Save cue 24")
+  expect link_of(tab) == "/?play=99999&q=1oiiiiii1299341895"
+
+  tab.visit("/?play=007")
+  tab.click("Cue sheet")
+  expect tab.is_visible("The Enormous Teapot of Snoring") and link_of(tab) == "/?play=7"
+
+  tab.visit("/?play=100000")
+  tab.click("Cue sheet")
+  expect tab.is_visible("The Singing Sausage of Snoring")
+  expect link_of(tab) == "/?play=99999&q=1oiiiiii1299341895"
 }
 
 test "a garbled address still opens a play" {

@@ -144,6 +144,28 @@ test "the open list follows another tab, and closing it changes nothing" {
   expect tab.address() == "/?play=7" and tab.value("Tree’s fader") == "5"
 }
 
+test "the open list keeps the keys from the desk, and Escape goes back to the sheet" {
+  tab = open_tab(four_cues_address)
+  tab.type("Tree’s fader", "5")
+  expect open_list(tab).size == 1
+  for key in ["1", "q", "z", "escape"] { tab.press(key) }
+  expect tab.count(css("dialog")) == 0 and levels_on_sheet(tab) == the_four
+  expect tab.texts(css(".strip small")) == List.filled(6, "On")
+  expect tab.texts(css(".cap")) == ["0", "0", "0", "0", "0", "+5"]
+  expect tab.count(css(".tuner.on")) == 0
+}
+
+test "if two fingers open the list and the help together, the help comes first and the list waits" {
+  tab = open_on_touch_screen(four_cues_address)
+  tab.finger_down("My plays", 8.0, 8.0, finger: 1)
+  tab.finger_down("How to play", 8.0, 8.0, finger: 2)
+  for finger in each([1, 2], [2, 1]) { tab.finger_up(finger: finger) }
+  expect tab.texts(css("dialog h2")) == ["How to play"]
+  wait(1s)
+  tab.click("Got it")
+  expect tab.texts(css("dialog h2")) == ["My plays"] and tab.count(css(".plays li")) == 1
+}
+
 test "a double click on My plays, or on a play, does what one click does" {
   (width, height) = each((1280, 800), (390, 844))
   tab = open_tab(four_cues_address)

@@ -151,3 +151,29 @@ test "the legend's colors are on just the blanks that it counts, and those in go
   expect Cause.all.map(cause => tab.count(css(".blank.lost-{cause.name}"))) == [34, 2, 53, 17]
   expect tab.count(css(".gossip .blank")) == 2 and tab.count(css(".gossip .lost-uncounted")) == 2
 }
+
+test "closing night's review ignores the keys, and New script keeps the night, best and volume" {
+  set_time_limit(240s)
+  tab = open_tab("/?play=116")
+  tab.set_frame_rate(4)
+  tab.type("Your volume", "40")
+  tab.click("Closing night")
+  tab.click("Raise the curtain")
+  wait(115s)
+  expect tab.is_visible(role(:img, "1 of 5 stars")) and tab.is_visible("15 of 166 words heard")
+  expect tab.texts(css(".figures dd")) == ["9%", "71.8 s", "2"]
+  expect tab.texts(css(".paper button")) == ["Try it again", "New script"]
+  printed = tab.screen()
+  for key in ["p", "m", "v", "1"] { tab.press(key) }
+  expect tab.screen() == printed and tab.stored_keys(:local) == ["records"]
+
+  tab.click("Try it again")
+  wait(1s)
+  for key in "1 2 3 4 5 6".words() { tab.press(key) }
+  tab.click("Raise the curtain")
+  wait(115s)
+  expect tab.is_visible("0 of 166 words heard")
+  tab.click("New script")
+  expect tab.is_checked("Closing night") and tab.texts(css(".best small")) == ["Best 9%"]
+  expect tab.value("Your volume") == "40"
+}
