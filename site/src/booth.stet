@@ -1,11 +1,11 @@
 // The page's state: which show is on, how far it has got, and how the desk is set.
-import router
 import storage
+import ./address
 import ./cue_store
 import ./play/cast { Actor }
 import ./play/lines { ticks_per_second }
 import ./play/playwright
-import ./play/script { LineNumber, Night }
+import ./play/script { LineNumber, Night, PlayNumber, last_play_number }
 import ./records
 import ./rules/cue_link
 import ./rules/cue_run { CueRun }
@@ -21,17 +21,18 @@ const tick_ms = 1000.0 / F64(ticks_per_second)
 // After a stall the show carries on from where it was, and doesn't skip what nobody could mix.
 const longest_frame_ms = 250.0
 
-const last_play_number = 99_999
-
 pub type Phase = lobby | playing | paused | reviewed(Review)
 
 // What came with a link, and the lines for which the sheet had a different cue when it was opened.
 pub type Received = damaged | cues(sent: Sheet, clashed: List<LineNumber>)
 
-pub data CuedPlay { key number: Int, cue_count: Size }
+pub data CuedPlay { key number: PlayNumber, cue_count: Size }
 
 pub var phase = Phase.lobby
-pub var play_number = requested_play() else last_cued_play() else random_play()
+
+pub var play_number: PlayNumber =
+  address.requested_play() else cue_store.last_play() else random_play()
+
 pub var night = Night.rehearsal
 pub var board = Desk {}
 pub var performance = Show(playwright.write(@play_number, @night))
@@ -57,26 +58,17 @@ pub live kept_lines: List<LineNumber> = if @received is some(:cues(sent, clashed
 pub live hall = @performance.hall(@board)
 live other_tabs = storage.watch(cue_store.key_prefix, on.outside_change: read_sheet())
 
-// An address such as "?play=12" asks for a particular script.
-fn requested_play() -> Int? { as_play(try router.query("play")?.to_int()) }
+fn random_play() -> PlayNumber { 1 + Random.below(last_play_number) }
 
-fn last_cued_play() -> Int? { as_play(try cue_store.last_play()) }
-
-fn as_play(number: Int) -> Int? {
-  if 1 <= number <= last_play_number { number } else { none }
-}
-
-fn random_play() -> Int { 1 + Random.below(last_play_number) }
-
-pub fn another_play() -> Int {
+pub fn another_play() -> PlayNumber {
   (@play_number + Random.below(last_play_number - 1)) % last_play_number + 1
 }
 
 task start { open_link() }
 
 pub fn open_link() {
-  if requested_play() is none { return }
-  text = router.query("q") else return
+  if address.requested_play() is none { return }
+  text = address.cue_text() else return
   @shows_sheet = true
   sent = cue_link.decode(@play_number, text) else {
     @received = :damaged
@@ -114,10 +106,10 @@ task pause_when_hidden {
 }
 
 // Goes back to before the curtain, with the desk as the last person left it: everything on.
-pub fn set_up(number: Int, chosen: Night) {
+pub fn set_up(number: PlayNumber, chosen: Night) {
   if number != @play_number and @received is not none {
     @received = none
-    drop_cues_from_address()
+    address.drop_cues(@play_number)
   }
 
   @phase = :lobby
@@ -177,8 +169,8 @@ pub fn press_worst_pin() {
 
 pub fn toggle_sheet() { @shows_sheet = not @shows_sheet }
 
-fn as_cued_play(number: Int) -> CuedPlay? {
-  cue_count = cue_store.sheet_of(try as_play(number)).count()
+fn as_cued_play(number: PlayNumber) -> CuedPlay? {
+  cue_count = cue_store.sheet_of(number).count()
   if cue_count > 0 { CuedPlay { number, cue_count } } else { none }
 }
 
@@ -192,11 +184,11 @@ pub fn list_my_plays() {
 
 pub fn close_my_plays() { @my_plays = none }
 
-pub fn open_play(number: Int) {
+pub fn open_play(number: PlayNumber) {
   close_my_plays()
   set_up(number, @night)
   @shows_sheet = true
-  router.replace("?play={number}")
+  address.set_play(number)
 }
 
 fn read_sheet() {
@@ -205,11 +197,9 @@ fn read_sheet() {
   if @my_plays is not none { list_my_plays() }
 
   // Otherwise a reload would bring back a cue that was deleted, here or in another tab.
-  if @received is some(:cues(sent, _)) and not @sheet.covers(sent) { drop_cues_from_address() }
-}
-
-fn drop_cues_from_address() {
-  if router.query("q") is not none { router.replace("?play={@play_number}") }
+  if @received is some(:cues(sent, _)) and not @sheet.covers(sent) {
+    address.drop_cues(@play_number)
+  }
 }
 
 pub fn save_cue(number: LineNumber) {

@@ -2,7 +2,7 @@
 // damage to one nor a save in another tab can cost any other.
 import json { Json }
 import ./play/cast { cast_size }
-import ./play/script { LineNumber, line_count }
+import ./play/script { LineNumber, PlayNumber, line_count }
 import ./rules/cue_sheet { Cue, Sheet }
 import ./rules/desk { Channel, Fader }
 
@@ -18,7 +18,7 @@ var refused = Map<Text, Cue?>()
 
 pub live has_refused = not @refused.is_empty()
 
-fn key_of(play: Int, number: LineNumber) -> Text { "{key_prefix}{play}/{number}" }
+fn key_of(play: PlayNumber, number: LineNumber) -> Text { "{key_prefix}{play}/{number}" }
 
 fn encode(cue: Cue) -> Text {
   var kept = KeptCue { faders: [0; cast_size], muted: [false; cast_size] }
@@ -48,21 +48,23 @@ fn cue_under(key: Str) -> Cue? {
   decode(try Storage.get(:local, key))
 }
 
-pub fn sheet_of(play: Int) -> Sheet {
+pub fn sheet_of(play: PlayNumber) -> Sheet {
   var sheet = Sheet {}
   for number in 1..=line_count { sheet.put(number, cue_under(key_of(play, number))) }
   sheet
 }
 
-fn play_in(key: Str) -> Int? { (try key.strip_prefix(key_prefix)).cut('/').0.to_int() }
+fn play_in(key: Str) -> PlayNumber? {
+  PlayNumber.of(try (try key.strip_prefix(key_prefix)).cut('/').0.to_int())
+}
 
 // The plays that may have cues, lowest first. Some may have only damaged or deleted ones.
-pub fn plays() -> List<Int> {
+pub fn plays() -> List<PlayNumber> {
   Set.of((Storage.keys(:local) + @refused.keys()).filter_map(key => play_in(key))).keys().sorted()
 }
 
 // Saves a line's cue, or deletes it if `cue` is none.
-pub fn put(play: Int, number: LineNumber, cue: Cue?) {
+pub fn put(play: PlayNumber, number: LineNumber, cue: Cue?) {
   key = key_of(play, number)
   text = cue.map(encode)
   if not Storage.set(:local, key, text) {
@@ -75,7 +77,7 @@ pub fn put(play: Int, number: LineNumber, cue: Cue?) {
 }
 
 // Saves the cues that came with a link, but only for lines that have none.
-pub fn add(play: Int, sent: Sheet) {
+pub fn add(play: PlayNumber, sent: Sheet) {
   claim before put(target, number, cue) {
     target == play
       and cue is not none
@@ -93,7 +95,7 @@ pub fn add(play: Int, sent: Sheet) {
 }
 
 // Saves a link's cues for just these lines, in place of those that they have.
-pub fn replace_with(play: Int, sent: Sheet, numbers: [LineNumber]) {
+pub fn replace_with(play: PlayNumber, sent: Sheet, numbers: [LineNumber]) {
   claim before put(target, number, cue) {
     target == play and numbers.has(number) and cue is not none and cue == sent.cue(number)
   }
@@ -103,9 +105,11 @@ pub fn replace_with(play: Int, sent: Sheet, numbers: [LineNumber]) {
   }
 }
 
-fn set_last_play(play: Int) { _ = Storage.set(:local, last_play_key, "{play}") }
+fn set_last_play(play: PlayNumber) { _ = Storage.set(:local, last_play_key, "{play}") }
 
 // The play in which a cue was last saved, or for which some last came with a link.
-pub fn last_play() -> Int? { Storage.get(:local, last_play_key)?.to_int() }
+pub fn last_play() -> PlayNumber? {
+  PlayNumber.of(try Storage.get(:local, last_play_key)?.to_int())
+}
 
 test "a cue reads back as it was written" (cue: Cue) { expect decode(encode(cue)) == cue }

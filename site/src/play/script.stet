@@ -23,6 +23,11 @@ pub table Noise | caption: Str                      | level: Level {
   rain          | "Rain is drumming on the roof"    | 420
 }
 
+// A play is known by the number that its script is written from. These are the ones on offer.
+pub const last_play_number = 99_999
+
+pub type PlayNumber = Int where 1 <= it <= last_play_number
+
 // Every play has this many lines. They're numbered in order, and gossip doesn't count.
 pub const line_count = 24
 

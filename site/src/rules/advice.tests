@@ -1,7 +1,7 @@
 import random
 import ../play/blocking { Track, mark_of }
 import ../play/playwright
-import ../play/script { Script }
+import ../play/script { PlayNumber, Script }
 import ./cue_sheet { Cue, Sheet }
 import ./desk { Channel, Filter }
 import ./floor { Spot }
@@ -65,8 +65,6 @@ test "doing what the stage manager says, twice a second, gets a rehearsal across
   play = each(1..=200)
   expect followed(play, each(Habit.all)).stars() >= 4
 }
-
-type PlayNumber = Int where 1 <= it <= 99_999
 
 test "following her also works in plays that are drawn from all of the page's" (
   play: PlayNumber,

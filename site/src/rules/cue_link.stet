@@ -5,7 +5,7 @@
 // play's number and all of that comes last. Links that were sent stay in use, so this can't change.
 import crc
 import ../play/cast { cast_size }
-import ../play/script { LineNumber, line_count }
+import ../play/script { LineNumber, last_play_number, line_count }
 import ./cue_sheet { Cue, Sheet }
 import ./desk { Channel, fader_bottom, fader_top }
 
@@ -69,7 +69,7 @@ spec fn entries(sheet: Sheet, last: Int) -> [u8] {
 
 spec fn body_of(sheet: Sheet) -> [u8] { [character_of(sheet.count())] + entries(sheet, line_count) }
 
-fn encode(play: Int, sheet: Sheet) -> Text {
+pub fn encode(play: Int, sheet: Sheet) -> Text {
   claim result.bytes == body_of(sheet) + checksum(play, body_of(sheet)).bytes
   claim result.size == 1 + entry_size * sheet.count() + checksum_size
 
@@ -83,11 +83,6 @@ fn encode(play: Int, sheet: Sheet) -> Text {
   }
 
   text + checksum(play, text)
-}
-
-// Q is how a prompt book writes "cue".
-pub fn address(play: Int, sheet: Sheet) -> Href {
-  if sheet.count() == 0 { "?play={play}" } else { "?play={play}&q={encode(play, sheet)}" }
 }
 
 fn read_entry(entry: [u8]) -> (LineNumber, Cue)? {
@@ -172,8 +167,8 @@ pub proof fn wrong_character_is_refused(play: Int, sheet: Sheet, at: Size, wrong
   }
 }
 
-// The highest play number is 99999.
+// This leaves room for the longest play number in front of the cues.
 pub proof fn link_is_short_and_plain(play: Int, sheet: Sheet) {
-  claim "play=99999&q=".size + encode(play, sheet).size <= 300
+  claim "play={last_play_number}&q=".size + encode(play, sheet).size <= 300
   claim every character in encode(play, sheet).bytes { is_plain(character) }
 }

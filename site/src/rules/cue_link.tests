@@ -6,7 +6,7 @@ fn only(actor: Int, fader: Fader) -> Cue {
   cue
 }
 
-fn full_sheet() -> Sheet {
+pub fn full_sheet() -> Sheet {
   var sheet = Sheet {}
   for number in 1..=24 { sheet.put(number, only(number % 6, number - 12)) }
   sheet
@@ -23,13 +23,6 @@ test "a text that's been sent goes on meaning the same cues" {
   sheet.put(24, only(5, 12))
   expect encode(116, sheet) == "22N0NNNNoNNNNNu1419066997"
   expect decode(116, "22N0NNNNoNNNNNu1419066997") == sheet
-}
-
-test "an address is short, and has nothing that a chat message would break at" (sheet: Sheet) {
-  for query in [address(99_999, sheet), address(99_999, full_sheet())].map(it => "{it}") {
-    expect query.starts_with("?play=99999") and query.size - 1 <= 300
-    expect query.bytes[1..].all(c => c is 'a'..='z' | 'A'..='Z' | '0'..='9' | '=' | '&')
-  }
 }
 
 test "a text that's cut short, added to or meant for another play is refused" {

@@ -1,13 +1,13 @@
 // The link that takes this play, and the cues on its sheet, to another browser.
+import ../address
 import ../booth
 import ../play/script { LineNumber }
-import ../rules/cue_link
 
 pub view Permalink() {
   live count = booth.sheet.count()
   live cues = if @count == 0 { "" } else { " and its {@count.with_noun("cue", "cues")}" }
 
-  <a class="permalink" href={cue_link.address(booth.play_number, booth.sheet)} target="_blank">
+  <a class="permalink" href={address.link_to(booth.play_number, booth.sheet)} target="_blank">
     "A link to this script{@cues}, for a friend"
   </a>
 }
