@@ -6,6 +6,7 @@ import ./cue_store
 import ./keys
 import ./records
 import ./rules/cue_run { CueRun }
+import ./screen
 import ./stage/stage
 import ./views/channels
 import ./views/double_click
@@ -32,18 +33,16 @@ claim never uses cue_store.replace_with except [link.Receipt]
 claim never uses Storage.set except [cue_store.put, cue_store.add, records.enter]
 
 view Page() {
-  var shows_help = false
-
   fn open_help() {
     booth.pause()
-    @shows_help = true
+    screen.open(:help)
   }
 
   <main
     class="dark"
     class.in-show={booth.phase is :playing | :paused}
     on.keydown={keys.press(event)}
-    on.pointerup={double_click.remember(event, @shows_help)}
+    on.pointerup={double_click.remember(event)}
   >
     <header class="top">
       <h1>"Sound for the School Play"</h1>
@@ -67,7 +66,7 @@ view Page() {
         "Turn your phone upright, or make the window taller, to reach the desk."
       </p>
       <div class="house">
-        if booth.shows_sheet {
+        if screen.is_open(:cue_sheet) {
           <sheet.CueSheet/>
         } else {
           <stage.Stage><front_of_house.Notice/></stage.Stage>
@@ -76,12 +75,12 @@ view Page() {
       </div>
       <div class="desk"><channels.Channels/><filters.Filters/></div>
     }
-    if @shows_help {
-      <help.Help on.close={@shows_help = false}/>
-    } else if booth.my_plays is some(plays) {
-      <my_plays.MyPlays plays={plays}/>
+    if screen.is_open(:help) {
+      <help.Help/>
+    } else if screen.is_open(:my_plays) {
+      <my_plays.MyPlays/>
     } else {
-      <double_click.Shield shows_help={false}/>
+      <double_click.Shield/>
     }
   </main>
 }

@@ -15,6 +15,7 @@ import ./rules/desk { Desk, Filter, FilterId, fader_bottom, fader_top }
 import ./rules/notes { highest_note }
 import ./rules/review { Review }
 import ./rules/show { Show }
+import ./screen
 
 const tick_ms = 1000.0 / F64(ticks_per_second)
 
@@ -37,8 +38,6 @@ pub var night = Night.rehearsal
 pub var board = Desk {}
 pub var performance = Show(playwright.write(@play_number, @night))
 
-// Whether the cue sheet is open. It closes as the curtain rises.
-pub var shows_sheet = false
 pub var sheet = cue_store.sheet_of(@play_number)
 pub var run = CueRun(@sheet)
 pub var received: Received? = none
@@ -46,7 +45,7 @@ pub var received: Received? = none
 pub var has_any_cue = is_any_play_cued()
 
 // What "My plays" lists, while it's open.
-pub var my_plays: List<CuedPlay>? = none
+pub var my_plays: List<CuedPlay> = []
 
 // The lines that the sheet names, where it's still keeping its own cue in place of the link's.
 pub live kept_lines: List<LineNumber> = if @received is some(:cues(sent, clashed)) {
@@ -69,7 +68,7 @@ task start { open_link() }
 pub fn open_link() {
   if address.requested_play() is none { return }
   text = address.cue_text() else return
-  @shows_sheet = true
+  screen.open(:cue_sheet)
   sent = cue_link.decode(@play_number, text) else {
     @received = :damaged
     return
@@ -90,7 +89,7 @@ pub fn use_links_cues() {
 pub fn carry_on() {
   if @phase == :lobby { @run = CueRun(@sheet) }
   if @phase is :lobby | :paused { @phase = :playing }
-  @shows_sheet = false
+  screen.close(:cue_sheet)
 }
 
 pub fn pause() {
@@ -167,8 +166,6 @@ pub fn press_worst_pin() {
   tune_filter(cues.filter_for_pin(@performance, @board, actor), @performance.note_of(actor))
 }
 
-pub fn toggle_sheet() { @shows_sheet = not @shows_sheet }
-
 fn as_cued_play(number: PlayNumber) -> CuedPlay? {
   cue_count = cue_store.sheet_of(number).count()
   if cue_count > 0 { CuedPlay { number, cue_count } } else { none }
@@ -179,22 +176,21 @@ fn is_any_play_cued() -> Bool {
 }
 
 pub fn list_my_plays() {
+  screen.open(:my_plays)
   @my_plays = cue_store.plays().filter_map(number => as_cued_play(number))
 }
 
-pub fn close_my_plays() { @my_plays = none }
-
 pub fn open_play(number: PlayNumber) {
-  close_my_plays()
+  screen.close(:my_plays)
   set_up(number, @night)
-  @shows_sheet = true
+  screen.open(:cue_sheet)
   address.set_play(number)
 }
 
 fn read_sheet() {
   @sheet = cue_store.sheet_of(@play_number)
   @has_any_cue = @sheet.count() > 0 or is_any_play_cued()
-  if @my_plays is not none { list_my_plays() }
+  if screen.is_open(:my_plays) { list_my_plays() }
 
   // Otherwise a reload would bring back a cue that was deleted, here or in another tab.
   if @received is some(:cues(sent, _)) and not @sheet.covers(sent) {

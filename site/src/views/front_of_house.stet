@@ -4,6 +4,7 @@ import ../audio/output
 import ../booth
 import ../play/script { Night }
 import ../records
+import ../screen
 import ./link
 import ./paper { StarRow }
 
@@ -51,7 +52,9 @@ pub view Playbill() {
       }
     </fieldset>
     <div class="actions">
-      <button aria-pressed={booth.shows_sheet} on.click={booth.toggle_sheet()}>"Cue sheet"</button>
+      <button aria-pressed={screen.is_open(:cue_sheet)} on.click={screen.toggle(:cue_sheet)}>
+        "Cue sheet"
+      </button>
       <button class="primary start" autofocus on.click={begin()}>"Raise the curtain"</button>
     </div>
     <p class="fine-print">"It will squeal, so start with your volume low."</p>

@@ -1,12 +1,12 @@
 // How to play.
-import widgets/dialog
 import widgets/shortcuts { KeyCaps }
 import ../keys
 import ../play/cast { Actor }
-import ./double_click
+import ../screen
+import ./double_click { ShieldedDialog }
 
-pub view Help(on.close) {
-  <dialog.Dialog class="help" aria-label="How to play" on.close={on.close()}>
+pub view Help() {
+  <ShieldedDialog class="help" aria-label="How to play" on.close={screen.close(:help)}>
     <h2 tabindex="-1" autofocus>"How to play"</h2>
     <dl>
       <dt>"Be heard"</dt>
@@ -67,7 +67,6 @@ pub view Help(on.close) {
       <KeyCaps keys="b"/>
       " presses the pin of the worst ring."
     </p>
-    <button class="primary" on.click={on.close()}>"Got it"</button>
-    <double_click.Shield shows_help={true}/>
-  </dialog.Dialog>
+    <button class="primary" on.click={screen.close(:help)}>"Got it"</button>
+  </ShieldedDialog>
 }

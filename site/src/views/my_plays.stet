@@ -1,18 +1,18 @@
 // The list of plays that have cues, from which any of them can be opened.
-import widgets/dialog
-import ../booth { CuedPlay }
+import ../booth
 import ../play/playwright
-import ./double_click
+import ../screen
+import ./double_click { ShieldedDialog }
 
-pub view MyPlays(plays: List<CuedPlay>) {
-  <dialog.Dialog class="plays" aria-label="My plays" on.close={booth.close_my_plays()}>
+pub view MyPlays() {
+  <ShieldedDialog class="plays" aria-label="My plays" on.close={screen.close(:my_plays)}>
     <header>
       <h2 tabindex="-1" autofocus>"My plays"</h2>
-      <button on.click={booth.close_my_plays()}>"Close"</button>
+      <button on.click={screen.close(:my_plays)}>"Close"</button>
     </header>
-    if plays.is_empty() { <p>"No play has a cue now."</p> }
+    if booth.my_plays.is_empty() { <p>"No play has a cue now."</p> }
     <ul>
-      for play in plays {
+      for play in booth.my_plays {
         <li>
           <button class="plain" on.click={booth.open_play(play.number)}>
             <b>{playwright.title_of(play.number)}</b>
@@ -24,6 +24,5 @@ pub view MyPlays(plays: List<CuedPlay>) {
         </li>
       }
     </ul>
-    <double_click.Shield shows_help={false}/>
-  </dialog.Dialog>
+  </ShieldedDialog>
 }
