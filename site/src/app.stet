@@ -4,10 +4,13 @@ import ./audio/output
 import ./booth
 import ./cue_store
 import ./keys
+import ./opened_link
 import ./records
 import ./rules/cue_run { CueRun }
+import ./saved_cues
 import ./screen
 import ./stage/stage
+import ./transitions
 import ./views/channels
 import ./views/double_click
 import ./views/filters
@@ -27,32 +30,31 @@ const config = site.Config { base: "./" }
 // only adds cues.
 claim never uses booth.go except [keys.press, go.GoBar]
 claim never uses CueRun.go except [booth.go]
+claim never uses CueRun.save except [saved_cues.save_for_current_line]
 claim never uses cue_store.put except [keys.press, go.GoBar, sheet.CueSheet, cue_store.add]
-claim never uses cue_store.add except [booth.open_link]
+claim never uses cue_store.add except [opened_link.receive]
 claim never uses cue_store.replace_with except [link.Receipt]
 claim never uses Storage.set except [cue_store.put, cue_store.add, records.enter]
 
-view Page() {
-  fn open_help() {
-    booth.pause()
-    screen.open(:help)
-  }
+// The play never changes without its sheet.
+claim never uses booth.reset except [transitions.set_up]
 
+view Page() {
   <main
     class="dark"
-    class.in-show={booth.phase is :playing | :paused}
+    class.in-show={booth.is_show_on}
     on.keydown={keys.press(event)}
     on.pointerup={double_click.remember(event)}
   >
     <header class="top">
       <h1>"Sound for the School Play"</h1>
       <Volume/>
-      <button class="ghost" aria-label="How to play" on.click={open_help()}>
+      <button class="ghost" aria-label="How to play" on.click={transitions.open_help()}>
         <Icon name={icons.circle_help}/>
         <span class="wide-only">"How to play"</span>
       </button>
       // It keeps its place during a pause, so that nothing slides under the pointer.
-      if booth.phase is :playing | :paused {
+      if booth.is_show_on {
         <button aria-label="Pause" disabled={booth.phase == :paused} on.click={booth.pause()}>
           <Icon name={icons.pause}/>
           <span class="wide-only">"Pause"</span>

@@ -1,5 +1,4 @@
-// The page's state: which show is on, how far it has got, and how the desk is set.
-import storage
+// Which show is on, how far it has got, and how the desk is set.
 import ./address
 import ./cue_store
 import ./play/cast { Actor }
@@ -7,7 +6,6 @@ import ./play/lines { ticks_per_second }
 import ./play/playwright
 import ./play/script { LineNumber, Night, PlayNumber, last_play_number }
 import ./records
-import ./rules/cue_link
 import ./rules/cue_run { CueRun }
 import ./rules/cue_sheet { Cue, Sheet }
 import ./rules/cues
@@ -15,7 +13,6 @@ import ./rules/desk { Desk, Filter, FilterId, fader_bottom, fader_top }
 import ./rules/notes { highest_note }
 import ./rules/review { Review }
 import ./rules/show { Show }
-import ./screen
 
 const tick_ms = 1000.0 / F64(ticks_per_second)
 
@@ -23,11 +20,6 @@ const tick_ms = 1000.0 / F64(ticks_per_second)
 const longest_frame_ms = 250.0
 
 pub type Phase = lobby | playing | paused | reviewed(Review)
-
-// What came with a link, and the lines for which the sheet had a different cue when it was opened.
-pub type Received = damaged | cues(sent: Sheet, clashed: List<LineNumber>)
-
-pub data CuedPlay { key number: PlayNumber, cue_count: Size }
 
 pub var phase = Phase.lobby
 
@@ -38,24 +30,13 @@ pub var night = Night.rehearsal
 pub var board = Desk {}
 pub var performance = Show(playwright.write(@play_number, @night))
 
-pub var sheet = cue_store.sheet_of(@play_number)
-pub var run = CueRun(@sheet)
-pub var received: Received? = none
+// The cues that the show began with or has saved since, and what has become of each.
+pub var run = CueRun(Sheet {})
 
-pub var has_any_cue = is_any_play_cued()
-
-// What "My plays" lists, while it's open.
-pub var my_plays: List<CuedPlay> = []
-
-// The lines that the sheet names, where it's still keeping its own cue in place of the link's.
-pub live kept_lines: List<LineNumber> = if @received is some(:cues(sent, clashed)) {
-  @sheet.still_clashing(sent, clashed)
-} else {
-  []
-}
+// A show is on from the curtain's rise until its review, even during a pause.
+pub live is_show_on = @phase is :playing | :paused
 
 pub live hall = @performance.hall(@board)
-live other_tabs = storage.watch(cue_store.key_prefix, on.outside_change: read_sheet())
 
 fn random_play() -> PlayNumber { 1 + Random.below(last_play_number) }
 
@@ -63,33 +44,10 @@ pub fn another_play() -> PlayNumber {
   (@play_number + Random.below(last_play_number - 1)) % last_play_number + 1
 }
 
-task start { open_link() }
-
-pub fn open_link() {
-  if address.requested_play() is none { return }
-  text = address.cue_text() else return
-  screen.open(:cue_sheet)
-  sent = cue_link.decode(@play_number, text) else {
-    @received = :damaged
-    return
-  }
-
-  cue_store.add(@play_number, sent)
-  read_sheet()
-  @received = :cues(sent, @sheet.clashes(sent))
-}
-
-pub fn use_links_cues() {
-  some(:cues(sent, _)) = @received else return
-  cue_store.replace_with(@play_number, sent, @kept_lines)
-  read_sheet()
-}
-
-// Raises the curtain, or ends a pause.
-pub fn carry_on() {
-  if @phase == :lobby { @run = CueRun(@sheet) }
+// Starts a show with this sheet's cues, or ends a pause and keeps the cues that the show has.
+pub fn carry_on(sheet: Sheet) {
+  if @phase == :lobby { @run = CueRun(sheet) }
   if @phase is :lobby | :paused { @phase = :playing }
-  screen.close(:cue_sheet)
 }
 
 pub fn pause() {
@@ -105,17 +63,11 @@ task pause_when_hidden {
 }
 
 // Goes back to before the curtain, with the desk as the last person left it: everything on.
-pub fn set_up(number: PlayNumber, chosen: Night) {
-  if number != @play_number and @received is not none {
-    @received = none
-    address.drop_cues(@play_number)
-  }
-
+pub fn reset(chosen_play: PlayNumber, chosen_night: Night) {
   @phase = :lobby
-  @play_number = number
+  @play_number = chosen_play
   @board = Desk {}
-  choose_night(chosen)
-  read_sheet()
+  choose_night(chosen_night)
 }
 
 pub fn choose_night(chosen: Night) {
@@ -166,57 +118,13 @@ pub fn press_worst_pin() {
   tune_filter(cues.filter_for_pin(@performance, @board, actor), @performance.note_of(actor))
 }
 
-fn as_cued_play(number: PlayNumber) -> CuedPlay? {
-  cue_count = cue_store.sheet_of(number).count()
-  if cue_count > 0 { CuedPlay { number, cue_count } } else { none }
-}
-
-fn is_any_play_cued() -> Bool {
-  cue_store.plays().any(number => as_cued_play(number) is not none)
-}
-
-pub fn list_my_plays() {
-  screen.open(:my_plays)
-  @my_plays = cue_store.plays().filter_map(number => as_cued_play(number))
-}
-
-pub fn open_play(number: PlayNumber) {
-  screen.close(:my_plays)
-  set_up(number, @night)
-  screen.open(:cue_sheet)
-  address.set_play(number)
-}
-
-fn read_sheet() {
-  @sheet = cue_store.sheet_of(@play_number)
-  @has_any_cue = @sheet.count() > 0 or is_any_play_cued()
-  if screen.is_open(:my_plays) { list_my_plays() }
-
-  // Otherwise a reload would bring back a cue that was deleted, here or in another tab.
-  if @received is some(:cues(sent, _)) and not @sheet.covers(sent) {
-    address.drop_cues(@play_number)
-  }
-}
-
-pub fn save_cue(number: LineNumber) {
-  cue_store.put(@play_number, number, Cue.of(@board))
-  read_sheet()
-}
-
-pub fn load_cue(number: LineNumber) {
-  if @sheet.cue(number) is some(cue) { @board = cue.loaded_on(@board) }
-}
-
-pub fn delete_cue(number: LineNumber) {
-  cue_store.put(@play_number, number, none)
-  read_sheet()
-}
-
-pub fn save_current_cue() {
-  if @phase is not :playing | :paused { return }
-  if @run.save(@performance, @board) is some(number) { save_cue(number) }
-}
+pub fn load_cue(cue: Cue) { @board = cue.loaded_on(@board) }
 
 pub fn go() {
-  if @phase is :playing | :paused { @run.go(@performance, edit @board) }
+  if @is_show_on { @run.go(@performance, edit @board) }
+}
+
+// Makes the desk this show's cue for the current line, and returns that line's number.
+pub fn save_in_run() -> LineNumber? {
+  if @is_show_on { @run.save(@performance, @board) } else { none }
 }

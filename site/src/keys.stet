@@ -3,7 +3,8 @@ import widgets/shortcuts { Command, Keys }
 import ./booth
 import ./play/cast { Actor }
 import ./rules/desk { FilterId, key_step }
-import ./views/front_of_house
+import ./saved_cues
+import ./transitions
 
 type Action =
   | switch(Actor)
@@ -66,7 +67,7 @@ pub fn press(event: KeyEvent) {
     }
     :worst_pin => booth.press_worst_pin()
     :go => booth.go()
-    :save_cue => booth.save_current_cue()
-    :pause => if booth.phase == :paused { front_of_house.begin() } else { booth.pause() }
+    :save_cue => saved_cues.save_for_current_line()
+    :pause => if booth.phase == :paused { transitions.begin() } else { booth.pause() }
   }
 }

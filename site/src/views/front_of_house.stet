@@ -1,10 +1,11 @@
 // The controls for starting, pausing and repeating a show.
 import icons { Icon }
-import ../audio/output
 import ../booth
+import ../cued_plays
 import ../play/script { Night }
 import ../records
 import ../screen
+import ../transitions
 import ./link
 import ./paper { StarRow }
 
@@ -14,19 +15,14 @@ table blurb_of(night: Night) -> Str {
   :closing   => "They’ve all had far too much cake."
 }
 
-pub fn begin() {
-  output.wake()
-  booth.carry_on()
-}
-
 pub view Playbill() {
   <section class="panel playbill" aria-label="Playbill">
     <header>
       <h2>"Class 4 presents"</h2>
-      if booth.has_any_cue {
-        <button class="ghost small" on.click={booth.list_my_plays()}>"My plays"</button>
+      if cued_plays.has_any {
+        <button class="ghost small" on.click={screen.open(:my_plays)}>"My plays"</button>
       }
-      <button class="ghost small" on.click={booth.set_up(booth.another_play(), booth.night)}>
+      <button class="ghost small" on.click={transitions.set_up(booth.another_play(), booth.night)}>
         <Icon name={icons.shuffle}/>
         "New script"
       </button>
@@ -55,7 +51,9 @@ pub view Playbill() {
       <button aria-pressed={screen.is_open(:cue_sheet)} on.click={screen.toggle(:cue_sheet)}>
         "Cue sheet"
       </button>
-      <button class="primary start" autofocus on.click={begin()}>"Raise the curtain"</button>
+      <button class="primary start" autofocus on.click={transitions.begin()}>
+        "Raise the curtain"
+      </button>
     </div>
     <p class="fine-print">"It will squeal, so start with your volume low."</p>
   </section>
@@ -71,8 +69,10 @@ pub view Notice() {
     :paused => <div class="notice paused">
       <p><b>"Paused."</b>" The desk still works, so take your time."</p>
       <div class="row">
-        <button class="primary" autofocus on.click={begin()}>"Carry on"</button>
-        <button on.click={booth.set_up(booth.play_number, booth.night)}>"Abandon this show"</button>
+        <button class="primary" autofocus on.click={transitions.begin()}>"Carry on"</button>
+        <button on.click={transitions.set_up(booth.play_number, booth.night)}>
+          "Abandon this show"
+        </button>
       </div>
     </div>
     else => {}
@@ -92,15 +92,15 @@ pub view Encore() {
     <button
       class="primary"
       disabled={@is_settling}
-      on.click={booth.set_up(booth.play_number, next)}
+      on.click={transitions.set_up(booth.play_number, next)}
     >
       "On to {next.title.lower_ascii()}"
     </button>
   }
-  <button disabled={@is_settling} on.click={booth.set_up(booth.play_number, booth.night)}>
+  <button disabled={@is_settling} on.click={transitions.set_up(booth.play_number, booth.night)}>
     "Try it again"
   </button>
-  <button disabled={@is_settling} on.click={booth.set_up(booth.another_play(), booth.night)}>
+  <button disabled={@is_settling} on.click={transitions.set_up(booth.another_play(), booth.night)}>
     "New script"
   </button>
   <p class="share"><link.Permalink/></p>

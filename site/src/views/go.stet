@@ -3,6 +3,7 @@ import ../booth
 import ../play/script { LineNumber }
 import ../rules/cue_run
 import ../rules/notes
+import ../saved_cues
 
 fn with_number(label: Str, number: LineNumber?) -> Text {
   if number is some(it) { "{label} {it}" } else { label }
@@ -15,7 +16,7 @@ pub view GoBar() {
     .map(actor => "{actor.role} at {notes.name(booth.performance.note_of(actor))}")
 
   <div class="go-bar">
-    <button class="save" disabled={@current is none} on.click={booth.save_current_cue()}>
+    <button class="save" disabled={@current is none} on.click={saved_cues.save_for_current_line()}>
       {with_number("Save cue", @current)}
     </button>
     <button

@@ -7,6 +7,7 @@ import ../play/cast { Actor }
 import ../play/script { LineNumber, Script }
 import ../rules/cue_sheet { Cue }
 import ../rules/hearing { Delivery }
+import ../saved_cues
 import ./channels { fader_text }
 import ./link
 
@@ -54,7 +55,7 @@ pub view CueSheet() {
             if row.direction != :speech { " " <i>"({row.direction.manner})"</i> }
           </span>
           "words" => <span class="words">{row.words}</span>
-          "cue" => if booth.sheet.cue(row.number) is some(cue) {
+          "cue" => if saved_cues.sheet.cue(row.number) is some(cue) {
             <Levels cue={cue}/>
           }
           else => <Buttons number={row.number}/>
@@ -79,14 +80,14 @@ view Levels(cue: Cue) {
 
 view Buttons(number: LineNumber) {
   <div class="buttons">
-    <button class="small" aria-label="Save cue {number}" on.click={booth.save_cue(number)}>
+    <button class="small" aria-label="Save cue {number}" on.click={saved_cues.save(number)}>
       "Save"
     </button>
-    if booth.sheet.cue(number) is not none {
-      <button class="small" aria-label="Load cue {number}" on.click={booth.load_cue(number)}>
+    if saved_cues.sheet.cue(number) is not none {
+      <button class="small" aria-label="Load cue {number}" on.click={saved_cues.load(number)}>
         "Load"
       </button>
-      <button class="small" aria-label="Delete cue {number}" on.click={booth.delete_cue(number)}>
+      <button class="small" aria-label="Delete cue {number}" on.click={saved_cues.delete(number)}>
         "Delete"
       </button>
     }
