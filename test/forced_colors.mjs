@@ -151,7 +151,7 @@ try {
   await run(`button("Raise the curtain").click()`)
 
   // The Narrator is speaking, so his meter is up.
-  await playUntil(`all(".cue .heard").length >= 2 && all(".meter div")[0].style.height !== "0%"`)
+  await playUntil(`all(".entry .heard").length >= 2 && all(".meter div")[0].style.height !== "0%"`)
   await expectDrawingsSeen("div.meter > div")
   await inEachTheme(async () => {
     for (const part of [".travel::before", ".red-zone", ".meter"]) await expectSeen(6, part)

@@ -53,7 +53,7 @@ try {
   // The voices follow the desk on the page. The hall alone peaks near 0.03, and speech at 0 dB near 0.1.
   await raiseCurtain()
   for (const role of roles) await run(`slide("${role}’s fader", -18)`)
-  const isLosingSpeech = () => run(`count(".cue .lost") >= 2 && count(".bubble.speech") > 0 && count(".caption") === 0`)
+  const isLosingSpeech = () => run(`count(".entry .lost") >= 2 && count(".bubble.speech") > 0 && count(".caption") === 0`)
   await until("lost speech to be quiet", async () => (await isLosingSpeech()) && (await listen()).peak < 0.06)
   let lostMoments = 0
   await until("a second of speech to be lost", async () => {
@@ -66,7 +66,7 @@ try {
   await run(`slide("Queen’s fader", 3); slide("Knight’s fader", 3)`)
   await until("a line that's heard to be played", async () => {
     const { peak } = await listen()
-    return peak > 0.1 && (await run(`count(".cue .heard") >= 2 && count(".waves, .caption") === 0`))
+    return peak > 0.1 && (await run(`count(".entry .heard") >= 2 && count(".waves, .caption") === 0`))
   })
 
   await raiseCurtain()

@@ -8,9 +8,9 @@ import ./play/script { LineNumber, Night, PlayNumber, last_play_number }
 import ./records
 import ./rules/cue_run { CueRun }
 import ./rules/cue_sheet { Cue, Sheet }
-import ./rules/cues
 import ./rules/desk { Desk, Filter, FilterId, fader_bottom, fader_top }
 import ./rules/notes { highest_note }
+import ./rules/pins
 import ./rules/review { Review }
 import ./rules/show { Show }
 
@@ -114,8 +114,8 @@ pub fn tune_filter(id: FilterId, note: Int) {
 pub fn toggle_filter(id: FilterId) { @board.filters[Int(id)].is_on = not @board.filter(id).is_on }
 
 pub fn press_worst_pin() {
-  actor = cues.worst_ring(@performance, @board) else return
-  tune_filter(cues.filter_for_pin(@performance, @board, actor), @performance.note_of(actor))
+  actor = pins.worst_ring(@performance, @board) else return
+  tune_filter(pins.filter_for_pin(@performance, @board, actor), @performance.note_of(actor))
 }
 
 pub fn load_cue(cue: Cue) { @board = cue.loaded_on(@board) }

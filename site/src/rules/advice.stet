@@ -3,12 +3,14 @@ import ../play/cast { Actor }
 import ../play/lines { Line }
 import ../play/script { LineNumber }
 import ./cue_run { CueRun }
-import ./cues
 import ./desk { Desk, Filter, fader_bottom, key_step }
 import ./hearing { Delivery, Hall }
 import ./notes { Note }
+import ./pins
+import ./progress
 import ./review { Review }
 import ./show { Show }
+import ./strips
 
 pub type Advice =
   | stop_ring(actor: Actor, note: Note, may_ease: Bool)
@@ -23,7 +25,7 @@ pub type Advice =
 
 pub fn most_pressing(now: Show, board: Desk, run: CueRun) -> Advice? {
   // While there's a line to come, she never ignores a loop whose gain exceeds one.
-  claim if cues.has_lines_to_come(now)
+  claim if progress.has_lines_to_come(now)
       and any actor: Actor { (now.loop_gain(board, actor) else 0) > 0 } {
     result is some(:stop_ring(_, _, _) | :out_of_filters(_, _, _) | :filter_in_use(_, _, _))
   }
@@ -38,15 +40,15 @@ pub fn most_pressing(now: Show, board: Desk, run: CueRun) -> Advice? {
   // She calls just the cue that's due, and only a ring or gossip on an open microphone comes first.
   spec is_busy = any actor: Actor {
     (now.loop_gain(board, actor) else 0) > 0
-      or (board.channel(actor).is_open() and cues.duty_of(now, actor) == :gossiping)
+      or (board.channel(actor).is_open() and strips.duty_of(now, actor) == :gossiping)
   }
 
   claim every number: LineNumber {
     (result == Advice.go(number))
-      == (run.due(now) == number and cues.has_lines_to_come(now) and not is_busy)
+      == (run.due(now) == number and progress.has_lines_to_come(now) and not is_busy)
   }
 
-  line = try cues.lines_to_come(now, 1).first()
+  line = try progress.lines_to_come(now, 1).first()
   if first_ringing(now, board) is some(actor) {
     note = now.note_of(actor)
     may_ease = line.actor != actor or can_be_eased(board, line)
@@ -62,13 +64,13 @@ pub fn most_pressing(now: Show, board: Desk, run: CueRun) -> Advice? {
   }
 
   open = Actor.all.filter(actor => board.channel(actor).is_open())
-  if open.first_where(actor => cues.duty_of(now, actor) == :gossiping) is some(actor) {
-    return :mute_gossip(actor, cues.has_got_across(now, actor))
+  if open.first_where(actor => strips.duty_of(now, actor) == :gossiping) is some(actor) {
+    return :mute_gossip(actor, progress.has_got_across(now, actor))
   }
 
   if run.due(now) is some(number) { return :go(number) }
   if for_line(board, line) is some(advice) { return advice }
-  :mute_idler(try open.first_where(actor => cues.duty_of(now, actor) == :offstage))
+  :mute_idler(try open.first_where(actor => strips.duty_of(now, actor) == :offstage))
 }
 
 fn first_ringing(now: Show, board: Desk) -> Actor? {
@@ -84,14 +86,14 @@ fn first_ringing(now: Show, board: Desk) -> Actor? {
 // Someone who'd be left ringing, with less cut than they have now, if this actor's pin were
 // pressed.
 fn robbed_by_pin(now: Show, board: Desk, actor: Actor) -> Actor? {
-  claim if result is none and cues.filter_for_pin(now, board, actor) returns id {
+  claim if result is none and pins.filter_for_pin(now, board, actor) returns id {
     every other: Actor {
-      not is_robbed(now, board, cues.tuned(board, id, now.note_of(actor)), other)
+      not is_robbed(now, board, pins.tuned(board, id, now.note_of(actor)), other)
     }
   }
 
   var pressed = board
-  id = cues.filter_for_pin(now, board, actor)
+  id = pins.filter_for_pin(now, board, actor)
   pressed.filters[Int(id)] = Filter { note: now.note_of(actor), is_on: true }
   Actor.all.first_where(other => is_robbed(now, board, pressed, other))
 }
@@ -105,9 +107,9 @@ fn is_robbed(now: Show, before: Desk, after: Desk, actor: Actor) -> Bool {
 pub proof fn advised_pin_helps(now: Show, board: Desk, run: CueRun, actor: Actor) {
   require most_pressing(now, board, run) is some(:stop_ring(ringing, _, _)) and ringing == actor
 
-  claim if cues.filter_for_pin(now, board, actor) returns id {
+  claim if pins.filter_for_pin(now, board, actor) returns id {
     now.loop_gain(board, actor) is some(before)
-      and now.loop_gain(cues.tuned(board, id, now.note_of(actor)), actor) is some(after)
+      and now.loop_gain(pins.tuned(board, id, now.note_of(actor)), actor) is some(after)
       and after < before
   }
 }
@@ -124,9 +126,9 @@ pub proof fn advised_pin_robs_nobody(
   require most_pressing(now, board, run) is some(:stop_ring(ringing, _, _)) and ringing == actor
 
   claim if most_pressing(now, board, run) is some(:stop_ring(_, _, false)) {
-    cues.lines_to_come(now, 1).first()?.actor == actor
-  } else if cues.filter_for_pin(now, board, actor) returns id {
-    after = now.loop_gain(cues.tuned(board, id, now.note_of(actor)), other) else 0
+    progress.lines_to_come(now, 1).first()?.actor == actor
+  } else if pins.filter_for_pin(now, board, actor) returns id {
+    after = now.loop_gain(pins.tuned(board, id, now.note_of(actor)), other) else 0
     after <= 0 or after <= (now.loop_gain(board, other) else 0)
   }
 }
@@ -154,7 +156,7 @@ pub proof fn overheard_gossip_is_printed(
   line_at = now.script.lines.find_where(line => line.actor == actor and line.is_under_way(now.tick))
     else return
   word_at = now.script.lines[line_at].words.find_where(
-    word => cues.fate_of(word, now.tick) == :heard
+    word => progress.fate_of(word, now.tick) == :heard
   ) else return
   show.finished_word_is_settled(now, ended, line_at, word_at)
   prove written.lines[line_at].words[word_at] is :word(_)
@@ -196,7 +198,7 @@ pub proof fn easing_is_not_taken_back(
 
   claim if most_pressing(now, after, run) is some(:push_up(pushed, _)) { pushed != actor }
 
-  line = cues.lines_to_come(now, 1).first() else return
+  line = progress.lines_to_come(now, 1).first() else return
   if line.actor == actor {
     push_up_is_for_low_faders(eased(before, actor, key_step), line)
     push_up_is_for_low_faders(after, line)

@@ -31,7 +31,7 @@ fn obey(edit board: Desk, now: Show, prefers_easing: Bool = false) {
     :stop_ring(actor, _, true) if prefers_easing => ease(edit board, actor)
     :filter_in_use(actor, _, _) => ease(edit board, actor)
     :stop_ring(actor, note, _) => board.filters[
-      Int(cues.filter_for_pin(now, board, actor))
+      Int(pins.filter_for_pin(now, board, actor))
     ] = Filter { note, is_on: true }
     :out_of_filters(_, _, _) => panic("no actor in these plays gets so near a loudspeaker")
     :mute_gossip(actor, _) | :mute_idler(actor) => board.channels[Int(actor)].is_muted = true
@@ -219,7 +219,7 @@ test "a howl at a gain of exactly one is left to die away, and its pin takes no 
   expect now.loop_gain(board, :queen) == 0 and board.filter(:z).is_on
   for _ in 0..450 {
     expect most_pressing(now, board, no_cues) is not some(:stop_ring(_, _, _))
-    expect cues.filter_for_pin(now, board, :queen) == :z
+    expect pins.filter_for_pin(now, board, :queen) == :z
     now.advance(board)
   }
 

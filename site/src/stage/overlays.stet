@@ -3,7 +3,7 @@ import ../booth
 import ../play/cast { Actor }
 import ../play/lines { Line }
 import ../rules/advice
-import ../rules/cues
+import ../rules/progress
 
 // `across` and `down` are where the actor's head is, in percent of the picture.
 pub view Bubble(actor: Actor, across: F64, down: F64) {
@@ -19,7 +19,7 @@ pub view Bubble(actor: Actor, across: F64, down: F64) {
         style.translate="{-across.clamp(8.0, 92.0)}%"
       >
         for word in said.words key word.start {
-          <span class={cues.fate_of(word, booth.performance.tick).name}>{word.text}</span>
+          <span class={progress.fate_of(word, booth.performance.tick).name}>{word.text}</span>
           " "
         }
       </p>

@@ -4,12 +4,12 @@ import ../booth
 import ../play/blocking { mark_of }
 import ../play/cast { Actor }
 import ../play/lines { syllable_ticks }
-import ../rules/cues
 import ../rules/feedback { resting_ring }
 import ../rules/floor { Spot, loudspeakers, stage_width, wing_width }
 import ../rules/hearing { Delivery }
 import ../rules/notes
 import ../rules/show { is_howl }
+import ../rules/strips
 import ./costumes
 import ./overlays
 import ./scenery
@@ -83,7 +83,7 @@ view Loudspeaker(spot: Spot) {
 view Loop(actor: Actor) {
   live spot = spot_of(actor)
   live speaker = @spot.nearest_loudspeaker()
-  live risk = cues.risk_of(booth.performance, booth.board, actor)
+  live risk = strips.risk_of(booth.performance, booth.board, actor)
   live swell = F64(booth.performance.ring_of(actor) - resting_ring) * 0.3
   live meters = F64(booth.performance.loop_length(actor)) / 100.0
 

@@ -1,11 +1,11 @@
 // The six channel strips.
 import ../booth
 import ../play/cast { Actor }
-import ../rules/cues
 import ../rules/desk { fader_bottom, fader_top }
 import ../rules/feedback
 import ../rules/levels { decibel, signed_decibels }
 import ../rules/notes
+import ../rules/strips
 import ./slider { Slider, Track }
 
 // The handle is the cap, whose height is in channels.css too.
@@ -33,9 +33,9 @@ pub view Channels() {
 
 view Strip(actor: Actor) {
   live channel = booth.board.channel(actor)
-  live duty = cues.duty_of(booth.performance, actor)
+  live duty = strips.duty_of(booth.performance, actor)
   live gain = booth.performance.loop_gain(booth.board, actor)
-  live risk = cues.risk_of(booth.performance, booth.board, actor)
+  live risk = strips.risk_of(booth.performance, booth.board, actor)
   live note = booth.performance.note_of(actor)
 
   <div
@@ -83,7 +83,7 @@ pub fn fader_text(fader: Int) -> Text {
 view Fader(actor: Actor) {
   live fader = booth.board.channel(actor).fader
   live highest_safe =
-    cues.highest_safe_fader(booth.board, actor, booth.performance.loop_length(actor))
+    strips.highest_safe_fader(booth.board, actor, booth.performance.loop_length(actor))
   live level = booth.hall.voices[Int(actor)]?.level else 0
   live is_distorting = booth.hall.voices[Int(actor)]?.distortion is not none
 

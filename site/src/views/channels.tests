@@ -50,8 +50,8 @@ test "a howl dies away once its fader is just outside the red, and isn't shown a
 
   wait(9.2s)
   expect tab.count(css(".waves")) == 0
-  expect tab.texts(css(".cue .words"))[0] == "Fear not, for I am quite brave."
-  expect tab.texts(css(".cue .heard")) == ["Fear"]
+  expect tab.texts(css(".entry .words"))[0] == "Fear not, for I am quite brave."
+  expect tab.texts(css(".entry .heard")) == ["Fear"]
 }
 
 test "the strips say who's speaking, who's next and who's offstage" {

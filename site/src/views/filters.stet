@@ -2,10 +2,11 @@
 import browser
 import ../booth
 import ../play/cast { Actor }
-import ../rules/cues
 import ../rules/desk { FilterId }
 import ../rules/levels { decibel }
 import ../rules/notes { Note, highest_note }
+import ../rules/pins
+import ../rules/strips
 import ./slider { Slider, Track }
 import ./spacing
 
@@ -79,13 +80,13 @@ view Chart() {
 
   // A pin hears a press before the chart does, and takes it for its own note.
   fn press_pin(event: PointerEvent, actor: Actor) {
-    id = cues.filter_for_pin(booth.performance, booth.board, actor)
+    id = pins.filter_for_pin(booth.performance, booth.board, actor)
     grab(event, id, booth.performance.note_of(actor))
   }
 
   fn press_chart(event: PointerEvent) {
     note = note_under(event)
-    grab(event, cues.filter_for(booth.performance, booth.board, note), note)
+    grab(event, pins.filter_for(booth.performance, booth.board, note), note)
   }
 
   fn drag(event: PointerEvent) {
@@ -140,7 +141,7 @@ fn cut_outline() -> Text {
 view Pin(actor: Actor, offset: Int, ...div) {
   live note = booth.performance.note_of(actor)
   live gain = booth.performance.loop_gain(booth.board, actor)
-  live risk = cues.risk_of(booth.performance, booth.board, actor)
+  live risk = strips.risk_of(booth.performance, booth.board, actor)
 
   if @gain is some(tenths) {
     <div

@@ -125,7 +125,7 @@ test "the prompt book marks the lines that have cues, and ticks those that are f
   tab = with_cues([(2, :queen, -3), (5, :knight, 0)])
   raise_curtain(tab)
   expect tab.texts(css(".cue-mark")) == ["Cue 2", "Cue 5"]
-  expect tab.texts(css(".cue:has(.cue-mark) .words"))
+  expect tab.texts(css(".entry:has(.cue-mark) .words"))
     == ["Guards! My sausage has gone!", "Oh. Is it too late to be the Tree?"]
   tab.click("Save cue 1")
   expect tab.texts(css(".cue-mark")) == ["Cue 1 ✓", "Cue 2", "Cue 5"]

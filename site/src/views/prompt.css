@@ -7,7 +7,7 @@ h2 { overflow: hidden; text-overflow: ellipsis }
 
 /* The list takes whatever height the stage beside it leaves, and fades out at its foot. */
 ol { flex: 1 1 0; min-height: 0; padding: 0; overflow: hidden; list-style: none; mask-image: linear-gradient(#000 88%, transparent) }
-.cue { margin: 0 0 5px; padding: 4px 9px 5px; border-left: 4px solid var(--actor); border-radius: 3px 7px 7px 3px; background: var(--well) }
+.entry { margin: 0 0 5px; padding: 4px 9px 5px; border-left: 4px solid var(--actor); border-radius: 3px 7px 7px 3px; background: var(--well) }
 .who { display: flex; align-items: center; justify-content: space-between; min-height: 20px; font-size: 0.82rem }
 .who b { color: var(--actor) }
 .cue-mark { margin-inline: 8px auto; padding: 0 6px; border: 1px solid; border-radius: 4px; color: var(--gold); font-size: 0.74rem; font-weight: 700; line-height: 16px; white-space: nowrap }
@@ -17,7 +17,7 @@ ol { flex: 1 1 0; min-height: 0; padding: 0; overflow: hidden; list-style: none;
 .direction-shout { background: #ffb347; text-transform: uppercase }
 .surprise { background: var(--bad) }
 .words { color: var(--dim); font: 0.98rem/1.25 var(--font-heading) }
-.cue:first-child .words { color: #d9d3e8; font-size: 1.15rem }
+.entry:first-child .words { color: #d9d3e8; font-size: 1.15rem }
 .begun { background: color-mix(in srgb, var(--actor) 16%, var(--well)) }
 .sounding { color: #fff; text-decoration: underline }
 .heard { color: var(--good) }
@@ -34,8 +34,8 @@ ol { flex: 1 1 0; min-height: 0; padding: 0; overflow: hidden; list-style: none;
 @media (max-width: 860px) {
   ol { flex-basis: 88px; mask-image: none }
   .gauge { height: 5px; margin-top: 1px }
-  .cue { min-height: 42px; margin-bottom: 3px; padding-block: 1px 2px }
-  .words, .cue:first-child .words { font-size: 0.92rem }
+  .entry { min-height: 42px; margin-bottom: 3px; padding-block: 1px 2px }
+  .words, .entry:first-child .words { font-size: 0.92rem }
 }
 
 @media (forced-colors: active) {

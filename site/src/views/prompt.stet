@@ -2,15 +2,15 @@
 import ../booth
 import ../play/lines { Line }
 import ../play/story { Setting }
-import ../rules/cues
+import ../rules/progress
 import ./go
 
 const lines_shown = 6
 
 pub view PromptBook() {
   live setting = booth.performance.script.setting_at(booth.performance.tick)
-  live coming = cues.lines_to_come(booth.performance, lines_shown)
-  live count = cues.count_so_far(booth.performance)
+  live coming = progress.lines_to_come(booth.performance, lines_shown)
+  live count = progress.count_so_far(booth.performance)
   live percent_done = booth.performance.tick * 100 / booth.performance.script.length
 
   <section class="panel prompt" aria-label="Prompt book">
@@ -31,7 +31,7 @@ view Entry(line: Line) {
   live has_begun = line.start <= booth.performance.tick
   live number = booth.performance.script.number_of(line)
 
-  <li class="cue actor-{line.actor.name}" class.begun={@has_begun}>
+  <li class="entry actor-{line.actor.name}" class.begun={@has_begun}>
     <p class="who">
       <b>"{Int(line.actor) + 1} {line.actor.role}"</b>
       if @number is some(it) and booth.run.sheet.cue(it) is not none {
@@ -54,7 +54,7 @@ view Entry(line: Line) {
     </p>
     <p class="words">
       for word in line.words key word.start {
-        <span class={cues.fate_of(word, booth.performance.tick).name}>{word.text}</span>
+        <span class={progress.fate_of(word, booth.performance.tick).name}>{word.text}</span>
         " "
       }
     </p>
@@ -63,7 +63,7 @@ view Entry(line: Line) {
 
 // The meter runs from 6 dB below the other sounds to 24 dB above them, so 6 dB above is at 40%.
 view Clarity() {
-  live reception = cues.latest_reception(booth.performance)
+  live reception = progress.latest_reception(booth.performance)
   live lead = @reception?.lead() else -6.0
   live is_heard = @reception?.is_heard() else false
 

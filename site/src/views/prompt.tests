@@ -14,11 +14,12 @@ fn started() -> BrowserTab {
 
 test "the prompt book lists the coming lines with their directions, and leaves out the gossip" {
   tab = started()
-  expect tab.texts(css(".cue .who b"))
+  expect tab.texts(css(".entry .who b"))
     == ["1 Narrator", "2 Queen", "3 Knight", "2 Queen", "3 Knight", "1 Narrator"]
-  expect tab.texts(css(".cue:nth-child(4) em")) == ["whispering"] and tab.count(css(".cue em")) == 1
+  expect tab.texts(css(".entry:nth-child(4) em")) == ["whispering"]
+    and tab.count(css(".entry em")) == 1
   wait(8s)
-  expect tab.texts(css(".cue .words"))[0] == "I do not wish to fuss, but where is my teapot?"
+  expect tab.texts(css(".entry .words"))[0] == "I do not wish to fuss, but where is my teapot?"
 }
 
 test "the meter gives the voice's level above the rest, and the count follows the words" {
@@ -36,7 +37,7 @@ test "the meter gives the voice's level above the rest, and the count follows th
   wait(2s)
   expect tab.texts(css(".verdict b")) == ["Lost: too quiet"]
   expect tab.texts(css(".verdict span")) == ["3.8 dB above the rest"]
-  expect tab.texts(css(".cue .lost"))[..2] == ["I", "do"] and tab.count(css(".cue .heard")) == 0
+  expect tab.texts(css(".entry .lost"))[..2] == ["I", "do"] and tab.count(css(".entry .heard")) == 0
 
   wait(3s)
   expect tab.texts(css(".count")) == ["8 of 19 heard"]
@@ -51,7 +52,7 @@ test "an actor who ignores their direction is flagged only once they've begun" {
   tab.click("Closing night")
   tab.click("Raise the curtain")
   wait(20ms * (line.start - 20))
-  expect tab.count(css(".cue:first-child.actor-{line.actor.name}")) == 1
+  expect tab.count(css(".entry:first-child.actor-{line.actor.name}")) == 1
   expect tab.count(css(".surprise")) == 0
   wait(1s)
   expect tab.count(css(".surprise")) == 1

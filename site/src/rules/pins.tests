@@ -1,10 +1,11 @@
 import ../play/blocking { Track, mark_of }
 import ../play/script { Script }
+import ./desk { Fader }
 import ./floor { Spot }
 
 // The Queen is 78 cm from a loudspeaker, where her note is 33. The Tree's is 21, and the rest are
 // at 7.
-fn on_stage(queen_away: Int = 78) -> Show {
+pub fn on_stage(queen_away: Int = 78) -> Show {
   var tracks = [Track(mark_of(:queen)); 6]
   tracks[Int(Actor.queen)] = Track(Spot { x: 500, y: queen_away })
   tracks[Int(Actor.tree)] = Track(Spot { x: 500, y: 156 })
@@ -12,7 +13,7 @@ fn on_stage(queen_away: Int = 78) -> Show {
 }
 
 // Each filter is on the note that's given, or else off.
-fn desk_with(queens_fader: Fader, notes_on: [Note?]) -> Desk {
+pub fn desk_with(queens_fader: Fader, notes_on: [Note?]) -> Desk {
   var board = Desk {}
   board.channels[Int(Actor.queen)].fader = queens_fader
   for i, wanted in notes_on {
@@ -24,21 +25,6 @@ fn desk_with(queens_fader: Fader, notes_on: [Note?]) -> Desk {
 
 fn taken_by_pin(queens_fader: Fader, notes_on: [Note?]) -> FilterId {
   filter_for_pin(on_stage(), desk_with(queens_fader, notes_on), :queen)
-}
-
-test "a loop is close to ringing within 3 dB of it" {
-  // With one filter on her note, the Queen's loop gain at 78 cm is her fader less 2 dB. At 77 cm
-  // it's 0.1 dB more.
-  (centimeters, fader, gain, risk) = each<(Int, Fader, Int?, Risk)>(
-    (78, -18, none, :closed),
-    (78, -1, some(-30), :safe),
-    (77, -1, some(-29), :close),
-    (78, 2, some(0), :close),
-    (77, 2, some(1), :ringing),
-  )
-
-  (now, board) = (on_stage(queen_away: centimeters), desk_with(fader, [33]))
-  expect now.loop_gain(board, :queen) == gain and risk_of(now, board, :queen) == risk
 }
 
 test "a ringing pin takes a filter that's off, even if another is beside its note" {
