@@ -8,7 +8,7 @@ import ./play/script { LineNumber, Night, PlayNumber, last_play_number }
 import ./records
 import ./rules/cue_run { CueRun }
 import ./rules/cue_sheet { Cue, Sheet }
-import ./rules/desk { Desk, Filter, FilterId, fader_bottom, fader_top }
+import ./rules/desk { Desk, FilterId, Tuning, fader_bottom, fader_top }
 import ./rules/notes { highest_note }
 import ./rules/pins
 import ./rules/review { Review }
@@ -106,16 +106,15 @@ pub fn toggle_mute(actor: Actor) {
   @board.channels[Int(actor)].is_muted = not @board.channel(actor).is_muted
 }
 
-// Moving a filter switches it on, since that's what anyone who reaches for it wants.
 pub fn tune_filter(id: FilterId, note: Int) {
-  @board.filters[Int(id)] = Filter { note: note.clamp(0, highest_note), is_on: true }
+  @board.tune(Tuning { id, note: note.clamp(0, highest_note) })
 }
 
 pub fn toggle_filter(id: FilterId) { @board.filters[Int(id)].is_on = not @board.filter(id).is_on }
 
 pub fn press_worst_pin() {
   actor = pins.worst_ring(@performance, @board) else return
-  tune_filter(pins.filter_for_pin(@performance, @board, actor), @performance.note_of(actor))
+  @board.tune(pins.press(@performance, @board, actor))
 }
 
 pub fn load_cue(cue: Cue) { @board = cue.loaded_on(@board) }

@@ -3,7 +3,7 @@ import ../play/cast { Actor }
 import ../play/lines { Line }
 import ../play/script { LineNumber }
 import ./cue_run { CueRun }
-import ./desk { Desk, Filter, fader_bottom, key_step }
+import ./desk { Desk, fader_bottom, key_step }
 import ./hearing { Delivery, Hall }
 import ./notes { Note }
 import ./pins
@@ -93,8 +93,7 @@ fn robbed_by_pin(now: Show, board: Desk, actor: Actor) -> Actor? {
   }
 
   var pressed = board
-  id = pins.filter_for_pin(now, board, actor)
-  pressed.filters[Int(id)] = Filter { note: now.note_of(actor), is_on: true }
+  pressed.tune(pins.press(now, board, actor))
   Actor.all.first_where(other => is_robbed(now, board, pressed, other))
 }
 

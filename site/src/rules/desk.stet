@@ -23,6 +23,9 @@ pub table FilterId | letter: Str {
 pub data Channel { fader: Fader = 0, is_muted: Bool = false }
 pub data Filter { note: Note, is_on: Bool = false }
 
+// A filter, and the note that it's to be put on.
+pub data Tuning { id: FilterId, note: Note }
+
 pub data Desk {
   channels: [Channel; cast_size] = [Channel {}; cast_size],
   filters: [Filter; filter_count] = [Filter { note: 6 }, Filter { note: 18 }, Filter { note: 30 }],
@@ -33,6 +36,11 @@ pub fn Channel.is_open(self) -> Bool { not @is_muted and @fader > fader_bottom }
 pub fn Desk.channel(self, actor: Actor) -> Channel { @channels[Int(actor)] }
 
 pub fn Desk.filter(self, id: FilterId) -> Filter { @filters[Int(id)] }
+
+// Moving a filter switches it on, since that's what anyone who reaches for it wants.
+pub fn Desk.tune(edit self, tuning: Tuning) {
+  @filters[Int(tuning.id)] = Filter { note: tuning.note, is_on: true }
+}
 
 pub fn Desk.open_count(self) -> Size { @channels.count(channel => channel.is_open()) }
 

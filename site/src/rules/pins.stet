@@ -1,6 +1,6 @@
 // What a press on the filter chart does: which filter it takes, and which pin B presses.
 import ../play/cast { Actor }
-import ./desk { Desk, Filter, FilterId }
+import ./desk { Desk, Filter, FilterId, Tuning }
 import ./notes { Note }
 import ./show { Show }
 
@@ -36,6 +36,11 @@ fn handiest(choices: [FilterId], now: Show, board: Desk, note: Note) -> FilterId
     offset = if filter.is_on { min((filter.note - note).abs(), 2) } else { 2 }
     (offset, filter.is_on, worst_gain_without(now, board, id) else Int.min_value())
   })
+}
+
+// What pressing an actor's pin does. The chart, the B key and the stage manager all go by this.
+pub fn press(now: Show, board: Desk, actor: Actor) -> Tuning {
+  Tuning { id: filter_for_pin(now, board, actor), note: now.note_of(actor) }
 }
 
 // Which filter goes to an actor's note when their pin is pressed. A pin that's ringing needs more

@@ -43,6 +43,12 @@ test "a pin that isn't ringing keeps the filter that it has, and so does the bar
   expect filter_for(on_stage(), desk_with(12, [none, 33, none]), 33) == :x
 }
 
+test "a press puts the filter that it takes on the pin's own note, and switches it on" {
+  var board = desk_with(12, [32, none, none])
+  board.tune(press(on_stage(), board, :queen))
+  expect board == desk_with(12, [32, 33, none])
+}
+
 test "the worst ring has the highest gain, and a gain of exactly one isn't a ring" {
   // The Queen's gain is her fader less 2 dB. The Tree's is 3.9 dB more than his fader.
   var board = desk_with(2, [33])

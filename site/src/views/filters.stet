@@ -2,7 +2,7 @@
 import browser
 import ../booth
 import ../play/cast { Actor }
-import ../rules/desk { FilterId }
+import ../rules/desk { FilterId, Tuning }
 import ../rules/levels { decibel }
 import ../rules/notes { Note, highest_note }
 import ../rules/pins
@@ -72,21 +72,20 @@ view Chart() {
     ResizeObserver(_ => @width = element.client_width).observe(element)
   }
 
-  fn grab(event: PointerEvent, id: FilterId, note: Note) {
+  fn grab(event: PointerEvent, tuning: Tuning) {
     if event.button != 0 or @grips.has(event.id) { return }
-    @grips[event.id] = Grip { id, note, x: event.client_x }
-    booth.tune_filter(id, note)
+    @grips[event.id] = Grip { id: tuning.id, note: tuning.note, x: event.client_x }
+    booth.tune_filter(tuning.id, tuning.note)
   }
 
   // A pin hears a press before the chart does, and takes it for its own note.
   fn press_pin(event: PointerEvent, actor: Actor) {
-    id = pins.filter_for_pin(booth.performance, booth.board, actor)
-    grab(event, id, booth.performance.note_of(actor))
+    grab(event, pins.press(booth.performance, booth.board, actor))
   }
 
   fn press_chart(event: PointerEvent) {
     note = note_under(event)
-    grab(event, pins.filter_for(booth.performance, booth.board, note), note)
+    grab(event, Tuning { id: pins.filter_for(booth.performance, booth.board, note), note })
   }
 
   fn drag(event: PointerEvent) {
