@@ -1,16 +1,10 @@
-import test_tabs { BoundingBox, BrowserTab, css, open_blank_tab, open_tab, wait }
+import test_tabs { BrowserTab, css, open_blank_tab, open_tab, wait }
+import ./views/steps { is_in_window, raise_curtain, started }
 
 with test_tabs
 
-fn started() -> BrowserTab {
-  tab = open_tab("/?play=7")
-  tab.set_frame_rate(4)
-  tab.click("Raise the curtain")
-  tab
-}
-
 test "a pause holds the show while the desk still works" {
-  tab = started()
+  tab = started("/?play=7", frame_rate: 4)
   wait(8s)
   tab.click("Pause")
   wait(20s)
@@ -28,7 +22,7 @@ fn press_here(tab: BrowserTab) {
 }
 
 test "pressing Pause twice, quickly or slowly, leaves the show paused and opens nothing" {
-  tab = started()
+  tab = started("/?play=7", frame_rate: 4)
   tab.resize(each(1280, 390), 800)
   tab.hover("Pause")
   press_here(tab)
@@ -70,13 +64,13 @@ test "a double click on a button that changes the screen does what one click doe
 
 test "a double click that leaves the review doesn't touch the desk that takes its place" {
   set_time_limit(240s)
-  tab = started()
+  tab = started("/?play=7", frame_rate: 4)
   wait(135s)
   expect_second_press_is_idle(tab, each("Try it again", "On to opening night", "New script"))
 }
 
 test "hiding the tab pauses the show" {
-  tab = started()
+  tab = started("/?play=7", frame_rate: 4)
   wait(8s)
   tab.hide()
   wait(1m)
@@ -86,9 +80,7 @@ test "hiding the tab pauses the show" {
 }
 
 test "at two frames a second, a show runs at half speed and skips nothing" {
-  tab = open_tab("/?play=116")
-  tab.set_frame_rate(2)
-  tab.click("Raise the curtain")
+  tab = started("/?play=116", frame_rate: 2)
   wait(16s)
   expect tab.texts(css(".count")) == ["8 of 8 heard"] and tab.is_visible("Save cue 2")
   wait(8s)
@@ -96,7 +88,7 @@ test "at two frames a second, a show runs at half speed and skips nothing" {
 }
 
 test "an abandoned show starts again from the top, and isn't recorded" {
-  tab = started()
+  tab = started("/?play=7", frame_rate: 4)
   tab.type("Filter Z’s note", "12")
   wait(8s)
   tab.click("Pause")
@@ -143,16 +135,9 @@ test "the page fits a phone, with the faders and the chart in reach during a sho
 
 const turn_the_phone = "Turn your phone upright, or make the window taller, to reach the desk."
 
-fn is_in_window(box: BoundingBox, width: Int, height: Int) -> Bool {
-  box.x >= 0.0
-    and box.x + box.width <= F64(width)
-    and box.y >= 0.0
-    and box.y + box.height <= F64(height)
-}
-
 fn sees_turn_the_phone(tab: BrowserTab, width: Int, height: Int) -> Bool {
   tab.is_visible(turn_the_phone)
-    and is_in_window(tab.bounding_box(css("p", text: turn_the_phone)), width, height)
+    and is_in_window(tab, css("p", text: turn_the_phone), width, height)
 }
 
 test "a phone that's held sideways is told to turn, until the review, and the show runs on" {
@@ -160,9 +145,8 @@ test "a phone that's held sideways is told to turn, until the review, and the sh
   tab = open_blank_tab()
   tab.resize(844, 390)
   tab.visit("/?play=7")
-  tab.set_frame_rate(4)
   expect sees_turn_the_phone(tab, 844, 390)
-  tab.click("Raise the curtain")
+  raise_curtain(tab, frame_rate: 4)
   wait(5s)
   expect sees_turn_the_phone(tab, 844, 390)
   wait(3s)

@@ -1,4 +1,5 @@
-import test_tabs { BrowserTab, css, open_tab, role, wait }
+import test_tabs { css, open_tab, role, wait }
+import ../views/steps { raise_curtain, started }
 
 with test_tabs
 
@@ -17,9 +18,7 @@ test "the cast change places when the scene changes" {
 }
 
 test "a ringing loop is drawn with its length and note, and its waves die away once it's cut" {
-  tab = open_tab("/?play=7")
-  tab.set_frame_rate(4)
-  tab.click("Raise the curtain")
+  tab = started("/?play=7", frame_rate: 4)
   wait(22s)
   expect tab.count(css(".loop text")) == 0 and tab.count(css(".waves")) == 0
 
@@ -35,9 +34,7 @@ test "a ringing loop is drawn with its length and note, and its waves die away o
 }
 
 test "gossip shows in a bubble, which goes gray when its microphone is muted" {
-  tab = open_tab("/?play=7")
-  tab.set_frame_rate(4)
-  tab.click("Raise the curtain")
+  tab = started("/?play=7", frame_rate: 4)
   wait(1s)
   expect tab.texts(css(".caption")) == ["[Miss Pym plays the scene change]"]
   wait(12.5s)
@@ -55,9 +52,8 @@ test "she says that we can all hear the gossip only once a word of it has been o
   )
 
   tab = open_tab("/?play=7")
-  tab.set_frame_rate(20)
   tab.type("Dragon’s fader", "{fader}")
-  tab.click("Raise the curtain")
+  raise_curtain(tab, frame_rate: 20)
   wait(12.9s)
   expect tab.texts(css(".advice"))
     == ["Stage manager: The Dragon is gossiping with the microphone on. Mute 5!"]
@@ -67,9 +63,7 @@ test "she says that we can all hear the gossip only once a word of it has been o
 
 test "she asks for what the line at hand needs, and otherwise for an idle microphone to be muted" {
   idle = "Stage manager: The Wizard is offstage. Mute 4 to give everyone more margin."
-  tab = open_tab("/?play=116")
-  tab.set_frame_rate(10)
-  tab.click("Raise the curtain")
+  tab = started("/?play=116")
   wait(1s)
   expect tab.texts(css(".advice")) == [idle]
   tab.press("1")

@@ -1,4 +1,5 @@
 import test_tabs { becomes_true, css, open_tab, wait }
+import ./steps { raise_curtain, started }
 
 with test_tabs
 
@@ -34,9 +35,8 @@ test "a fader rings once it's pushed into its red zone" {
 
 test "a howl dies away once its fader is just outside the red, and isn't shown as ringing" {
   tab = open_tab("/?play=116")
-  tab.set_frame_rate(10)
   tab.type("Wizard’s fader", "4")
-  tab.click("Raise the curtain")
+  raise_curtain(tab)
   wait(4s)
   expect tab.texts(css(".strip.risk-ringing .margin")) == ["B4 rings"]
   expect tab.texts(css(".pin.risk-ringing")) == ["4"]
@@ -78,9 +78,7 @@ test "a fader's cap stays under the pointer as it's dragged" {
 }
 
 test "only the meter of whoever is speaking moves, and it follows their fader" {
-  tab = open_tab("/?play=7")
-  tab.set_frame_rate(10)
-  tab.click("Raise the curtain")
+  tab = started("/?play=7")
   wait(9s)
   tab.type("Queen’s fader", "6")
 

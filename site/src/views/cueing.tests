@@ -1,20 +1,27 @@
 // Steps that the tests of cues share.
 import test_tabs { BrowserTab, css, open_tab }
 import ../play/cast { Actor }
+import ./steps { set_only }
 
-// Leaves one actor on at this level, and the other five muted at 0.
-pub fn set_only(tab: BrowserTab, chosen: Actor, fader: Int) {
-  for actor in Actor.all {
-    tab.type("{actor.role}’s fader", "{if actor == chosen { fader } else { 0 }}")
-    is_on = tab.attribute("{actor.role}’s microphone", "aria-pressed") == "true"
-    if is_on != (actor == chosen) { tab.press("{Int(actor) + 1}") }
-  }
+// How the sheet shows a cue that was saved from the untouched desk.
+pub const all_on = "Narrator 0, Queen 0, Knight 0, Wizard 0, Dragon 0, Tree 0"
+
+// A cue with only the Queen on, at +4, as people's browsers already have it.
+pub const stored_cue = `{"faders":[0,4,0,0,0,0],"muted":[true,false,true,true,true,true]}`
+
+pub fn open_sheet(address: Str) -> BrowserTab {
+  tab = open_tab(address)
+  tab.click("Cue sheet")
+  tab
+}
+
+pub fn link_of(tab: BrowserTab) -> Text {
+  "/" + (tab.attribute(css(".permalink"), "href") else panic("a link has an address"))
 }
 
 // Saves these cues on play 116's sheet, and opens the page again with all six on at 0.
 pub fn with_cues(cues: [(Int, Actor, Int)]) -> BrowserTab {
-  tab = open_tab("/?play=116")
-  tab.click("Cue sheet")
+  tab = open_sheet("/?play=116")
   for (number, actor, fader) in cues {
     set_only(tab, actor, fader)
     tab.click("Save cue {number}")
@@ -37,9 +44,4 @@ pub fn levels_on_sheet(tab: BrowserTab) -> List<Text> {
   levels = tab.texts(css(".levels"))
   numbers = tab.texts(css("tr:has(.levels) .line-number"))
   List.filled_by(levels.size, i => "{numbers[i]}: {levels[i]}")
-}
-
-pub fn raise_curtain(tab: BrowserTab) {
-  tab.set_frame_rate(10)
-  tab.click("Raise the curtain")
 }

@@ -1,4 +1,5 @@
 import test_tabs { BrowserTab, css, open_tab, wait }
+import ./steps { raise_curtain }
 
 with test_tabs
 
@@ -116,9 +117,8 @@ fn expect_heads_apart(tab: BrowserTab) {
 test "no pin covers another or leaves the chart, wherever the actors go and at any width" {
   set_time_limit(240s)
   tab = open_tab("/?play=7")
-  tab.set_frame_rate(2)
   tab.click("Closing night")
-  tab.click("Raise the curtain")
+  raise_curtain(tab, frame_rate: 2)
   for _ in 0..6 {
     for width in [1280, 390, 900, 320, 1920] {
       wait(3s)
@@ -134,10 +134,9 @@ test "no pin covers another or leaves the chart, wherever the actors go and at a
 // In play 116 the Queen whispers beside a loudspeaker at 17 seconds, where she rings at A♯6.
 fn paused_at_whisper(filters_on: [FilterId]) -> BrowserTab {
   tab = open_tab("/?play=116")
-  tab.set_frame_rate(4)
   for offstage in ["Wizard", "Dragon", "Tree"] { tab.click("{offstage}’s microphone") }
   for id in filters_on { tab.click("Filter {id.letter}") }
-  tab.click("Raise the curtain")
+  raise_curtain(tab, frame_rate: 4)
   wait(17s)
   tab.click("Pause")
   tab

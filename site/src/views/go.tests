@@ -1,6 +1,7 @@
 import test_tabs { BrowserTab, css, open_tab, wait }
 import ../play/cast { Actor }
-import ./cueing { four_cues, levels_on_sheet, raise_curtain, with_cues }
+import ./cueing { all_on, four_cues, levels_on_sheet, with_cues }
+import ./steps { expect_in_sight_with_faders, raise_curtain, started }
 
 with test_tabs
 
@@ -162,8 +163,7 @@ test "a show keeps the cues that it began with, and doesn't undo another tab's c
 
 test "M saves for the current line, in a show or a pause, until the last line ends" {
   set_time_limit(240s)
-  tab = open_tab("/?play=116")
-  raise_curtain(tab)
+  tab = started("/?play=116")
   wait(10s)
   expect not tab.is_disabled("Save cue 2")
   tab.press("m")
@@ -185,7 +185,6 @@ test "M saves for the current line, in a show or a pause, until the last line en
   tab.click("On to opening night")
   wait(1s)
   tab.click("Cue sheet")
-  all_on = "Narrator 0, Queen 0, Knight 0, Wizard 0, Dragon 0, Tree 0"
   expect levels_on_sheet(tab) == ["2: {all_on}", "3: {all_on}"]
 }
 
@@ -259,9 +258,5 @@ test "Go and all six faders are in sight together" {
   tab.click("Cue sheet")
   wait(1s)
   raise_curtain(tab)
-  for control in Actor.all.map(actor => "{actor.role}’s fader") + ["Go 1"] {
-    box = tab.bounding_box(control)
-    expect box.x >= 0.0 and box.x + box.width <= F64(width)
-    expect box.y >= 0.0 and box.y + box.height <= F64(height)
-  }
+  expect_in_sight_with_faders(tab, "Go 1", width, height)
 }

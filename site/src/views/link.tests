@@ -3,14 +3,11 @@ import test_tabs { BrowserTab, css, open_blank_tab, open_tab, wait }
 import ../play/cast { Actor }
 import ../play/playwright
 import ./cueing {
-  four_cues, four_cues_address, levels_on_sheet, raise_curtain, set_only, the_four, with_cues,
+  all_on, four_cues, four_cues_address, levels_on_sheet, link_of, open_sheet, the_four, with_cues,
 }
+import ./steps { expect_in_sight_with_faders, play_116, raise_curtain, set_only, started }
 
 with test_tabs
-
-fn link_of(tab: BrowserTab) -> Text {
-  "/" + (tab.attribute(css(".permalink"), "href") else panic("a link has an address"))
-}
 
 fn four_cues_link() -> Text {
   tab = four_cues()
@@ -23,11 +20,8 @@ fn open_on_phone(address: Str) -> BrowserTab { open_tab(address, browser: "phone
 
 fn receipt(tab: BrowserTab) -> List<Text> { tab.texts(css(".receipt p")) }
 
-const play_116 = "The Enormous Sausage of Snoring"
-
 test "the sheet's link follows each save and deletion" {
-  tab = open_tab("/?play=116")
-  tab.click("Cue sheet")
+  tab = open_sheet("/?play=116")
   expect tab.is_visible("A link to this script, for a friend") and link_of(tab) == "/?play=116"
   plain = open_on_phone(link_of(tab))
   expect plain.is_visible("You’re on sound tonight.") and plain.count(css(".sheet")) == 0
@@ -63,14 +57,6 @@ test "the link is the same whatever the night, the desk and the filters are" {
   expect link_of(tab) == before
 }
 
-fn expect_in_sight(tab: BrowserTab, width: Int, height: Int) {
-  for control in Actor.all.map(actor => "{actor.role}’s fader") + [css(".permalink")] {
-    box = tab.bounding_box(control)
-    expect box.x >= 0.0 and box.x + box.width <= F64(width)
-    expect box.y >= 0.0 and box.y + box.height <= F64(height)
-  }
-}
-
 test "the sheet's link and all six faders are in sight together" {
   set_time_limit(120s)
   (width, height) = each((390, 844), (1280, 800))
@@ -78,7 +64,7 @@ test "the sheet's link and all six faders are in sight together" {
   tab.resize(width, height)
   tab.click("Cue sheet")
   wait(1s)
-  expect_in_sight(tab, width, height)
+  expect_in_sight_with_faders(tab, css(".permalink"), width, height)
 
   // This sheet has everything to say at once.
   phone = open_on_phone("/?play=116")
@@ -88,7 +74,7 @@ test "the sheet's link and all six faders are in sight together" {
   phone.set_storage_full(true)
   phone.visit(link_of(tab))
   expect receipt(phone).size == 2 and phone.count(css(".refused")) == 1
-  expect_in_sight(phone, width, height)
+  expect_in_sight_with_faders(phone, css(".permalink"), width, height)
 }
 
 test "a link opens its play with its cues, which are kept and serve all three nights" {
@@ -119,8 +105,7 @@ test "a link opens its play with its cues, which are kept and serve all three ni
 }
 
 test "a link carries the faders and switches of closed microphones too" {
-  tab = open_tab("/?play=116")
-  tab.click("Cue sheet")
+  tab = open_sheet("/?play=116")
   for i, fader in [12, 7, -18, -17, -18, 0] { tab.type("{Actor.all[i].role}’s fader", "{fader}") }
   for key in ["2", "5"] { tab.press(key) }
   tab.click("Save cue 24")
@@ -149,13 +134,11 @@ test "a link's cues never replace or delete one that's saved, and the sheet says
   expect receipt(tab)[1].starts_with("Your own cue 2 was kept.")
 }
 
-const all_on = "Narrator 0, Queen 0, Knight 0, Wizard 0, Dragon 0, Tree 0"
 const use_links = "Use the link’s cues"
 
 // Saves these cues from the untouched desk, and then opens the four cues' link.
 fn clashing(numbers: [Int]) -> BrowserTab {
-  tab = open_tab("/?play=116")
-  tab.click("Cue sheet")
+  tab = open_sheet("/?play=116")
   for number in numbers { tab.click("Save cue {number}") }
   tab.visit(four_cues_address)
   tab
@@ -278,8 +261,7 @@ test "whatever two tabs do to the sheet, it names the lines that clashed and sti
 
 test "an address with no number follows a link, even one that brings nothing new" {
   link = four_cues_link()
-  tab = open_tab("/?play=7")
-  tab.click("Cue sheet")
+  tab = open_sheet("/?play=7")
   tab.click("Save cue 1")
   tab.visit(link)
   expect receipt(tab) == ["4 cues came with this link"]
@@ -341,8 +323,7 @@ test "cues are ignored in an address with no valid play number" {
   expect fresh.is_visible("A link to this script, for a friend") and receipt(fresh).is_empty()
 
   // In the browser that made the link, the play that opens is the link's own.
-  tab = open_tab("/")
-  tab.click("Cue sheet")
+  tab = open_sheet("/")
   tab.click("Delete cue 1")
   tab.visit(link)
   tab.click("Cue sheet")
@@ -350,8 +331,7 @@ test "cues are ignored in an address with no valid play number" {
 }
 
 test "play numbers end at 99999, and may be written with zeros in front" {
-  tab = open_tab("/?play=99999")
-  tab.click("Cue sheet")
+  tab = open_sheet("/?play=99999")
   tab.click("Save cue 24")
   expect link_of(tab) == "/?play=99999&q=1oiiiiii1299341895"
 
@@ -392,8 +372,7 @@ test "a browser that keeps nothing still has the link's cues, and says both thin
 
 test "the review's link carries the cues that were saved during the show, and no review" {
   set_time_limit(240s)
-  tab = open_tab("/?play=116")
-  raise_curtain(tab)
+  tab = started("/?play=116")
   for gap in [10s, 1.5s] {
     wait(gap)
     tab.press("m")

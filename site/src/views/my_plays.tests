@@ -1,13 +1,11 @@
 import random
 import test_tabs { BrowserTab, css, open_blank_tab, open_tab, wait }
 import ../play/playwright
-import ./cueing { four_cues_address, levels_on_sheet, the_four }
+import ./cueing { all_on, four_cues_address, levels_on_sheet, link_of, stored_cue, the_four }
+import ./steps { play_116 }
 import ./touching { open_on_touch_screen }
 
 with test_tabs
-
-const play_116 = "The Enormous Sausage of Snoring"
-const all_on = "Narrator 0, Queen 0, Knight 0, Wizard 0, Dragon 0, Tree 0"
 
 // Opens "My plays", and gives each row's title, number and count of cues.
 fn open_list(tab: BrowserTab) -> List<Text> {
@@ -24,8 +22,7 @@ fn choose(tab: BrowserTab, number: Int) {
 fn title_of(tab: BrowserTab) -> Text { tab.texts(css(".title"))[0] }
 
 fn number_of(tab: BrowserTab) -> Int {
-  link = tab.attribute(css(".permalink"), "href") else panic("a link has an address")
-  link["?play=".size..].cut('&').0.to_int() else panic("a link has a play's number")
+  link_of(tab)["/?play=".size..].cut('&').0.to_int() else panic("a link has a play's number")
 }
 
 test "cues that were saved with no number in the address can be found again after a friend's link" {
@@ -50,18 +47,15 @@ test "cues that were saved with no number in the address can be found again afte
   expect open_list(tab) == [friends]
 }
 
-// A cue as the page saved it before there was a list.
-const kept_cue = `{"faders":[0,4,0,0,0,0],"muted":[true,false,true,true,true,true]}`
-
 fn with_keys(tab: BrowserTab, keys: [Text]) -> BrowserTab {
-  for key in keys { tab.store(:local, key, kept_cue) }
+  for key in keys { tab.store(:local, key, stored_cue) }
   tab.visit("/?play=5")
   tab
 }
 
 test "plays are listed by number, and not if their only cue is damaged or is for no play or line" {
   tab = open_blank_tab()
-  tab.store(:local, "cue/9/1", kept_cue[..30])
+  tab.store(:local, "cue/9/1", stored_cue[..30])
   tab.store(:local, "cue/12/3", "null")
   strays: List<Text> = [
     "cue/0/1", "cue/100000/1", "cue/8/25", "cue/08/1", "cue/soup/1", "cue/", "cue/10",

@@ -2,15 +2,9 @@ import test_tabs { BrowserTab, becomes_true, css, open_tab, role, wait }
 import ../play/playwright
 import ../rules/desk { Desk }
 import ../rules/show { Show }
+import ./steps { raise_curtain, set_only, started }
 
 with test_tabs
-
-fn started() -> BrowserTab {
-  tab = open_tab("/?play=7")
-  tab.set_frame_rate(4)
-  tab.click("Raise the curtain")
-  tab
-}
 
 fn finish(tab: BrowserTab) {
   wait(115s)
@@ -21,14 +15,10 @@ fn finish(tab: BrowserTab) {
 
 test "the paper blanks just the lines that were lost" {
   set_time_limit(240s)
-  tab = started()
+  tab = started("/?play=7", frame_rate: 4)
 
   // Only the Queen is on, at a level that carries speech but neither a whisper nor any feedback.
-  for other in ["Narrator", "Knight", "Wizard", "Dragon", "Tree"] {
-    tab.click("{other}’s microphone")
-  }
-
-  tab.type("Queen’s fader", "-4")
+  set_only(tab, :queen, -4)
   finish(tab)
 
   var expected = List<Text>(), heard = 0, queens = 0
@@ -83,7 +73,7 @@ fn expect_whole_script(tab: BrowserTab, ended: Show) {
 
 test "a desk that nobody touches howls, broadcasts the gossip, and goes on the record" {
   set_time_limit(240s)
-  tab = started()
+  tab = started("/?play=7", frame_rate: 4)
   finish(tab)
 
   var untouched = Show(playwright.write(7, :rehearsal))
@@ -107,11 +97,10 @@ test "a desk that nobody touches howls, broadcasts the gossip, and goes on the r
 test "a show that's too quiet and never rings isn't blamed on the loudspeakers" {
   set_time_limit(240s)
   tab = open_tab("/?play=116")
-  tab.set_frame_rate(4)
   for actor in Actor.all { tab.type("{actor.role}’s fader", "-7") }
   tab.type("Filter Z’s note", "34")
   tab.type("Filter X’s note", "28")
-  tab.click("Raise the curtain")
+  raise_curtain(tab, frame_rate: 4)
   finish(tab)
 
   expect tab.texts(css(".figures dt"))[0] == "30 of 166 words heard"
@@ -125,9 +114,8 @@ test "a show that's too quiet and never rings isn't blamed on the loudspeakers" 
 test "a scandal costs a star in the paper and on the record, but the headline follows the words" {
   set_time_limit(240s)
   tab = open_tab("/?play=4")
-  tab.set_frame_rate(4)
   for actor in Actor.all { tab.type("{actor.role}’s fader", "-6") }
-  tab.click("Raise the curtain")
+  raise_curtain(tab, frame_rate: 4)
   finish(tab)
 
   figures = tab.texts(css(".figures dd"))
@@ -141,9 +129,7 @@ test "a scandal costs a star in the paper and on the record, but the headline fo
 
 test "the legend's colors are on just the blanks that it counts, and those in gossip are gray" {
   set_time_limit(240s)
-  tab = open_tab("/?play=116")
-  tab.set_frame_rate(4)
-  tab.click("Raise the curtain")
+  tab = started("/?play=116", frame_rate: 4)
   finish(tab)
 
   expect tab.texts(css(".legend li"))
@@ -155,10 +141,9 @@ test "the legend's colors are on just the blanks that it counts, and those in go
 test "closing night's review ignores the keys, and New script keeps the night, best and volume" {
   set_time_limit(240s)
   tab = open_tab("/?play=116")
-  tab.set_frame_rate(4)
   tab.type("Your volume", "40")
   tab.click("Closing night")
-  tab.click("Raise the curtain")
+  raise_curtain(tab, frame_rate: 4)
   wait(115s)
   expect tab.is_visible(role(:img, "1 of 5 stars")) and tab.is_visible("15 of 166 words heard")
   expect tab.texts(css(".figures dd")) == ["9%", "71.8 s", "2"]

@@ -1,19 +1,13 @@
-import test_tabs { BrowserTab, becomes_true, css, open_tab, wait }
-import ../play/cast { Actor }
+import test_tabs { css, open_tab, wait }
 import ../play/playwright
+import ./steps { raise_curtain, set_only, started }
 
 with test_tabs
 
 // In play 7 the Narrator speaks from 4.2 to 7.4 seconds, and the Queen from 9.3 to 12.6.
-fn started() -> BrowserTab {
-  tab = open_tab("/?play=7")
-  tab.set_frame_rate(10)
-  tab.click("Raise the curtain")
-  tab
-}
 
 test "the prompt book lists the coming lines with their directions, and leaves out the gossip" {
-  tab = started()
+  tab = started("/?play=7")
   expect tab.texts(css(".entry .who b"))
     == ["1 Narrator", "2 Queen", "3 Knight", "2 Queen", "3 Knight", "1 Narrator"]
   expect tab.texts(css(".entry:nth-child(4) em")) == ["whispering"]
@@ -23,7 +17,7 @@ test "the prompt book lists the coming lines with their directions, and leaves o
 }
 
 test "the meter gives the voice's level above the rest, and the count follows the words" {
-  tab = started()
+  tab = started("/?play=7")
   expect tab.texts(css(".count")) == ["0 of 0 heard"]
   wait(5s)
 
@@ -48,9 +42,8 @@ test "an actor who ignores their direction is flagged only once they've begun" {
   line = playwright.write(7, :closing).lines.first_where(it => it.delivery != it.direction)
     else panic("closing night has surprises")
   tab = open_tab("/?play=7")
-  tab.set_frame_rate(5)
   tab.click("Closing night")
-  tab.click("Raise the curtain")
+  raise_curtain(tab, frame_rate: 5)
   wait(20ms * (line.start - 20))
   expect tab.count(css(".entry:first-child.actor-{line.actor.name}")) == 1
   expect tab.count(css(".surprise")) == 0
@@ -59,24 +52,12 @@ test "an actor who ignores their direction is flagged only once they've begun" {
   expect tab.count(css(".bubble.{line.delivery.name}:not(.gossip)")) == 1
 }
 
-// Raises the curtain with just one microphone on.
-fn started_alone(play: Int, night: Str, actor: Actor, fader: Int) -> BrowserTab {
-  tab = open_tab("/?play={play}")
-  tab.set_frame_rate(4)
-  tab.click(night)
-  for other in Actor.all {
-    if other != actor { tab.click("{other.role}’s microphone") }
-  }
-
-  tab.type("{actor.role}’s fader", "{fader}")
-  tab.click("Raise the curtain")
-  tab
-}
-
 test "speech that's one decibel short in a quiet hall is too quiet" {
   set_time_limit(120s)
   (fader, verdict) = each((-7, "Lost: too quiet"), (-6, "Heard"))
-  tab = started_alone(116, "Dress rehearsal", :narrator, fader)
+  tab = open_tab("/?play=116")
+  set_only(tab, :narrator, fader)
+  raise_curtain(tab, frame_rate: 4)
   wait(6s)
   expect tab.texts(css(".verdict b")) == [verdict]
 }
@@ -84,7 +65,10 @@ test "speech that's one decibel short in a quiet hall is too quiet" {
 test "speech that's one decibel short under the baby is too quiet, and reads under 6 dB" {
   set_time_limit(120s)
   (fader, verdict, lead) = each((1, "Lost: too quiet", "5.9"), (2, "Heard", "7.1"))
-  tab = started_alone(4, "Opening night", :knight, fader)
+  tab = open_tab("/?play=4")
+  tab.click("Opening night")
+  set_only(tab, :knight, fader)
+  raise_curtain(tab, frame_rate: 4)
   wait(21s)
   expect tab.texts(css(".caption")) == ["[A baby is crying in row two]"]
   expect tab.texts(css(".verdict b")) == [verdict]

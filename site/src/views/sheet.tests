@@ -1,13 +1,8 @@
-import test_tabs { BrowserTab, css, open_blank_tab, open_tab, wait }
-import ./cueing { four_cues, levels_on_sheet, set_only, the_four }
+import test_tabs { css, open_blank_tab, open_tab, wait }
+import ./cueing { four_cues, levels_on_sheet, open_sheet, stored_cue, the_four }
+import ./steps { play_116, set_only }
 
 with test_tabs
-
-fn open_sheet(address: Str) -> BrowserTab {
-  tab = open_tab(address)
-  tab.click("Cue sheet")
-  tab
-}
 
 test "the sheet lists the 24 lines as they're written, and gives away no surprise" {
   tab = open_sheet("/?play=116")
@@ -29,7 +24,7 @@ test "the sheet lists the 24 lines as they're written, and gives away no surpris
 test "cues are kept for all three nights of their play, until they're replaced or deleted" {
   tab = four_cues()
   tab.visit("/")
-  expect tab.is_visible("The Enormous Sausage of Snoring")
+  expect tab.is_visible(play_116)
   expect tab.texts(css(".cap")) == List.filled(6, "0")
     and tab.texts(css(".strip small")) == List.filled(6, "On")
   tab.click("Cue sheet")
@@ -116,17 +111,16 @@ test "if the browser refuses to keep cues, they last until the page is left" {
 }
 
 test "a damaged cue is ignored, and costs no other cue and no best review" {
-  whole = `{"faders":[0,4,0,0,0,0],"muted":[true,false,true,true,true,true]}`
   tab = open_blank_tab()
   tab.store(:local, "records", `{"best":{"opening":{"stars":4,"percent":88}}}`)
-  tab.store(:local, "cue/116/1", whole)
+  tab.store(:local, "cue/116/1", stored_cue)
   for i, damaged in [
     "",
     "null",
     "\{}",
-    whole[..30],
-    whole.replace("4", "13"),
-    whole.replace("4,", ""),
+    stored_cue[..30],
+    stored_cue.replace("4", "13"),
+    stored_cue.replace("4,", ""),
     `{"faders":[0,0,0,0,0,0]}`,
   ] {
     tab.store(:local, "cue/116/{i + 2}", damaged)

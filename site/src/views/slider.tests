@@ -1,9 +1,9 @@
 import random { Rng }
-import test_tabs { BrowserTab, css, wait }
+import test_tabs { BrowserTab, css }
 import ../play/cast { Actor }
 import ../rules/desk { FilterId }
 import ./cueing { four_cues_address }
-import ./touching { middle_of, open_on_touch_screen }
+import ./touching { middle_of, open_on_touch_screen, started_by_tap }
 
 with test_tabs
 
@@ -56,9 +56,7 @@ test "a touch on the bare track brings the handle there, and it follows from the
 }
 
 test "Go sets a held fader too, until that finger really moves again" {
-  tab = open_on_touch_screen(four_cues_address)
-  tab.tap("Raise the curtain")
-  wait(1s)
+  tab = started_by_tap(four_cues_address)
   (x, y) = middle_of(tab, css(".actor-narrator .cap"), narrator)
   tab.finger_down(narrator, x, y)
   tab.finger_move(narrator, x, y + 19.0)

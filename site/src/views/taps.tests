@@ -1,6 +1,6 @@
 import test_tabs { BrowserTab, css, wait }
 import ./cueing { four_cues_address, levels_on_sheet, the_four }
-import ./touching { middle_of, open_on_touch_screen }
+import ./touching { middle_of, open_on_touch_screen, started_by_tap }
 
 with test_tabs
 
@@ -8,20 +8,13 @@ const narrator = "Narrator’s fader"
 
 fn switches(tab: BrowserTab) -> List<Text> { tab.texts(css(".strip small")).map(text => text[2..]) }
 
-fn started(address: Str) -> BrowserTab {
-  tab = open_on_touch_screen(address)
-  tab.tap("Raise the curtain")
-  wait(600ms)
-  tab
-}
-
 fn tap_with(tab: BrowserTab, finger: Int, target: Str) {
   tab.finger_down(target, 12.0, 10.0, finger: finger)
   tab.finger_up(finger: finger)
 }
 
 test "a second finger works the switches, Go and Pause while the first rides a fader" {
-  tab = started(four_cues_address)
+  tab = started_by_tap(four_cues_address)
   (x, y) = middle_of(tab, css(".actor-narrator .cap"), narrator)
   tab.finger_down(narrator, x, y)
   tab.finger_move(narrator, x, y + 19.0)
@@ -43,7 +36,7 @@ test "a second finger works the switches, Go and Pause while the first rides a f
 }
 
 test "two switches that are tapped together both flip, and one tap, click or key flips one once" {
-  tab = started("/?play=116")
+  tab = started_by_tap("/?play=116")
   tab.finger_down("Wizard’s microphone", 20.0, 10.0, finger: 1)
   tab.finger_down("Tree’s microphone", 20.0, 10.0, finger: 2)
   tab.finger_up(finger: 1)
@@ -60,7 +53,7 @@ test "two switches that are tapped together both flip, and one tap, click or key
 }
 
 test "quick taps all count, on one switch or just either side of the gap between two" {
-  tab = started("/?play=116")
+  tab = started_by_tap("/?play=116")
   tab.finger_down(css(".crowding"), 5.0, 5.0, finger: 2)
   width = tab.bounding_box("Dragon’s microphone").width
   for (role, x) in [("Dragon", width - 3.0), ("Tree", 3.0), ("Tree", 3.0), ("Tree", 3.0)] {
@@ -72,7 +65,7 @@ test "quick taps all count, on one switch or just either side of the gap between
 }
 
 test "a swipe that starts on a switch and scrolls the page flips nothing" {
-  tab = started("/?play=116")
+  tab = started_by_tap("/?play=116")
   tab.finger_down("Tree’s microphone", 20.0, 10.0)
   tab.finger_move("Tree’s microphone", 20.0, -30.0)
   tab.finger_up()
@@ -137,7 +130,7 @@ test "a pinch that holds one finger still on Delete deletes nothing" {
 }
 
 test "a second finger presses nothing if it swipes, comes back from a swipe, or is interrupted" {
-  tab = started("/?play=116")
+  tab = started_by_tap("/?play=116")
   tab.finger_down(css(".crowding"), 5.0, 5.0, finger: 2)
   for path in [[-10.0, -30.0], [-30.0, 10.0]] {
     tab.finger_down("Tree’s microphone", 20.0, 10.0)

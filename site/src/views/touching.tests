@@ -1,5 +1,5 @@
 // Steps that the tests of a touch screen share.
-import test_tabs { BrowserTab, open_blank_tab }
+import test_tabs { BrowserTab, open_blank_tab, wait }
 
 pub fn open_on_touch_screen(address: Str, browser: Str = "tab") -> BrowserTab {
   tab = open_blank_tab(browser: browser)
@@ -7,6 +7,13 @@ pub fn open_on_touch_screen(address: Str, browser: Str = "tab") -> BrowserTab {
   tab.resize(390, 844)
   tab.visit(address)
   tab.set_frame_rate(10)
+  tab
+}
+
+pub fn started_by_tap(address: Str) -> BrowserTab {
+  tab = open_on_touch_screen(address)
+  tab.tap("Raise the curtain")
+  wait(600ms)
   tab
 }
 
