@@ -3,9 +3,9 @@ import ../play/blocking { Track, mark_of }
 import ../play/lines { Word }
 import ../play/playwright
 import ../play/script { Disturbance, Script }
-import ../rules/desk { Channel, Fader }
+import ../rules/desk { Channel }
 import ../rules/floor { Spot }
-import ../rules/operators { attentive_desk }
+import ../rules/operators { attentive_desk, only }
 import ./measures { decibels_at, decibels_of, test_rate }
 import ./signal { amplitude }
 import ./synth { Synth }
@@ -55,12 +55,6 @@ fn Recording.excess(self, words: [Word]) -> F64 {
 // Everyone stands well clear of the loudspeakers, and says nothing.
 fn bare_stage(length: Int) -> Script {
   Script { title: "Test", night: :opening, tracks: [Track(mark_of(:knight)); cast_size], length }
-}
-
-fn only(actor: Actor, fader: Fader) -> Desk {
-  var board = Desk { channels: [Channel { is_muted: true }; cast_size] }
-  board.channels[Int(actor)] = Channel { fader }
-  board
 }
 
 // The last two shouts distort.

@@ -3,10 +3,10 @@ import ../play/blocking { Track, mark_of }
 import ../play/playwright
 import ../play/script { PlayNumber, Script }
 import ./cue_sheet { Cue, Sheet }
-import ./desk { Channel, Filter }
+import ./desk { Filter }
 import ./floor { Spot }
 import ./hearing { Delivery }
-import ./operators
+import ./operators { all_muted, only, played }
 
 const no_cues = CueRun(Sheet {})
 
@@ -172,12 +172,6 @@ fn queen_at(centimeters: Int, dialogue: [Line]) -> Show {
   Show(Script { title: "Test", night: :rehearsal, lines: dialogue, tracks, length: 500 })
 }
 
-fn queen_alone(fader: Int) -> Desk {
-  var board = Desk { channels: [Channel { is_muted: true }; 6] }
-  board.channels[Int(Actor.queen)] = Channel { fader }
-  board
-}
-
 test "she names a pin only while there's a filter left to put on its note" {
   now = queen_at(2, [Line(:queen, :speech, "Hello", 0)])
   var board = Desk { filters: [Filter { note: 36, is_on: true }; 3] }
@@ -237,11 +231,11 @@ test "the level that she names is the nearest one at which the line gets across"
   line = Line(:queen, each(Delivery.all), "Hello", 0)
   start = queen_at(410, [line])
   working = List.filled_by(31, i => i - 18).filter(fader => {
-    Review(operators.played(start, _ => queen_alone(fader))).dialogue().heard == 1
+    Review(played(start, _ => only(:queen, fader))).dialogue().heard == 1
   })
 
   for fader in -18..=12 {
-    named = most_pressing(start, queen_alone(fader), no_cues).map(named_level)
+    named = most_pressing(start, only(:queen, fader), no_cues).map(named_level)
     nearest = working.min_by(other => (other - fader).abs())
     expect named == if nearest == fader { none } else { nearest }
   }
@@ -281,7 +275,7 @@ test "she doesn't suggest easing a fader if one press of its key would lose the 
 }
 
 test "she calls a cue ahead of the line's own needs, but after gossip, and not after the last line" {
-  var sheet = Sheet {}, board = Desk { channels: [Channel { is_muted: true }; 6] }
+  var sheet = Sheet {}, board = all_muted
   sheet.put(5, Cue.of(Desk {}))
   run = CueRun(sheet)
 

@@ -1,14 +1,12 @@
-import ./desk { Fader }
-
-fn only(actor: Int, fader: Fader) -> Cue {
-  var cue = Cue { channels: [Channel { is_muted: true }; 6] }
-  cue.channels[actor] = Channel { fader }
-  cue
-}
+import ../play/cast { Actor }
+import ./operators { only }
 
 pub fn full_sheet() -> Sheet {
   var sheet = Sheet {}
-  for number in 1..=24 { sheet.put(number, only(number % 6, number - 12)) }
+  for number in 1..=24 {
+    sheet.put(number, Cue.of(only(Actor.all[number % 6], number - 12)))
+  }
+
   sheet
 }
 
@@ -19,8 +17,8 @@ test "any sheet reads back from its text" (play: Int, sheet: Sheet) {
 // The text was worked out apart from this code, with zlib's CRC-32.
 test "a text that's been sent goes on meaning the same cues" {
   var sheet = Sheet {}
-  sheet.put(2, only(1, -18))
-  sheet.put(24, only(5, 12))
+  sheet.put(2, Cue.of(only(:queen, -18)))
+  sheet.put(24, Cue.of(only(:tree, 12)))
   expect encode(116, sheet) == "22N0NNNNoNNNNNu1419066997"
   expect decode(116, "22N0NNNNoNNNNNu1419066997") == sheet
 }

@@ -3,6 +3,7 @@ import ../play/lines { Line }
 import ../play/playwright
 import ../play/script { Night }
 import ./desk { Channel, Filter }
+import ./operators { only }
 import ./review { Count, Review }
 
 // A slow, plain model of the rules, which goes by each line's own start and end.
@@ -114,9 +115,7 @@ test "one sheet that's fired on time earns five stars in rehearsal, and three on
   (night, heard, stars) = each((Night.rehearsal, 160, 5), (:opening, 126, 3))
   var now = Show(playwright.write(116, night)), sheet = Sheet {}, presses: List<Int> = [50]
   for i, line in now.script.lines.filter(line => not line.is_gossip) {
-    var cue = Cue { channels: [Channel { is_muted: true }; 6] }
-    cue.channels[Int(line.actor)] = Channel { fader: [6, 0, -3][Int(line.direction)] }
-    sheet.put(i + 1, cue)
+    sheet.put(i + 1, Cue.of(only(line.actor, [6, 0, -3][Int(line.direction)])))
     if i < 23 { presses.push(line.end + 20) }
   }
 

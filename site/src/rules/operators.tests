@@ -1,7 +1,17 @@
 // Ways of working the desk, for tests that play a whole show.
+import ../play/cast { Actor }
 import ./desk { Channel, Desk, Fader, Filter }
 import ./hearing { Delivery }
 import ./show { Show }
+
+pub const all_muted = Desk { channels: [Channel { is_muted: true }; 6] }
+
+// One microphone is on at this level, and the other five are muted at 0.
+pub fn only(actor: Actor, fader: Fader) -> Desk {
+  var board = all_muted
+  board.channels[Int(actor)] = Channel { fader }
+  board
+}
 
 table fader_for(delivery: Delivery) -> Fader {
   :whisper => 7
@@ -11,7 +21,7 @@ table fader_for(delivery: Delivery) -> Fader {
 
 // Opens only the microphone of whoever has the line, and keeps a filter on its note.
 pub fn attentive_desk(now: Show) -> Desk {
-  var board = Desk { channels: [Channel { is_muted: true }; 6] }
+  var board = all_muted
   for line in now.script.lines {
     if line.is_gossip or not line.is_under_way(now.tick) { continue }
     board.channels[Int(line.actor)] = Channel { fader: fader_for(line.delivery) }

@@ -1,8 +1,8 @@
 import ../play/blocking { Track, mark_of }
 import ../play/playwright
 import ../play/script { Night, Scene, Script }
-import ./desk { Channel, Desk }
-import ./operators { played }
+import ./desk { Desk }
+import ./operators { all_muted, only, played }
 
 // Each word takes 11 ticks, and they start 14 apart.
 fn short_play() -> Show {
@@ -47,8 +47,7 @@ test "the figures count the script's words, and gossip separately" {
 }
 
 test "gossip that nobody heard isn't printed, but a line that nobody heard is" {
-  silence = Desk { channels: [Channel { is_muted: true }; 6] }
-  written = Review(played(short_play(), _ => silence))
+  written = Review(played(short_play(), _ => all_muted))
   expect written.scene(:palace).map(line => line.actor) == [:queen, :knight]
   expect written.stars() == 0
 }
@@ -93,9 +92,7 @@ fn losses_with(board: Desk) -> List<Int> {
 }
 
 test "a Narrator who is one decibel short is too quiet, and isn't under feedback" {
-  var board = Desk { channels: [Channel { is_muted: true }; 6] }
-  board.channels[Int(Actor.narrator)] = Channel { fader: -7 }
-  expect losses_with(board) == [166, 0, 0, 0]
+  expect losses_with(only(:narrator, -7)) == [166, 0, 0, 0]
 }
 
 test "a desk that nobody touches loses words to every cause" {

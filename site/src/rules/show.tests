@@ -3,7 +3,7 @@ import ../play/playwright
 import ../play/script { Disturbance, Night }
 import ./desk { Channel, Filter }
 import ./floor { Spot }
-import ./operators { attentive_desk, played }
+import ./operators { all_muted, attentive_desk, only, played }
 import ./notes
 
 // The Queen says one long line from her mark, while the Tree stands 78 cm from a loudspeaker.
@@ -60,9 +60,7 @@ test "a crying baby covers the words that it's under, unless the fader is pushed
   (fader, is_heard) = each((0, false), (2, true))
   crying = Disturbance { noise: :baby, start: 14, end: 40 }
   noisy = Show(Script { ..tree_by_a_loudspeaker().script, disturbances: [crying] })
-  var board = Desk { channels: [Channel { is_muted: true }; 6] }
-  board.channels[Int(Actor.queen)] = Channel { fader }
-  expect verdicts(played(noisy, _ => board))[..4] == [true, is_heard, is_heard, true]
+  expect verdicts(played(noisy, _ => only(:queen, fader)))[..4] == [true, is_heard, is_heard, true]
 }
 
 test "every word of a play can be got across, without a howl" {
@@ -80,8 +78,7 @@ test "no one setting of all the faders gets a play across" {
 
 test "a show starts with nothing heard, even from a script that has been performed" {
   first = played(tree_by_a_loudspeaker(), attentive_desk)
-  silence = Desk { channels: [Channel { is_muted: true }; 6] }
   expect verdicts(first).all(is_heard => is_heard)
-  expect verdicts(played(Show(first.script), _ => silence)).all(is_heard => not is_heard)
+  expect verdicts(played(Show(first.script), _ => all_muted)).all(is_heard => not is_heard)
   expect Show(first.script).script == tree_by_a_loudspeaker().script
 }
