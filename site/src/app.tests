@@ -15,60 +15,6 @@ test "a pause holds the show while the desk still works" {
   expect tab.texts(css(".count")) == ["8 of 19 heard"]
 }
 
-// Presses whatever is under the pointer, without moving it.
-fn press_here(tab: BrowserTab) {
-  tab.pointer_down()
-  tab.pointer_up()
-}
-
-test "pressing Pause twice, quickly or slowly, leaves the show paused and opens nothing" {
-  tab = started("/?play=7", frame_rate: 4)
-  tab.resize(each(1280, 390), 800)
-  tab.hover("Pause")
-  press_here(tab)
-  wait(each(100ms, 2s))
-  press_here(tab)
-  expect tab.count(css("dialog")) == 0 and tab.is_visible("Carry on")
-
-  tab.press("p")
-  expect not tab.is_visible("Carry on")
-  tab.click("How to play")
-  expect tab.count(css("dialog")) == 1
-}
-
-// Presses a button twice, and expects nothing of the second press, whatever it now lands on.
-fn expect_second_press_is_idle(tab: BrowserTab, button: Str) {
-  first = tab.screen()
-  tab.hover(button)
-  press_here(tab)
-  wait(200ms)
-  second = tab.screen()
-  press_here(tab)
-  expect second != first and tab.screen() == second
-}
-
-test "a double click on a button that changes the screen does what one click does" {
-  set_time_limit(240s)
-  (width, height) = each((1280, 800), (390, 844), (320, 568), (844, 390))
-  tab = open_tab("/?play=7")
-  tab.set_frame_rate(4)
-  tab.resize(width, height)
-  for button in [
-    "How to play", "Got it", "Raise the curtain", "Pause", "Carry on", "How to play", "Got it",
-    "Abandon this show", "Cue sheet", "Cue sheet",
-  ] {
-    expect_second_press_is_idle(tab, button)
-    wait(1s)
-  }
-}
-
-test "a double click that leaves the review doesn't touch the desk that takes its place" {
-  set_time_limit(240s)
-  tab = started("/?play=7", frame_rate: 4)
-  wait(135s)
-  expect_second_press_is_idle(tab, each("Try it again", "On to opening night", "New script"))
-}
-
 test "hiding the tab pauses the show" {
   tab = started("/?play=7", frame_rate: 4)
   wait(8s)

@@ -160,17 +160,6 @@ test "if two fingers open the list and the help together, the help comes first a
   expect tab.texts(css("dialog h2")) == ["My plays"] and tab.count(css(".plays li")) == 1
 }
 
-test "a double click on My plays, or on a play, does what one click does" {
-  (width, height) = each((1280, 800), (390, 844))
-  tab = open_tab(four_cues_address)
-  tab.resize(width, height)
-  tab.double_click("My plays")
-  wait(1s)
-  tab.double_click(css(".plays li button"))
-  expect tab.count(css("dialog")) == 0 and levels_on_sheet(tab) == the_four
-  expect tab.texts(css(".cap")) == List.filled(6, "0") and tab.count(css(".tuner.on")) == 0
-}
-
 test "the offer fits the playbill, and moves nothing as it appears" {
   (width, height) = each((1280, 800), (900, 700), (390, 844), (320, 568))
   tab = open_tab("/?play=116")

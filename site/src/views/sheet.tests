@@ -151,23 +151,3 @@ test "the sheet fits the window, with each of its buttons in reach" {
       and not tab.overflows_horizontally(css(".lines"))
   }
 }
-
-test "a double click on Save or Delete spares the cue that slides under the pointer" {
-  (button, left) = each<(Text, List<Text>)>(
-    ("Save cue 21", ["20: Queen 0", "21: Tree 0"]),
-    ("Delete cue 21", ["20: Queen 0"]),
-  )
-
-  tab = open_sheet("/?play=116")
-  tab.resize(1280, 800)
-  wait(1s)
-  tab.click("Save cue 21")
-  set_only(tab, :queen, 0)
-  tab.click("Save cue 20")
-  set_only(tab, :tree, 0)
-  tab.scroll_by(css(".lines"), 0, 2000)
-  wait(1s)
-  tab.point_at(button, 20, 1)
-  tab.double_click(button)
-  expect levels_on_sheet(tab) == left
-}

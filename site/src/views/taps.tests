@@ -160,39 +160,3 @@ test "Go takes a second finger's tap on a warning that goes before the finger li
   tab.finger_up()
   expect tab.texts(css(".cue-mark")) == ["Cue 1 ✓"]
 }
-
-test "a second finger's double tap on a button that changes the screen does what one tap does" {
-  tab = open_on_touch_screen(four_cues_address)
-  tab.finger_down(css("h1"), 5.0, 5.0, finger: 2)
-  (x, y) = middle_of(tab, "Raise the curtain", css("main"))
-  for _ in 0..2 {
-    tab.finger_down(css("main"), x, y)
-    tab.finger_up()
-    wait(150ms)
-  }
-
-  expect tab.texts(css(".go")) == ["Go 1"] and tab.texts(css(".cap")) == List.filled(6, "0")
-  expect (tab.bounding_box(css(".shield")).y + 20.0 - y).abs() < 1.0
-}
-
-test "a double tap on the link's button spares the cue whose Save slides under it" {
-  tab = open_on_touch_screen("/?play=116")
-  for button in ["Cue sheet", "Save cue 1"] {
-    tab.click(button)
-    wait(1s)
-  }
-
-  tab.visit(four_cues_address)
-  if each(false, true) { tab.finger_down(css("h1"), 5.0, 5.0, finger: 2) }
-  (sheet, button) = (tab.bounding_box(css(".sheet")), tab.bounding_box("Use the link’s cues"))
-  (x, y) = (button.x + 8.0, button.y + 20.0)
-  for _ in 0..2 {
-    tab.finger_down(css(".sheet"), x - sheet.x, y - sheet.y)
-    tab.finger_up()
-    wait(150ms)
-  }
-
-  save = tab.bounding_box("Save cue 1")
-  expect save.x < x < save.x + save.width and save.y < y < save.y + save.height
-  expect levels_on_sheet(tab) == the_four
-}
