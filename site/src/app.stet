@@ -44,7 +44,7 @@ view Page() {
     class="dark"
     class.in-show={booth.is_show_on}
     on.keydown={keys.press(event)}
-    on.pointerup={double_click.remember(event)}
+    on.pointerup={double_click.remember_press(event)}
   >
     <header class="top">
       <h1>"Sound for the School Play"</h1>
@@ -77,6 +77,7 @@ view Page() {
       </div>
       <div class="desk"><channels.Channels/><filters.Filters/></div>
     }
+    // One dialog is drawn at a time, and has its own Shield in place of the page's.
     if screen.is_open(:help) {
       <help.Help/>
     } else if screen.is_open(:my_plays) {

@@ -13,7 +13,7 @@ data Tap { control: HTMLElement, x: F64, y: F64, zoom: F64, is_alone: Bool = tru
 var taps = Map<Int, Tap>()
 
 // The tap that has just been made, and where its control was at the time.
-var latest: (Tap, DOMRect)? = none
+var last_tap: (Tap, DOMRect)? = none
 
 task listen {
   document.on_touchstart(event => land(event), passive: true)
@@ -57,12 +57,12 @@ fn lift(event: TouchEvent) {
 
     // The still finger of a pinch isn't tapping.
     if tap.zoom != zoom() { continue }
-    if is_second_half(tap) {
+    if is_second_tap(tap) {
       make_no_click(event)
       continue
     }
 
-    remember(tap)
+    remember_tap(tap)
     if not tap.is_alone {
       make_no_click(event)
       press(tap.control)
@@ -75,18 +75,18 @@ fn make_no_click(event: TouchEvent) {
   if event.cancelable { event.prevent_default() }
 }
 
-action remember(tap: Tap) {
+action remember_tap(tap: Tap) {
   restart if running
 
-  @latest = (tap, tap.control.get_bounding_client_rect())
+  @last_tap = (tap, tap.control.get_bounding_client_rect())
   await sleep(double_click_time)
-  @latest = none
+  @last_tap = none
 }
 
 // Whether the first half of a double tap has put another control under the second. Stet drops such
-// a click by itself, but not one that the page has made.
-fn is_second_half(tap: Tap) -> Bool {
-  (first, box) = @latest else return false
+// a click by itself, but not one that the page has made. double_click.stet lists the other guards.
+fn is_second_tap(tap: Tap) -> Bool {
+  (first, box) = @last_tap else return false
   not tap.control.is_same_node(first.control)
     and (tap.x - first.x).hypot(tap.y - first.y) <= 2.0 * longest_stray
     and box.left < tap.x < box.right
