@@ -21,8 +21,8 @@ pub fn headline(written: Review) -> Str {
 
 table complaint_about(cause: Cause) -> Str {
   :too_quiet  => "Much of what we missed was simply too quiet, though the lips moved beautifully."
-  :chatter    => "Our chief difficulty was a second play, going on in the wings."
-  :howl       => "The loudspeakers had a large singing part, which was not in the program."
+  :gossip     => "Our chief difficulty was a second play, going on in the wings."
+  :feedback   => "The loudspeakers had a large singing part, which was not in the program."
   :distortion => "The shouting arrived as a sort of gravel."
 }
 

@@ -22,7 +22,7 @@ test "a flawless show gets only praise" {
 
 test "the critic blames the commonest cause, and names the child who suffered most" {
   written =
-    review_with([:word("I"), :blank(2, :howl), :blank(1, :distortion), :blank(4, :distortion)])
+    review_with([:word("I"), :blank(2, :feedback), :blank(1, :distortion), :blank(4, :distortion)])
   expect headline(written) == "Plot Remains a Mystery"
   expect remarks(written) == [
     "The shouting arrived as a sort of gravel.",
@@ -85,7 +85,7 @@ test "each headline has its share of the words, however much gossip got out" (ov
 
   for heard in [least, most] {
     words: List<Printed> =
-      List.filled_by(200, i => if i < heard { :word("Yes") } else { :blank(2, :howl) })
+      List.filled_by(200, i => if i < heard { :word("Yes") } else { :blank(2, :feedback) })
     line = PrintedLine { actor: :tree, delivery: :speech, setting: :cave, is_gossip: false, words }
     written = Review { title: "Test", night: :opening, lines: [line], howl_ticks: 0 }
     expect headline(with_gossip(written, List.filled(overheard, :word("Psst")))) == expected

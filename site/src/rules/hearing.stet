@@ -51,11 +51,13 @@ pub data Hall {
 pub data Reception {
   voice: Int = 0,
   noise: Int = 0,
-  chatter: Int = 0,
-  howl: Int = 0,
+  // The other voices. Only gossip ever overlaps a line of the script.
+  gossip: Int = 0,
+  // All six rings, however faint.
+  rings: Int = 0,
   distortion: Int = 0,
-  // The part of `howl` that's there even when nothing rings.
-  resting_howl: Int = 0,
+  // The part of `rings` that's there even when nothing rings.
+  resting_rings: Int = 0,
   // Whether any ring was above its resting level.
   has_rung: Bool = false,
 }
@@ -73,21 +75,21 @@ pub fn Hall.reception_of(self, actor: Actor) -> Reception {
   // Every sound in the hall counts once: the actor's own voice for them, and the rest against.
   spec own = @voices[Int(actor)]
   claim result.voice == if own is some(it) { energy(it.level) } else { 0 }
-  claim result.voice + result.chatter
+  claim result.voice + result.gossip
     == @voices.sum(other => if other is some(it) { Int(energy(it.level)) } else { 0 })
   claim result.distortion
     == @voices.sum(other => if other?.distortion is some(level) { Int(energy(level)) } else { 0 })
-  claim result.howl == @rings.sum(ring => Int(energy(ring))) and result.noise == energy(@noise)
-  claim result.chatter >= 0 and result.howl >= 0 and result.distortion >= 0
+  claim result.rings == @rings.sum(ring => Int(energy(ring))) and result.noise == energy(@noise)
+  claim result.gossip >= 0 and result.rings >= 0 and result.distortion >= 0
 
   voice = voice_energy(@voices[Int(actor)])
   Reception {
     voice,
     noise: energy(@noise),
-    chatter: @voices.sum(other => Int(voice_energy(other))) - voice,
-    howl: @rings.sum(ring => Int(energy(ring))),
+    gossip: @voices.sum(other => Int(voice_energy(other))) - voice,
+    rings: @rings.sum(ring => Int(energy(ring))),
     distortion: @voices.sum(other => Int(distortion_energy(other))),
-    resting_howl: @rings.sum(ring => Int(energy(min(ring, resting_ring)))),
+    resting_rings: @rings.sum(ring => Int(energy(min(ring, resting_ring)))),
     has_rung: @rings.any(ring => ring > resting_ring),
   }
 }
@@ -96,18 +98,18 @@ pub fn Reception.plus(self, more: Reception) -> Reception {
   Reception {
     voice: @voice + more.voice,
     noise: @noise + more.noise,
-    chatter: @chatter + more.chatter,
-    howl: @howl + more.howl,
+    gossip: @gossip + more.gossip,
+    rings: @rings + more.rings,
     distortion: @distortion + more.distortion,
-    resting_howl: @resting_howl + more.resting_howl,
+    resting_rings: @resting_rings + more.resting_rings,
     has_rung: @has_rung or more.has_rung,
   }
 }
 
-pub fn Reception.others(self) -> Int { @noise + @chatter + @howl + @distortion }
+pub fn Reception.others(self) -> Int { @noise + @gossip + @rings + @distortion }
 
 pub fn Reception.is_heard(self) -> Bool {
-  claim result == (@voice > 0 and @voice >= 4 * (@noise + @chatter + @howl + @distortion))
+  claim result == (@voice > 0 and @voice >= 4 * (@noise + @gossip + @rings + @distortion))
 
   @voice > 0 and @voice >= clear_ratio * @others()
 }
@@ -124,8 +126,8 @@ pub fn Reception.lead(self) -> F64 {
 
 pub table Cause | label: Str {
   too_quiet     | "too quiet"
-  chatter       | "under gossip"
-  howl          | "under feedback"
+  gossip        | "under gossip"
+  feedback      | "under feedback"
   distortion    | "distorted"
 }
 
@@ -133,9 +135,9 @@ pub table Cause | label: Str {
 // too quiet. Otherwise it's the loudest of the other sounds, but never feedback unless something
 // rang.
 pub fn Reception.cause(self) -> Cause {
-  if @voice < clear_ratio * (@noise + @resting_howl) or @voice == 0 { return :too_quiet }
-  if @has_rung and @howl >= max(@chatter, @distortion) { return :howl }
-  if @chatter >= @distortion { :chatter } else { :distortion }
+  if @voice < clear_ratio * (@noise + @resting_rings) or @voice == 0 { return :too_quiet }
+  if @has_rung and @rings >= max(@gossip, @distortion) { return :feedback }
+  if @gossip >= @distortion { :gossip } else { :distortion }
 }
 
 // Two people who talk at once are never both heard.
@@ -178,10 +180,10 @@ pub spec fn is_faint(hall: Hall, actor: Actor) -> Bool {
 pub spec fn adds_up(word: Reception, halls: [Hall], actor: Actor) -> Bool {
   word.voice == halls.sum(hall => hall.reception_of(actor).voice)
     and word.noise == halls.sum(hall => hall.reception_of(actor).noise)
-    and word.chatter == halls.sum(hall => hall.reception_of(actor).chatter)
-    and word.howl == halls.sum(hall => hall.reception_of(actor).howl)
+    and word.gossip == halls.sum(hall => hall.reception_of(actor).gossip)
+    and word.rings == halls.sum(hall => hall.reception_of(actor).rings)
     and word.distortion == halls.sum(hall => hall.reception_of(actor).distortion)
-    and word.resting_howl == halls.sum(hall => hall.reception_of(actor).resting_howl)
+    and word.resting_rings == halls.sum(hall => hall.reception_of(actor).resting_rings)
     and word.has_rung == halls.any(hall => hall.reception_of(actor).has_rung)
 }
 
@@ -200,7 +202,7 @@ pub proof fn faint_word_is_lost(word: Reception, halls: [Hall], actor: Actor) {
   }
 
   prove word.voice <= 80_000 * halls.size and word.noise >= 40_000 * halls.size
-  prove word.chatter >= 0 and word.howl >= 0 and word.distortion >= 0
+  prove word.gossip >= 0 and word.rings >= 0 and word.distortion >= 0
 }
 
 // No word is blamed on feedback if nothing rang while it was said.
@@ -210,7 +212,7 @@ pub proof fn no_ring_no_blame(word: Reception, halls: [Hall], actor: Actor) {
     every ring in hall.rings { ring <= resting_ring }
   }
 
-  claim word.cause() != :howl and not word.has_rung
+  claim word.cause() != :feedback and not word.has_rung
 }
 
 // How the same voice would come across in the same hall, with nobody else talking, no distortion
@@ -251,7 +253,7 @@ proof fn ticks_undisturbed(halls: [Hall], actor: Actor) {
     == halls.sum(hall => hall.reception_of(actor).voice)
   claim halls.sum(hall => undisturbed(hall, actor).others())
     == halls.sum(hall => hall.reception_of(actor).noise)
-      + halls.sum(hall => hall.reception_of(actor).resting_howl)
+      + halls.sum(hall => hall.reception_of(actor).resting_rings)
 
   last = halls.last() else return
   earlier = halls[..halls.size - 1]
@@ -265,5 +267,5 @@ proof fn tick_undisturbed(hall: Hall, actor: Actor) {
 
   spec tick = hall.reception_of(actor)
   spec alone = undisturbed(hall, actor)
-  claim alone.voice == tick.voice and alone.others() == tick.noise + tick.resting_howl
+  claim alone.voice == tick.voice and alone.others() == tick.noise + tick.resting_rings
 }

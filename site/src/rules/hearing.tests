@@ -22,7 +22,7 @@ test "a whisper needs the fader up, and a shout needs it down" {
 }
 
 test "a word needs four times the energy of all the other sounds together" {
-  others = Reception { noise: 10, chatter: 20, howl: 30, distortion: 40 }
+  others = Reception { noise: 10, gossip: 20, rings: 30, distortion: 40 }
   expect Reception { ..others, voice: 400 }.is_heard()
   expect not Reception { ..others, voice: 399 }.is_heard()
   expect not Reception {}.is_heard()
@@ -30,7 +30,7 @@ test "a word needs four times the energy of all the other sounds together" {
 
 test "a word is judged over its whole length" {
   clear = Reception { voice: 100, noise: 5 }
-  covered = Reception { voice: 100, noise: 5, howl: 50 }
+  covered = Reception { voice: 100, noise: 5, rings: 50 }
   expect not clear.plus(covered).is_heard()
   expect clear.plus(clear).plus(covered).is_heard()
 }
@@ -46,7 +46,7 @@ test "each kind of sound can cover a word, and gets the blame" {
   howling.rings[Int(Actor.tree)] = 430
   receptions = [noisy, gossipy, howling, hall_with(:shout, 0)].map(it => it.reception_of(:queen))
   expect receptions.all(it => not it.is_heard())
-  expect receptions.map(it => it.cause()) == [:too_quiet, :chatter, :howl, :distortion]
+  expect receptions.map(it => it.cause()) == [:too_quiet, :gossip, :feedback, :distortion]
 }
 
 // Six resting rings have more energy than this gossip, which comes through a closed microphone.
@@ -62,8 +62,8 @@ test "faint gossip that tips a word gets the blame, unless something rang during
   start = hall.reception_of(:queen).plus(faint)
   quiet = start.plus(faint).plus(faint)
   rung = start.plus(stirring.reception_of(:queen)).plus(faint)
-  expect not quiet.is_heard() and quiet.cause() == :chatter
-  expect not rung.is_heard() and rung.cause() == :howl
+  expect not quiet.is_heard() and quiet.cause() == :gossip
+  expect not rung.is_heard() and rung.cause() == :feedback
 }
 
 test "the meter's figure is the voice's level above the rest" {

@@ -52,7 +52,7 @@ spec fn is_faithful(line: Line, printed: PrintedLine) -> Bool {
     and printed.words.size == line.words.size
     and every i, word in line.words {
       sounds = word.reception
-      rest = sounds.noise + sounds.chatter + sounds.howl + sounds.distortion
+      rest = sounds.noise + sounds.gossip + sounds.rings + sounds.distortion
       if sounds.voice > 0 and sounds.voice >= 4 * rest {
         printed.words[i] == :word(word.text)
       } else {
@@ -88,10 +88,10 @@ pub proof fn paper_follows_the_hall(show: Show, written: Review, line_at: Size, 
   spec printed = written.lines[line_at].words[word_at]
   spec halls = during(word, show.halls)
   spec voice = halls.sum(hall => hall.reception_of(line.actor).voice)
-  spec chatter = halls.sum(hall => hall.reception_of(line.actor).chatter)
-  spec howl = halls.sum(hall => hall.reception_of(line.actor).howl)
+  spec gossip = halls.sum(hall => hall.reception_of(line.actor).gossip)
+  spec rings = halls.sum(hall => hall.reception_of(line.actor).rings)
   spec distortion = halls.sum(hall => hall.reception_of(line.actor).distortion)
-  spec rest = halls.sum(hall => hall.reception_of(line.actor).noise) + chatter + howl + distortion
+  spec rest = halls.sum(hall => hall.reception_of(line.actor).noise) + gossip + rings + distortion
   spec has_rung = any hall in halls {
     any ring in hall.rings { ring > resting_ring }
   }
@@ -110,9 +110,9 @@ pub proof fn paper_follows_the_hall(show: Show, written: Review, line_at: Size, 
 
   // Otherwise the loudest sound is blamed, but feedback only if something rang during the word.
   claim match printed {
-    :blank(_, :howl) => has_rung and howl >= max(chatter, distortion)
-    :blank(_, :chatter) => chatter >= distortion and (chatter >= howl or not has_rung)
-    :blank(_, :distortion) => distortion >= chatter and (distortion >= howl or not has_rung)
+    :blank(_, :feedback) => has_rung and rings >= max(gossip, distortion)
+    :blank(_, :gossip) => gossip >= distortion and (gossip >= rings or not has_rung)
+    :blank(_, :distortion) => distortion >= gossip and (distortion >= rings or not has_rung)
     else => true
   }
 
@@ -151,7 +151,8 @@ pub proof fn careful_mix_is_never_blamed(
   require written == Review(show), not show.has_exceeded_one
   require line_at < show.script.lines.size, word_at < show.script.lines[line_at].words.size
 
-  claim written.howl_ticks == 0 and written.lines[line_at].words[word_at] is not :blank(_, :howl)
+  claim written.howl_ticks == 0
+    and written.lines[line_at].words[word_at] is not :blank(_, :feedback)
 }
 
 pub fn PrintedLine.heard_count(self) -> Size { @words.count(word => word is :word(_)) }

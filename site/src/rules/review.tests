@@ -29,8 +29,8 @@ test "the lost words are blanked, each with its cause" {
   written = Review(played(short_play(), careless_desk))
   expect written.lines.map(line => line.words) == [
     [:word("Who"), :blank(5, :too_quiet), :word("my"), :word("hat")],
-    [:word("I"), :word("did"), :blank(2, :chatter)],
-    [:blank(3, :chatter), :word("me")],
+    [:word("I"), :word("did"), :blank(2, :gossip)],
+    [:blank(3, :gossip), :word("me")],
     [:blank(4, :distortion)],
   ]
 
@@ -68,7 +68,7 @@ test "the scenes, one after another, print a whole play once and in order" (
 
 fn stars_with(heard: Size, overheard: Size) -> Stars {
   words =
-    List.filled(heard, Printed.word("yes")) + List.filled(100 - heard, Printed.blank(2, :howl))
+    List.filled(heard, Printed.word("yes")) + List.filled(100 - heard, Printed.blank(2, :feedback))
   line = PrintedLine { actor: :tree, delivery: :speech, setting: :cave, is_gossip: false, words }
   aside = PrintedLine {
     ..line,

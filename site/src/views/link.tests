@@ -2,7 +2,9 @@ import random
 import test_tabs { BrowserTab, css, open_blank_tab, open_tab, wait }
 import ../play/cast { Actor }
 import ../play/playwright
-import ./cueing { all_on, four_cues, four_cues_address, levels_on_sheet, link_of, open_sheet, the_four, with_cues }
+import ./cueing {
+  all_on, four_cues, four_cues_address, levels_on_sheet, link_of, open_sheet, the_four, with_cues,
+}
 import ./steps { expect_in_sight_with_faders, play_116, raise_curtain, set_only, started }
 
 with test_tabs

@@ -37,8 +37,8 @@ ul { padding: 0; list-style: none; font: 0.84rem var(--font-sans) }
 .blank, .swatch { display: inline-block; height: 0.95em; border-radius: 2px; vertical-align: -0.15em }
 .swatch { width: 22px; margin-right: 6px }
 .lost-too_quiet { background: var(--ink) }
-.lost-chatter { background: radial-gradient(#f6efdf 0.8px, transparent 1.3px) 0 0 / 5px 5px, #9a2d6b }
-.lost-howl { background: repeating-linear-gradient(135deg, #d23b2e 0 4px, #f09a86 4px 6px) }
+.lost-gossip { background: radial-gradient(#f6efdf 0.8px, transparent 1.3px) 0 0 / 5px 5px, #9a2d6b }
+.lost-feedback { background: repeating-linear-gradient(135deg, #d23b2e 0 4px, #f09a86 4px 6px) }
 .lost-distortion { background: repeating-linear-gradient(90deg, #2f6296 0 3px, #9dbfdf 3px 5px) }
 
 /* The legend doesn't count blanks in gossip, so they have none of its colors. */
@@ -57,7 +57,7 @@ ul { padding: 0; list-style: none; font: 0.84rem var(--font-sans) }
   .unearned { color: transparent; -webkit-text-stroke: 1px CanvasText }
   .bar, .blank, .swatch { outline: 1px solid CanvasText; outline-offset: -1px; background: none }
   .bar span, .lost-too_quiet { background: CanvasText }
-  .lost-chatter { background: repeating-linear-gradient(CanvasText 0 2px, Canvas 2px 4px) }
-  .lost-howl { background: repeating-linear-gradient(135deg, CanvasText 0 3px, Canvas 3px 6px) }
+  .lost-gossip { background: repeating-linear-gradient(CanvasText 0 2px, Canvas 2px 4px) }
+  .lost-feedback { background: repeating-linear-gradient(135deg, CanvasText 0 3px, Canvas 3px 6px) }
   .lost-distortion { background: repeating-linear-gradient(90deg, CanvasText 0 2px, Canvas 2px 5px) }
 }
