@@ -18,7 +18,9 @@ var refused = Map<Text, Cue?>()
 
 pub live has_refused = not @refused.is_empty()
 
-fn key_of(play: PlayNumber, number: LineNumber) -> Text { "{key_prefix}{play}/{number}" }
+fn key_of(play_number: PlayNumber, number: LineNumber) -> Text {
+  "{key_prefix}{play_number}/{number}"
+}
 
 fn encode(cue: Cue) -> Text {
   var kept = KeptCue { faders: [0; cast_size], muted: [false; cast_size] }
@@ -48,9 +50,9 @@ fn cue_under(key: Str) -> Cue? {
   decode(try Storage.get(:local, key))
 }
 
-pub fn sheet_of(play: PlayNumber) -> Sheet {
+pub fn sheet_of(play_number: PlayNumber) -> Sheet {
   var sheet = Sheet {}
-  for number in 1..=line_count { sheet.put(number, cue_under(key_of(play, number))) }
+  for number in 1..=line_count { sheet.put(number, cue_under(key_of(play_number, number))) }
   sheet
 }
 
@@ -64,8 +66,8 @@ pub fn plays() -> List<PlayNumber> {
 }
 
 // Saves a line's cue, or deletes it if `cue` is none.
-pub fn put(play: PlayNumber, number: LineNumber, cue: Cue?) {
-  key = key_of(play, number)
+pub fn put(play_number: PlayNumber, number: LineNumber, cue: Cue?) {
+  key = key_of(play_number, number)
   text = cue.map(encode)
   if not Storage.set(:local, key, text) {
     @refused[key] = cue
@@ -73,39 +75,41 @@ pub fn put(play: PlayNumber, number: LineNumber, cue: Cue?) {
   }
 
   _ = @refused.swap_remove(key)
-  if cue is not none { set_last_play(play) }
+  if cue is not none { set_last_play(play_number) }
 }
 
 // Saves the cues that came with a link, but only for lines that have none.
-pub fn add(play: PlayNumber, sent: Sheet) {
+pub fn add(play_number: PlayNumber, sent: Sheet) {
   claim before put(target, number, cue) {
-    target == play
+    target == play_number
       and cue is not none
       and cue == sent.cue(number)
-      and last sheet_of(play) returned own
+      and last sheet_of(play_number) returned own
       and own.cue(number) is none
   }
 
-  own = sheet_of(play)
+  own = sheet_of(play_number)
   for number in 1..=line_count {
-    if sent.cue(number) is some(cue) and own.cue(number) is none { put(play, number, cue) }
+    if sent.cue(number) is some(cue) and own.cue(number) is none { put(play_number, number, cue) }
   }
 
-  set_last_play(play)
+  set_last_play(play_number)
 }
 
 // Saves a link's cues for just these lines, in place of those that they have.
-pub fn replace_with(play: PlayNumber, sent: Sheet, numbers: [LineNumber]) {
+pub fn replace_with(play_number: PlayNumber, sent: Sheet, numbers: [LineNumber]) {
   claim before put(target, number, cue) {
-    target == play and numbers.has(number) and cue is not none and cue == sent.cue(number)
+    target == play_number and numbers.has(number) and cue is not none and cue == sent.cue(number)
   }
 
   for number in numbers {
-    if sent.cue(number) is some(cue) { put(play, number, cue) }
+    if sent.cue(number) is some(cue) { put(play_number, number, cue) }
   }
 }
 
-fn set_last_play(play: PlayNumber) { _ = Storage.set(:local, last_play_key, "{play}") }
+fn set_last_play(play_number: PlayNumber) {
+  _ = Storage.set(:local, last_play_key, "{play_number}")
+}
 
 // The play in which a cue was last saved, or for which some last came with a link.
 pub fn last_play() -> PlayNumber? {

@@ -1,5 +1,5 @@
 // These tests play a show through the synthesizer, and compare the sound with what was judged.
-import ../play/blocking { Track, mark_of }
+import ../play/blocking { Route, mark_of }
 import ../play/lines { Word }
 import ../play/playwright
 import ../play/script { Disturbance, Script }
@@ -54,7 +54,7 @@ fn Recording.excess(self, words: [Word]) -> F64 {
 
 // Everyone stands well clear of the loudspeakers, and says nothing.
 fn bare_stage(length: Int) -> Script {
-  Script { title: "Test", night: :opening, tracks: [Track(mark_of(:knight)); cast_size], length }
+  Script { title: "Test", night: :opening, routes: [Route(mark_of(:knight)); cast_size], length }
 }
 
 // The last two shouts distort.
@@ -92,7 +92,7 @@ test "a ring is played as it grows, and as it dies away once its microphone is c
   actor = each(Actor.all)
   closed = each(Channel { is_muted: true }, Channel { fader: -18 })
   var play = bare_stage(100), after = only(actor, 9)
-  play.tracks[Int(actor)] = Track(Spot { x: 500, y: 78 })
+  play.routes[Int(actor)] = Route(Spot { x: 500, y: 78 })
   after.channels[Int(actor)] = closed
   tape = recorded(play, now => if now.tick < 80 { only(actor, 9) } else { after })
   for tick in 30..96 {
@@ -104,10 +104,10 @@ test "a ring is played as it grows, and as it dies away once its microphone is c
 // The filters stay off, since they change a voice's sound without counting against it.
 test "all through a play, each line is played within 2 dB of how it's judged" {
   set_time_limit(120s)
-  (seed, rate) = each((7, test_rate), (116, 48_000.0))
+  (play_number, rate) = each((7, test_rate), (116, 48_000.0))
   is_attentive = each(false, true)
   tape = recorded(
-    playwright.write(seed, :closing),
+    playwright.write(play_number, :closing),
     now => if is_attentive { Desk { channels: attentive_desk(now).channels } } else { Desk {} },
     rate: rate,
   )

@@ -11,11 +11,11 @@ pub const longest_walk = 150
 data Walk { from: Spot, to: Spot, start: Int, end: Int }
 
 // One actor's movements through the whole play.
-pub type Track { first: Spot, walks: List<Walk> = [] }
+pub type Route { first: Spot, walks: List<Walk> = [] }
 
-pub fn Track.new(first: Spot) -> Track { Track { first } }
+pub fn Route.new(first: Spot) -> Route { Route { first } }
 
-pub fn Track.spot_at(self, tick: Int) -> Spot {
+pub fn Route.spot_at(self, tick: Int) -> Spot {
   walk = @walks.last_where(it => it.start <= tick) else return @first
   if tick >= walk.end { return walk.to }
   (done, whole) = (tick - walk.start, walk.end - walk.start)
@@ -25,12 +25,12 @@ pub fn Track.spot_at(self, tick: Int) -> Spot {
   }
 }
 
-pub fn Track.is_walking(self, tick: Int) -> Bool { @spot_at(tick) != @spot_at(tick + 2) }
+pub fn Route.is_walking(self, tick: Int) -> Bool { @spot_at(tick) != @spot_at(tick + 2) }
 
-pub fn Track.destination(self) -> Spot { @walks.last()?.to else @first }
+pub fn Route.destination(self) -> Spot { @walks.last()?.to else @first }
 
 // Sets off at `tick`, even from the middle of another walk, but never before the last one began.
-pub fn Track.walk_to(edit self, to: Spot, tick: Int) {
+pub fn Route.walk_to(edit self, to: Spot, tick: Int) {
   if to == @destination() { return }
   start = max(tick, @walks.last()?.start else tick)
   from = @spot_at(start)
@@ -76,12 +76,12 @@ pub fn stray_spot(edit rng: Rng) -> Spot {
 }
 
 test "a walk that's interrupted turns from where the actor has got to" {
-  var track = Track(Spot { x: 0, y: 0 })
-  track.walk_to(Spot { x: 300, y: 0 }, 10)
-  track.walk_to(Spot { x: 150, y: 90 }, 60)
-  expect [0, 35, 60, 70, 500].map(tick => (track.spot_at(tick).x, track.spot_at(tick).y))
+  var route = Route(Spot { x: 0, y: 0 })
+  route.walk_to(Spot { x: 300, y: 0 }, 10)
+  route.walk_to(Spot { x: 150, y: 90 }, 60)
+  expect [0, 35, 60, 70, 500].map(tick => (route.spot_at(tick).x, route.spot_at(tick).y))
     == [(0, 0), (75, 0), (150, 0), (150, 30), (150, 90)]
-  expect track.is_walking(35) and not track.is_walking(500)
+  expect route.is_walking(35) and not route.is_walking(500)
 }
 
 test "the marks are on the stage, and over three meters from any loudspeaker" {

@@ -1,8 +1,8 @@
-// Writes a script from a seed. The same seed has the same dialogue on every night, and the night
-// decides how much goes wrong.
+// Writes a script from a play's number. The same number has the same dialogue on every night, and
+// the night decides how much goes wrong.
 import random { Rng }
 import ../rules/hearing { Delivery }
-import ./blocking { Track, longest_walk, mark_of, stray_spot, wing_of }
+import ./blocking { Route, longest_walk, mark_of, stray_spot, wing_of }
 import ./cast { Actor, cast_size }
 import ./lines { Line }
 import ./script { Disturbance, Night, Noise, Scene, Script }
@@ -40,21 +40,21 @@ fn Plot.title(self) -> Text {
 
 type Playwright { script: Script, plot: Plot, muse: Rng, luck: Rng, unsaid_gossip: List<Text> }
 
-pub fn write(seed: Int, night: Night) -> Script {
-  var muse = random.stream(seed, 0), luck = random.stream(seed, 1 + Int(night))
+pub fn write(play_number: Int, night: Night) -> Script {
+  var muse = random.stream(play_number, 0), luck = random.stream(play_number, 1 + Int(night))
   plot = Plot(edit muse)
-  var tracks = [Track(wing_of(:narrator)); cast_size]
-  for actor in Actor.all { tracks[Int(actor)] = Track(place_in(:palace, actor)) }
+  var routes = [Route(wing_of(:narrator)); cast_size]
+  for actor in Actor.all { routes[Int(actor)] = Route(place_in(:palace, actor)) }
   unsaid_gossip = luck.sample(story.gossip, story.gossip.size)
-  draft = Script { title: plot.title(), night, tracks }
+  draft = Script { title: plot.title(), night, routes }
   var playwright = Playwright { script: draft, plot, muse, luck, unsaid_gossip }
   for setting in Setting.all { playwright.add_scene(setting) }
   playwright.script.lines.sort_by(line => line.start)
   playwright.script
 }
 
-pub fn title_of(seed: Int) -> Text {
-  var muse = random.stream(seed, 0)
+pub fn title_of(play_number: Int) -> Text {
+  var muse = random.stream(play_number, 0)
   Plot(edit muse).title()
 }
 
@@ -72,7 +72,7 @@ fn Playwright.add_scene(edit self, setting: Setting) {
   })
 
   for actor in Actor.all {
-    @script.tracks[Int(actor)].walk_to(place_in(setting, actor), start)
+    @script.routes[Int(actor)].walk_to(place_in(setting, actor), start)
   }
 
   dialogue = @write_dialogue(setting, start + scene_change_ticks)
@@ -111,7 +111,7 @@ fn Playwright.add_wandering(edit self, setting: Setting, dialogue: [Line]) {
   strays = @unlucky(dialogue.size, @script.night.strays)
   for i, line in dialogue {
     to = if strays.has(i) { stray_spot(edit @luck) } else { place_in(setting, line.actor) }
-    @script.tracks[Int(line.actor)].walk_to(to, line.start - wander_ticks)
+    @script.routes[Int(line.actor)].walk_to(to, line.start - wander_ticks)
   }
 }
 

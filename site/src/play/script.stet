@@ -2,7 +2,7 @@
 import ../rules/floor { Spot }
 import ../rules/hearing { quiet_hall }
 import ../rules/levels { Level }
-import ./blocking { Track }
+import ./blocking { Route }
 import ./cast { Actor, cast_size }
 import ./lines { Line }
 import ./story { Setting }
@@ -42,12 +42,12 @@ pub data Script {
   night: Night,
   scenes: List<Scene> = [],
   lines: List<Line> = [],
-  tracks: [Track; cast_size],
+  routes: [Route; cast_size],
   disturbances: List<Disturbance> = [],
   length: Int = 0,
 }
 
-pub fn Script.spot_of(self, actor: Actor, tick: Int) -> Spot { @tracks[Int(actor)].spot_at(tick) }
+pub fn Script.spot_of(self, actor: Actor, tick: Int) -> Spot { @routes[Int(actor)].spot_at(tick) }
 
 pub fn Script.setting_at(self, tick: Int) -> Setting {
   @scenes.last_where(scene => scene.start <= tick)?.setting else :palace

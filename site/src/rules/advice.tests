@@ -1,5 +1,5 @@
 import random
-import ../play/blocking { Track, mark_of }
+import ../play/blocking { Route, mark_of }
 import ../play/playwright
 import ../play/script { PlayNumber, Script }
 import ./cue_sheet { Cue, Sheet }
@@ -42,8 +42,8 @@ fn obey(edit board: Desk, now: Show, prefers_easing: Bool = false) {
 }
 
 // Plays a rehearsal, and does what she says twice a second.
-fn followed(play: Int, habit: Habit) -> Review {
-  var now = Show(playwright.write(play, :rehearsal)), board = Desk {}
+fn followed(play_number: Int, habit: Habit) -> Review {
+  var now = Show(playwright.write(play_number, :rehearsal)), board = Desk {}
   while not now.is_over() {
     if now.tick % 25 == 0 {
       prefers_easing = habit == :eases_faders or (habit == :alternates and now.tick % 50 == 0)
@@ -62,20 +62,20 @@ test "doing what the stage manager says, twice a second, gets a rehearsal across
   // In plays 30 and 85, one filter isn't enough for a whisper beside a loudspeaker. In play 192,
   // one filter brings a howl's gain down to exactly one. In play 59, easing alone can't save a
   // line.
-  play = each(1..=200)
-  expect followed(play, each(Habit.all)).stars() >= 4
+  play_number = each(1..=200)
+  expect followed(play_number, each(Habit.all)).stars() >= 4
 }
 
 test "following her also works in plays that are drawn from all of the page's" (
-  play: PlayNumber,
+  play_number: PlayNumber,
   habit: Habit,
 ) {
   set_time_limit(240s)
-  expect followed(play, habit).stars() >= 4
+  expect followed(play_number, habit).stars() >= 4
 }
 
-fn rehearsal_at(play: Int, tick: Int, board: Desk) -> Show {
-  var now = Show(playwright.write(play, :rehearsal))
+fn rehearsal_at(play_number: Int, tick: Int, board: Desk) -> Show {
+  var now = Show(playwright.write(play_number, :rehearsal))
   for _ in 0..tick { now.advance(board) }
   now
 }
@@ -118,12 +118,12 @@ fn cluttered_desk(seed: u32) -> Desk {
 }
 
 test "her advice never goes in a circle, from any desk at any moment" (
-  play: PlayNumber,
+  play_number: PlayNumber,
   seed: u32,
 ) {
   set_time_limit(240s)
   board = cluttered_desk(seed)
-  var now = Show(playwright.write(play, :rehearsal))
+  var now = Show(playwright.write(play_number, :rehearsal))
   while not now.is_over() {
     if now.tick % 250 == seed % 250 {
       for prefers_easing in [false, true] {
@@ -136,11 +136,11 @@ test "her advice never goes in a circle, from any desk at any moment" (
 }
 
 test "she says that we can all hear just the gossip that has a finished word in the paper" (
-  play: PlayNumber,
+  play_number: PlayNumber,
   seed: u32,
 ) {
   set_time_limit(240s)
-  var now = Show(playwright.write(play, :rehearsal)), rng = random.new(seed), board = Desk {}
+  var now = Show(playwright.write(play_number, :rehearsal)), rng = random.new(seed), board = Desk {}
   var warnings = List<(Int, Text)>()
   while not now.is_over() {
     // The faders keep moving, so that a word can start out clear and end up lost.
@@ -167,9 +167,9 @@ test "she says that we can all hear just the gossip that has a finished word in 
 
 // The Queen stands this far from a loudspeaker, and everyone else is well clear.
 fn queen_at(centimeters: Int, dialogue: [Line]) -> Show {
-  var tracks = [Track(mark_of(:knight)); 6]
-  tracks[Int(Actor.queen)] = Track(Spot { x: 500, y: centimeters })
-  Show(Script { title: "Test", night: :rehearsal, lines: dialogue, tracks, length: 500 })
+  var routes = [Route(mark_of(:knight)); 6]
+  routes[Int(Actor.queen)] = Route(Spot { x: 500, y: centimeters })
+  Show(Script { title: "Test", night: :rehearsal, lines: dialogue, routes, length: 500 })
 }
 
 test "she names a pin only while there's a filter left to put on its note" {

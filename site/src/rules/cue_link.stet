@@ -50,8 +50,8 @@ fn write_entry(number: LineNumber, cue: Cue) -> [u8; entry_size] {
   entry
 }
 
-fn checksum(play: Int, body: [u8]) -> Text {
-  Int(crc.crc32(crc.crc32(0, "{play}"), body)).zero_pad(checksum_size)
+fn checksum(play_number: Int, body: [u8]) -> Text {
+  Int(crc.crc32(crc.crc32(0, "{play_number}"), body)).zero_pad(checksum_size)
 }
 
 spec fn is_plain(character: u8) -> Bool { character is '0'..='9' | 'a'..='z' | 'A'..='Z' }
@@ -69,8 +69,8 @@ spec fn entries(sheet: Sheet, last: Int) -> [u8] {
 
 spec fn body_of(sheet: Sheet) -> [u8] { [character_of(sheet.count())] + entries(sheet, line_count) }
 
-pub fn encode(play: Int, sheet: Sheet) -> Text {
-  claim result.bytes == body_of(sheet) + checksum(play, body_of(sheet)).bytes
+pub fn encode(play_number: Int, sheet: Sheet) -> Text {
+  claim result.bytes == body_of(sheet) + checksum(play_number, body_of(sheet)).bytes
   claim result.size == 1 + entry_size * sheet.count() + checksum_size
 
   var text = ""
@@ -82,7 +82,7 @@ pub fn encode(play: Int, sheet: Sheet) -> Text {
     for character in write_entry(number, cue) { text.push(character) }
   }
 
-  text + checksum(play, text)
+  text + checksum(play_number, text)
 }
 
 fn read_entry(entry: [u8]) -> (LineNumber, Cue)? {
@@ -105,9 +105,9 @@ spec fn cues_in(text: [u8], count: Int) -> Sheet {
 }
 
 // Gives none unless the text is just what would be written for the cues that it seems to hold.
-pub fn decode(play: Int, text: [u8]) -> Sheet? {
+pub fn decode(play_number: Int, text: [u8]) -> Sheet? {
   spec seen = cues_in(text, max(0, (text.size - 1 - checksum_size) / entry_size))
-  claim result == if encode(play, seen).bytes == text { some(seen) } else { none }
+  claim result == if encode(play_number, seen).bytes == text { some(seen) } else { none }
   claim never panics
   claim terminates
 
@@ -119,7 +119,7 @@ pub fn decode(play: Int, text: [u8]) -> Sheet? {
     sheet.put(number, cue)
   }
 
-  if encode(play, sheet).bytes == text { sheet } else { none }
+  if encode(play_number, sheet).bytes == text { sheet } else { none }
 }
 
 proof fn entries_read_back(text: [u8], sheet: Sheet, last: Int) {
@@ -135,40 +135,40 @@ proof fn entries_read_back(text: [u8], sheet: Sheet, last: Int) {
 }
 
 // The cues that are taken from a link are exactly those that were sent.
-pub proof fn link_reads_back(play: Int, sheet: Sheet) {
-  claim decode(play, encode(play, sheet)) == sheet
+pub proof fn link_reads_back(play_number: Int, sheet: Sheet) {
+  claim decode(play_number, encode(play_number, sheet)) == sheet
 
-  text = encode(play, sheet).bytes
+  text = encode(play_number, sheet).bytes
   entries_read_back(text, sheet, line_count)
   prove every i in 0..line_count { cues_in(text, sheet.count()).cue(i + 1) == sheet.cue(i + 1) }
 }
 
-pub proof fn cut_link_is_refused(play: Int, sheet: Sheet, size: Size) {
-  require size < encode(play, sheet).size
+pub proof fn cut_link_is_refused(play_number: Int, sheet: Sheet, size: Size) {
+  require size < encode(play_number, sheet).size
 
-  claim decode(play, encode(play, sheet).bytes[..size]) is none
+  claim decode(play_number, encode(play_number, sheet).bytes[..size]) is none
 }
 
-pub proof fn wrong_character_is_refused(play: Int, sheet: Sheet, at: Size, wrong: u8) {
-  spec sent = encode(play, sheet).bytes
+pub proof fn wrong_character_is_refused(play_number: Int, sheet: Sheet, at: Size, wrong: u8) {
+  spec sent = encode(play_number, sheet).bytes
 
   require at < sent.size and wrong != sent[at]
 
-  claim decode(play, sent.with_item_at(at, wrong)) is none
+  claim decode(play_number, sent.with_item_at(at, wrong)) is none
 
   text = sent.with_item_at(at, wrong)
-  taken = decode(play, text) else return
+  taken = decode(play_number, text) else return
   body = body_of(sheet)
   if at < body.size {
     prove body_of(taken) == body.with_item_at(at, wrong)
 
     // The text's checksum is still the old one, but one changed byte always changes a CRC.
-    crc.crc32_shows_change(crc.crc32(0, "{play}"), body, at, wrong)
+    crc.crc32_shows_change(crc.crc32(0, "{play_number}"), body, at, wrong)
   }
 }
 
 // This leaves room for the longest play number in front of the cues.
-pub proof fn link_is_short_and_plain(play: Int, sheet: Sheet) {
-  claim "play={last_play_number}&q=".size + encode(play, sheet).size <= 300
-  claim every character in encode(play, sheet).bytes { is_plain(character) }
+pub proof fn link_is_short_and_plain(play_number: Int, sheet: Sheet) {
+  claim "play={last_play_number}&q=".size + encode(play_number, sheet).size <= 300
+  claim every character in encode(play_number, sheet).bytes { is_plain(character) }
 }

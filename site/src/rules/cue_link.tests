@@ -10,8 +10,8 @@ pub fn full_sheet() -> Sheet {
   sheet
 }
 
-test "any sheet reads back from its text" (play: Int, sheet: Sheet) {
-  expect decode(play, encode(play, sheet)) == sheet
+test "any sheet reads back from its text" (play_number: Int, sheet: Sheet) {
+  expect decode(play_number, encode(play_number, sheet)) == sheet
 }
 
 // The text was worked out apart from this code, with zlib's CRC-32.

@@ -57,11 +57,13 @@ fn random_desk(edit rng: Rng) -> Desk {
 }
 
 test "cues follow the model, and Go sounds just as the same moves by hand do" (
-  seed: u32,
+  play_number: u32,
   night: Night,
 ) {
   set_time_limit(240s)
-  var rng = random.new(seed), now = Show(playwright.write(seed, night)), sheet = Sheet {}
+  var rng = random.new(play_number)
+  var now = Show(playwright.write(play_number, night))
+  var sheet = Sheet {}
   var model = Model { dialogue: now.script.lines.filter(line => not line.is_gossip), cues: Map() }
   sparseness = rng.between(1, 6)
   for number in 1..=24 {

@@ -1,4 +1,4 @@
-import ../play/blocking { Track, mark_of }
+import ../play/blocking { Route, mark_of }
 import ../play/script { Script }
 import ./desk { Fader }
 import ./floor { Spot }
@@ -6,10 +6,10 @@ import ./floor { Spot }
 // The Queen is 78 cm from a loudspeaker, where her note is 33. The Tree's is 21, and the rest are
 // at 7.
 pub fn on_stage(queen_away: Int = 78) -> Show {
-  var tracks = [Track(mark_of(:queen)); 6]
-  tracks[Int(Actor.queen)] = Track(Spot { x: 500, y: queen_away })
-  tracks[Int(Actor.tree)] = Track(Spot { x: 500, y: 156 })
-  Show(Script { title: "Test", night: :opening, tracks })
+  var routes = [Route(mark_of(:queen)); 6]
+  routes[Int(Actor.queen)] = Route(Spot { x: 500, y: queen_away })
+  routes[Int(Actor.tree)] = Route(Spot { x: 500, y: 156 })
+  Show(Script { title: "Test", night: :opening, routes })
 }
 
 // Each filter is on the note that's given, or else off.

@@ -1,4 +1,4 @@
-import ../play/blocking { Track, mark_of }
+import ../play/blocking { Route, mark_of }
 import ../play/playwright
 import ../play/script { Night, Scene, Script }
 import ./desk { Desk }
@@ -14,8 +14,8 @@ fn short_play() -> Show {
   ]
 
   scenes = [Scene { setting: :palace, start: 0 }, Scene { setting: :cave, start: 150 }]
-  tracks = [Track(mark_of(:queen)); 6]
-  Show(Script { title: "Hat", night: :opening, scenes, lines: dialogue, tracks, length: 250 })
+  routes = [Route(mark_of(:queen)); 6]
+  Show(Script { title: "Hat", night: :opening, scenes, lines: dialogue, routes, length: 250 })
 }
 
 // The Queen is muted for her second word, and everything else is left open.
@@ -53,10 +53,10 @@ test "gossip that nobody heard isn't printed, but a line that nobody heard is" {
 }
 
 test "the scenes, one after another, print a whole play once and in order" (
-  seed: u32,
+  play_number: u32,
   night: Night,
 ) {
-  play = playwright.write(seed, night)
+  play = playwright.write(play_number, night)
   written = Review(Show(play))
   printed = Setting.all.flat_map(setting => written.scene(setting))
   expect printed.map(line => (line.actor, line.words.size))

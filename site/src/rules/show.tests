@@ -1,4 +1,4 @@
-import ../play/blocking { Track, mark_of }
+import ../play/blocking { Route, mark_of }
 import ../play/playwright
 import ../play/script { Disturbance, Night }
 import ./desk { Channel, Filter }
@@ -8,10 +8,10 @@ import ./notes
 
 // The Queen says one long line from her mark, while the Tree stands 78 cm from a loudspeaker.
 fn tree_by_a_loudspeaker() -> Show {
-  var tracks = [Track(mark_of(:queen)); 6]
-  tracks[Int(Actor.tree)] = Track(Spot { x: 500, y: 78 })
+  var routes = [Route(mark_of(:queen)); 6]
+  routes[Int(Actor.tree)] = Route(Spot { x: 500, y: 78 })
   line = Line(:queen, :speech, "one two three four five six nine ten", 0)
-  Show(Script { title: "Test", night: :opening, lines: [line], tracks, length: 150 })
+  Show(Script { title: "Test", night: :opening, lines: [line], routes, length: 150 })
 }
 
 fn verdicts(after: Show) -> List<Bool> {
@@ -64,8 +64,8 @@ test "a crying baby covers the words that it's under, unless the fader is pushed
 }
 
 test "every word of a play can be got across, without a howl" {
-  (seed, night) = (each(0..12), each(Night.rehearsal, :opening, :closing))
-  after = played(Show(playwright.write(seed, night)), attentive_desk)
+  (play_number, night) = (each(0..12), each(Night.rehearsal, :opening, :closing))
+  after = played(Show(playwright.write(play_number, night)), attentive_desk)
   expect verdicts(after).all(is_heard => is_heard) and after.howl_ticks == 0
 }
 

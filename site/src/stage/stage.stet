@@ -126,7 +126,7 @@ fn mouth_of(actor: Actor) -> F64 {
 
 fn stride_of(actor: Actor) -> F64 {
   tick = booth.performance.tick
-  is_walking = booth.performance.script.tracks[Int(actor)].is_walking(tick)
+  is_walking = booth.performance.script.routes[Int(actor)].is_walking(tick)
   if is_walking { 9.0 * (F64(tick) * 0.45).sin() } else { 0.0 }
 }
 
