@@ -9,3 +9,6 @@ pub table Actor | role: Str  | child: Str {
   dragon        | "Dragon"   | "Juno"
   tree          | "Tree"     | "Colin"
 }
+
+// The number on an actor's strip and pin, and under them on the stage.
+pub fn Actor.microphone_number(self) -> Int { Int(self) + 1 }

@@ -230,20 +230,20 @@ fn for_line(board: Desk, line: Line) -> Advice? {
 
 pub fn Advice.sentence(self) -> Text {
   match self {
-    :stop_ring(actor, note, may_ease) => "The {actor.role} is ringing at {notes.name(note)}! Press pin {Int(actor) + 1} on the filter chart{or_ease(may_ease)}."
+    :stop_ring(actor, note, may_ease) => "The {actor.role} is ringing at {notes.name(note)}! Press pin {actor.microphone_number()} on the filter chart{or_ease(may_ease)}."
     :out_of_filters(actor, note, may_ease) => "The {actor.role} is ringing at {notes.name(note)} through all three filters! Mute anyone you can spare{or_ease(may_ease)}."
-    :filter_in_use(actor, note, holder) => "The {actor.role} is ringing at {notes.name(note)}, but the {holder.role} needs that filter! Ease fader {Int(actor) + 1} down."
+    :filter_in_use(actor, note, holder) => "The {actor.role} is ringing at {notes.name(note)}, but the {holder.role} needs that filter! Ease fader {actor.microphone_number()} down."
     :mute_gossip(actor, true) =>
-      "We can all hear the {actor.role} gossiping. Mute {Int(actor) + 1}!"
+      "We can all hear the {actor.role} gossiping. Mute {actor.microphone_number()}!"
     :mute_gossip(actor, false) =>
-      "The {actor.role} is gossiping with the microphone on. Mute {Int(actor) + 1}!"
+      "The {actor.role} is gossiping with the microphone on. Mute {actor.microphone_number()}!"
     :go(number) => "Cue {number}, go! Press V."
     :unmute(actor) => "This line is the {actor.role}’s, and that microphone is muted."
     :push_up(actor, direction) =>
       "They won’t hear the {actor.role}. Push the fader up. {level_needed(direction)}"
     :pull_down(actor) => "The {actor.role}’s shout will distort. Pull the fader down to −3."
     :mute_idler(actor) =>
-      "The {actor.role} is offstage. Mute {Int(actor) + 1} to give everyone more margin."
+      "The {actor.role} is offstage. Mute {actor.microphone_number()} to give everyone more margin."
   }
 }
 

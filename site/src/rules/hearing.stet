@@ -5,8 +5,11 @@ import ./desk { Channel }
 import ./feedback { resting_ring }
 import ./levels { Energy, Level, decibel, energy }
 
-// Four times the energy is 6 dB.
+// A word needs this many times the energy of the other sounds, which the page shows in decibels.
 pub const clear_ratio = 4
+pub const clear_lead = 6.0
+
+expect (10.0 * F64(clear_ratio).log10()).round() == clear_lead
 
 // Even a hall full of parents on their best behavior makes this much noise.
 pub const quiet_hall = 36 * decibel

@@ -150,7 +150,7 @@ view Player(actor: Actor) {
     </g>
     <g class="channel-number" class.open={@is_mic_open} transform="translate(0 22)">
       <circle r="15"/>
-      <text y="7">"{Int(actor) + 1}"</text>
+      <text y="7">"{actor.microphone_number()}"</text>
     </g>
   </g>
 }

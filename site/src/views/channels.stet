@@ -3,13 +3,17 @@ import ../booth
 import ../play/cast { Actor }
 import ../rules/desk { fader_bottom, fader_top }
 import ../rules/feedback
-import ../rules/levels { decibel, signed_decibels }
+import ../rules/hearing { overload_level }
+import ../rules/levels { Level, decibel, signed_decibels }
 import ../rules/notes
 import ../rules/strips
 import ./slider { Slider, Track }
 
 // The handle is the cap, whose height is in channels.css too.
 const fader_track = Track { low: fader_bottom, high: fader_top, is_upright: true, handle: 26.0 }
+
+// A meter is empty at this level, and full where the desk overloads.
+const meter_bottom = 25 * decibel
 
 pub view Channels() {
   live open_count = booth.board.open_count()
@@ -61,9 +65,9 @@ view Strip(actor: Actor) {
       aria-pressed={not @channel.is_muted}
       on.click={booth.toggle_mute(actor)}
     >
-      <b><span class="wide-only">"{Int(actor) + 1} "</span>{actor.role}</b>
+      <b><span class="wide-only">"{actor.microphone_number()} "</span>{actor.role}</b>
       <small>
-        <span class="narrow-only">"{Int(actor) + 1} "</span>
+        <span class="narrow-only">"{actor.microphone_number()} "</span>
         if @channel.is_muted { "Muted" } else { "On" }
       </small>
     </button>
@@ -73,6 +77,10 @@ view Strip(actor: Actor) {
 // How far up a fader's travel a gain is, as a percentage.
 fn travel(gain: F64) -> F64 {
   (100.0 * (gain - F64(fader_bottom)) / F64(fader_top - fader_bottom)).clamp(0.0, 100.0)
+}
+
+fn meter_percent(level: Level) -> Int {
+  ((level - meter_bottom) * 100 / (overload_level - meter_bottom)).clamp(0, 100)
 }
 
 pub fn fader_text(fader: Int) -> Text {
@@ -95,7 +103,7 @@ view Fader(actor: Actor) {
       ></div>
       <div class="unity" style.bottom="{travel(0.0)}%"></div>
       <div class="meter" class.distorting={@is_distorting}>
-        <div style.height="{((@level - 25 * decibel) * 100 / (37 * decibel)).clamp(0, 100)}%"></div>
+        <div style.height="{meter_percent(@level)}%"></div>
       </div>
       <div class="cap" style.bottom="{travel(F64(@fader))}%">{fader_text(@fader)}</div>
     </div>

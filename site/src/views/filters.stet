@@ -150,7 +150,7 @@ view Pin(actor: Actor, offset: Int, ...div) {
       ...
     >
       <span class="arm" style.left="{min(offset, 0)}px" style.width="{offset.abs() + 3}px"></span>
-      <b style.margin-left="{offset}px">"{Int(actor) + 1}"</b>
+      <b style.margin-left="{offset}px">"{actor.microphone_number()}"</b>
     </div>
   }
 }

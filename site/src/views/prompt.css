@@ -29,7 +29,7 @@ ol { flex: 1 1 0; min-height: 0; padding: 0; overflow: hidden; list-style: none;
 .verdict b { color: var(--tone) }
 .gauge { position: relative; height: 10px; margin-top: 3px; border-radius: 5px; background: var(--well) }
 .gauge div { height: 100%; border-radius: 5px; background: var(--tone); transition: width 0.12s }
-.gauge::after { content: ""; position: absolute; inset: -3px auto -3px 40%; border-left: 2px solid #fff }
+.gauge::after { content: ""; position: absolute; inset: -3px auto -3px var(--clear-mark); border-left: 2px solid #fff }
 
 @media (max-width: 860px) {
   ol { flex-basis: 88px; mask-image: none }

@@ -2,10 +2,15 @@
 import ../booth
 import ../play/lines { Line }
 import ../play/story { Setting }
+import ../rules/hearing { clear_lead }
 import ../rules/progress
 import ./go
 
 const lines_shown = 6
+
+// The ends of the gauge, as the decibels by which a voice leads the other sounds.
+const lowest_lead = -6.0
+const highest_lead = 24.0
 
 pub view PromptBook() {
   live setting = booth.performance.script.setting_at(booth.performance.tick)
@@ -33,7 +38,7 @@ view Entry(line: Line) {
 
   <li class="entry actor-{line.actor.name}" class.begun={@has_begun}>
     <p class="who">
-      <b>"{Int(line.actor) + 1} {line.actor.role}"</b>
+      <b>"{line.actor.microphone_number()} {line.actor.role}"</b>
       if @number is some(it) and booth.run.sheet.cue(it) is not none {
         is_fired = booth.run.status(it) != :waiting
         <span class="cue-mark" class.fired={is_fired}>
@@ -61,10 +66,14 @@ view Entry(line: Line) {
   </li>
 }
 
-// The meter runs from 6 dB below the other sounds to 24 dB above them, so 6 dB above is at 40%.
+fn gauge_percent(lead: F64) -> F64 {
+  decibels_per_percent = (highest_lead - lowest_lead) / 100.0
+  ((lead - lowest_lead) / decibels_per_percent).clamp(0.0, 100.0).round()
+}
+
 view Clarity() {
   live reception = progress.latest_reception(booth.performance)
-  live lead = @reception?.lead() else -6.0
+  live lead = @reception?.lead() else lowest_lead
   live is_heard = @reception?.is_heard() else false
 
   <div class="clarity" class.clear={@is_heard}>
@@ -77,11 +86,11 @@ view Clarity() {
           " {@lead.abs().to_fixed(1)} dB {if @lead < 0.0 { "below" } else { "above" }} the rest"
         </span>
       } else {
-        <span>"Words need 6 dB over the other sounds"</span>
+        <span>"Words need {clear_lead.to_fixed(0)} dB over the other sounds"</span>
       }
     </p>
-    <div class="gauge">
-      <div style.width="{((@lead + 6.0) / 0.3).clamp(0.0, 100.0).round()}%"></div>
+    <div class="gauge" style.--clear-mark="{gauge_percent(clear_lead)}%">
+      <div style.width="{gauge_percent(@lead)}%"></div>
     </div>
   </div>
 }

@@ -37,6 +37,15 @@ test "the meter gives the voice's level above the rest, and the count follows th
   expect tab.texts(css(".count")) == ["8 of 19 heard"]
 }
 
+test "the gauge starts empty, and its mark is at the 6 dB that a word needs" {
+  tab = started("/?play=7")
+  expect tab.texts(css(".verdict span")) == ["Words need 6 dB over the other sounds"]
+  expect tab.attribute(css(".gauge div"), "style")?.contains("width: 0%") == true
+
+  // The gauge runs from 6 dB below the other sounds to 24 dB above them.
+  expect tab.attribute(css(".gauge"), "style")?.contains("--clear-mark: 40%") == true
+}
+
 test "an actor who ignores their direction is flagged only once they've begun" {
   set_time_limit(120s)
   line = playwright.write(7, :closing).lines.first_where(it => it.delivery != it.direction)
