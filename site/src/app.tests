@@ -1,7 +1,22 @@
-import test_tabs { BrowserTab, css, open_blank_tab, open_tab, wait }
-import ./views/steps { is_in_window, raise_curtain, started }
+import test_tabs { BrowserTab, css, open_blank_tab, open_tab, role, wait }
+import ./views/steps { is_in_window, play_116, raise_curtain, started }
 
 with test_tabs
+
+test "the first show in README.md goes as it says" {
+  set_time_limit(240s)
+  tab = open_tab("/?play=116")
+  expect tab.is_visible(play_116) and tab.is_checked("Dress rehearsal")
+  for key in "a s d f g h z end left left c left left".words() { tab.press(key) }
+  expect tab.texts(css(".cap")) == List.filled(6, "−3")
+  expect tab.texts(css(".tuner.on .knob")) == ["A♯6", "E6"]
+  raise_curtain(tab, frame_rate: 4)
+  wait(2m)
+  expect tab.is_visible("Parents Get the Gist") and tab.is_visible(role(:img, "2 of 5 stars"))
+  expect tab.texts(css(".figures dd")) == ["77%", "0.0 s", "19"]
+  expect tab.texts(css(".figures dt"))
+    == ["128 of 166 words heard", "Time spent howling", "Gossip words overheard"]
+}
 
 test "a pause holds the show while the desk still works" {
   tab = started("/?play=7", frame_rate: 4)
